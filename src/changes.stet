@@ -1,0 +1,30 @@
+// A change to the original, and what it means for two of them to clash.
+
+// Replaces the original's bytes from `start` up to `end` with `text`. An insertion has
+// `start == end`, and a deletion has no text.
+pub data Change { start: Size, end: Size, text: Text } where start <= end
+
+pub fn Change.is_insertion(self) -> Bool { @start == @end }
+
+pub spec fn Change.covers(self, position: Int) -> Bool { @start <= position < @end }
+
+// Returns whether the two can't both be made. Changes that only touch don't clash, so one
+// colleague's spelling can go with another's comma after it.
+pub fn Change.clashes_with(self, other: Change) -> Bool {
+  (@start < other.end and other.start < @end) or (@start == other.start and @end == other.end)
+}
+
+// The order of the document. An insertion comes before a change to the word that it precedes.
+pub fn Change.is_no_later_than(self, other: Change) -> Bool {
+  @start < other.start or (@start == other.start and @end <= other.end)
+}
+
+pub proof fn what_clashes(a: Change, b: Change, position: Int) {
+  claim a.clashes_with(b) == b.clashes_with(a)
+  claim if a.covers(position) and b.covers(position) { a.clashes_with(b) }
+  claim if a.is_insertion() and b.is_insertion() { a.clashes_with(b) == (a.start == b.start) }
+  claim if a.is_insertion() and b.start < a.start < b.end { a.clashes_with(b) }
+
+  // Changes to different words never get in each other's way.
+  claim if a.end <= b.start and a.start < b.end { not a.clashes_with(b) }
+}

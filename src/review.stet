@@ -1,0 +1,122 @@
+// The author's choices, and the report that they give. Only this module can change a choice.
+import ./changes { Change }
+
+// A change, with the names of all who made it.
+pub data Proposal { change: Change, reviewers: List<Text> }
+
+pub type Choice = undecided | accepted | rejected | postponed
+
+// `choices[i]` is the choice for `proposals[i]`. The order in which they were made isn't kept, so
+// nothing can depend on it.
+pub type Review {
+  pub readonly original: Frozen<Text>,
+  pub readonly proposals: Frozen<List<Proposal>>,
+  pub readonly choices: List<Choice>,
+}
+  claim @choices.size == @proposals.value.size
+  claim fit_in_order(@proposals.value, @original.value.size)
+  // No two accepted proposals clash.
+  claim every i in 0..@choices.size {
+    every j in 0..i {
+      if @choices[i] is :accepted and @choices[j] is :accepted {
+        not @proposals.value[i].change.clashes_with(@proposals.value[j].change)
+      }
+    }
+  }
+
+spec fn fit_in_order(proposals: [Proposal], size: Int) -> Bool {
+  every i in 0..proposals.size {
+    proposals[i].change.end <= size
+      and every j in 0..i { proposals[j].change.is_no_later_than(proposals[i].change) }
+  }
+}
+
+pub fn Review.new(take original: Text, take proposals: List<Proposal>) -> Review {
+  require proposals.all(proposal => proposal.change.end <= original.size)
+  require every i in 1..proposals.size {
+    proposals[i - 1].change.is_no_later_than(proposals[i].change)
+  }
+
+  claim result.original.value == original and result.proposals.value == proposals
+  claim every choice in result.choices { choice is :undecided }
+
+  for done in 0..proposals.size {
+    invariant fit_in_order(proposals[..done], original.size)
+  }
+
+  choices = List.filled(proposals.size, Choice.undecided)
+  Review { original: Frozen.of(original), proposals: Frozen.of(proposals), choices }
+}
+
+pub fn Review.size(self) -> Size { @choices.size }
+
+pub fn Review.change(self, index: Size) -> read Change { @proposals.value[index].change }
+
+// Returns whether `other` is an accepted proposal that keeps `index` from being accepted.
+pub fn Review.is_blocked_by(self, index: Size, other: Size) -> Bool {
+  other != index and @choices[other] is :accepted and @change(other).clashes_with(@change(index))
+}
+
+// Returns false, and changes nothing, if this would accept a proposal that clashes with an accepted
+// one. To have it displace that one would make the report depend on which was accepted last.
+pub fn Review.choose(edit self, index: Size, choice: Choice) -> Bool {
+  require index < @choices.size
+  claim result
+    == (choice is not :accepted
+      or every other in 0..@choices.size { not (old self).is_blocked_by(index, other) })
+  claim @original == old @original and @proposals == old @proposals
+  claim every i in 0..@choices.size {
+    @choices[i] == if result and i == index { choice } else { (old @choices)[i] }
+  }
+
+  if choice is :accepted {
+    for other in 0..@choices.size {
+      if @is_blocked_by(index, other) { return false }
+    }
+  }
+
+  @choices[index] = choice
+  true
+}
+
+// The original up to `end`, with those of the first `count` proposals that are accepted.
+spec fn Review.revised(self, count: Int, end: Int) -> [u8] {
+  original = @original.value.bytes
+  if not 0 <= end <= original.size { return [] }
+  if not 0 < count <= @choices.size { return original[..end] }
+  if @choices[count - 1] is not :accepted { return @revised(count - 1, end) }
+  change = @proposals.value[count - 1].change
+  if change.end > end { return [] }
+  @revised(count - 1, change.start) + change.text.bytes + original[change.end..end]
+}
+
+// Returns the original with the accepted proposals made.
+pub fn Review.report(self) -> List<u8> {
+  claim result == @revised(@choices.size, @original.value.size)
+  claim if not @choices.has(:accepted) { result == @original.value.bytes }
+
+  original = @original.value.bytes
+  var report = List<u8>(), copied: Size = 0
+  for index, choice in @choices {
+    invariant copied <= original.size
+    invariant every end in copied..=original.size {
+      @revised(index, end) == report + original[copied..end]
+    }
+
+    invariant every later in index..@choices.size {
+      if @choices[later] is :accepted { copied <= @proposals.value[later].change.start }
+    }
+
+    invariant if not @choices[..index].has(:accepted) { copied == 0 and report.is_empty() }
+
+    if choice is :accepted {
+      change = @change(index)
+      report.extend(original[copied..change.start])
+      report.extend(change.text)
+      copied = change.end
+    }
+  }
+
+  report.extend(original[copied..])
+  report
+}
