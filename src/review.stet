@@ -120,3 +120,45 @@ pub fn Review.report(self) -> List<u8> {
   report.extend(original[copied..])
   report
 }
+
+pub data Step { index: Size, choice: Choice }
+
+// Makes the choices one after another, and stops at the first that's refused.
+pub fn Review.choose_all(edit self, steps: [Step]) -> Bool {
+  require steps.all(step => step.index < @choices.size)
+  claim @original == old @original and @proposals == old @proposals
+  claim if result {
+    every i in 0..@choices.size { is_outcome(steps, i, (old @choices)[i], @choices[i]) }
+  }
+
+  for done, step in steps {
+    invariant @original == old @original and @proposals == old @proposals
+    invariant every i in 0..@choices.size {
+      is_outcome(steps[..done], i, (old @choices)[i], @choices[i])
+    }
+
+    if not @choose(step.index, step.choice) { return false }
+  }
+
+  true
+}
+
+// A proposal ends with a choice that some step made for it, or as it was if no step names it.
+spec fn is_outcome(steps: [Step], index: Int, before: Choice, after: Choice) -> Bool {
+  (any step in steps { step.index == index and step.choice == after })
+    or (after == before and every step in steps { step.index != index })
+}
+
+// The same choices, one for each proposal that they name, give the same report in any two orders.
+// This is here for its claim, and the program doesn't call it.
+pub fn order_is_ignored(start: Review, steps: [Step], reordered: [Step]) -> Bool {
+  require steps.all(step => step.index < start.size() and reordered.has(step))
+  require reordered.all(step => steps.has(step))
+  require steps.all(a => steps.all(b => a.index != b.index or a.choice == b.choice))
+  claim result
+
+  var first = copy start, second = copy start
+  if not first.choose_all(steps) or not second.choose_all(reordered) { return true }
+  prove first.choices == second.choices
+  first.report() == second.report()
+}

@@ -1,3 +1,5 @@
+import random
+
 fn proposal(start: Size, end: Size, text: Str) -> Proposal {
   Proposal { change: Change { start, end, text }, reviewers: ["ann"] }
 }
@@ -47,4 +49,17 @@ test "an empty original can be added to" {
   var review = Review.new("", [proposal(0, 0, "Hello")])
   expect review.report() == ""
   expect review.choose(0, :accepted) and review.report() == "Hello"
+}
+
+// The proof covers two orders that are both allowed. This checks that if one is, so is the other.
+test "whether a set of choices is allowed doesn't depend on its order" (
+  choices: [Choice; 6],
+  seed: u64,
+) {
+  var steps = List.filled_by(6, index => Step { index, choice: choices[index] })
+  var first = sample(), second = sample(), rng = random.new(seed)
+  is_allowed = first.choose_all(steps)
+  rng.shuffle(edit steps)
+  expect second.choose_all(steps) == is_allowed
+  if is_allowed { expect first.report() == second.report() }
 }
