@@ -1,0 +1,84 @@
+// Shows the changes in place, as [removed|added].
+fn marked(original: Str, edited: Str) -> Text {
+  var shown = "", at: Size = 0
+  for change in changes(original, edited) {
+    shown.add("{original[at..change.start]}[{original[change.start..change.end]}|{change.text}]")
+    at = change.end
+  }
+
+  shown + original[at..]
+}
+
+test "a change is made of whole words, and of no more than changed" {
+  expect marked("We recieve mail.", "We receive mail.") == "We [recieve|receive] mail."
+  expect marked("up 3.5 now", "up 3.7 now") == "up [3.5|3.7] now"
+  expect marked("a big red dog", "a small blue dog") == "a [big red|small blue] dog"
+  expect marked("a big red dog", "the big red cat") == "[a|the] big red [dog|cat]"
+  expect marked("yes we can", "yes, we can") == "yes[|,] we can"
+  expect marked("今天很好", "今天不好") == "今天[很|不]好"
+}
+
+test "words that are inserted or deleted bring one space with them" {
+  expect marked("a dog.", "a big dog.") == "a [|big ]dog."
+  expect marked("a dog.", "a dog barks.") == "a dog[| barks]."
+  expect marked("a big red.", "a red.") == "a[ big|] red."
+  expect marked("a big red.", "a big.") == "a big[ red|]."
+  expect marked("So it is", "it is") == "[So |]it is"
+}
+
+test "a change of spacing is a change" {
+  expect marked("a  b c", "a b\nc\n") == "a[  | ]b[ |\n]c[|\n]"
+  expect marked("One. Two.", "One.\n\nTwo.") == "One.[ |\n\n]Two."
+}
+
+test "changes in two paragraphs stay apart" {
+  expect marked("Old\n\nteh end", "New\n\nthe end") == "[Old|New]\n\n[teh|the] end"
+}
+
+test "either text may be empty" {
+  expect marked("", "") == ""
+  expect marked("", "a b") == "[|a b]"
+  expect marked("a b", "") == "[a b|]"
+}
+
+test "an editor's line endings and byte-order mark aren't changes" {
+  expect marked("a\nb\n", "\u{feff}a\r\nb\r\n") == "a\nb\n"
+  expect marked("\u{feff}a\r\n", "a\nb\n") == "\u{feff}a\r\n[|b\r\n]"
+  expect marked("a\r\nb\n", "a\r\nb\n") == "a\r\nb\n"
+}
+
+table Piece | text: Str {
+  the       | "the "
+  cat       | "cat "
+  bare      | "cat"
+  accented  | "é"
+  stop      | ". "
+  comma     | ","
+  space     | " "
+  line      | "\n"
+  paragraph | "\n\n"
+}
+
+fn expect_round_trip(original: Str, edited: Str) {
+  var rebuilt = "", at: Size = 0
+  for index, change in changes(original, edited) {
+    expect index == 0 or change.start > at
+    expect change.text != original[change.start..change.end]
+    rebuilt.add(original[at..change.start] + change.text)
+    at = change.end
+  }
+
+  expect rebuilt + original[at..] == in_style_of(original, edited)
+}
+
+test "making every change gives the copy" (original: List<Piece>, edited: List<Piece>) {
+  expect_round_trip(original.map(it => it.text).join(""), edited.map(it => it.text).join(""))
+}
+
+test "making every change gives the copy, whatever its characters" (original: Text, edited: Text) {
+  expect_round_trip(original, edited)
+}
+
+test "a copy that wasn't edited has no changes" (text: Text) {
+  expect changes(text, text).is_empty()
+}
