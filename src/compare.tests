@@ -47,6 +47,35 @@ test "an editor's line endings and byte-order mark aren't changes" {
   expect marked("a\r\nb\n", "a\r\nb\n") == "a\r\nb\n"
 }
 
+test "a deleted sentence, item or paragraph is one whole change" {
+  expect marked("Hi. The cat saw the dog run. The dog barked.", "Hi. The dog barked.")
+    == "Hi.[ The cat saw the dog run.|] The dog barked."
+  expect marked("- a\n- b\n- c\n", "- a\n- c\n") == "- a\n[- b\n|]- c\n"
+  expect marked("We won.\n\nWe lost.\n\nWe left.", "We won.\n\nWe left.")
+    == "We won.\n\n[We lost.\n\n|]We left."
+  expect marked("We won.\n\nWe lost.\n", "We won.\n") == "We won.[\n\nWe lost.|]\n"
+}
+
+test "an inserted sentence is one whole change" {
+  expect marked("Hi. The dog barked.", "Hi. The cat saw the dog run. The dog barked.")
+    == "Hi. [|The cat saw the dog run. ]The dog barked."
+}
+
+test "an edit among repeated words is the same change whatever else was edited" {
+  (start, end) = (each("We saw", "I saw", "saw", "So we all saw"), each("go.", "run.", "go. Bye."))
+  found = changes("We saw that the the dog would go.", "{start} that the dog would {end}")
+  expect found.has(Change { start: 15, end: 19, text: "" })
+}
+
+test "a rewrite isn't split at a word that it shares by chance" {
+  expect marked(
+    "So sales fell badly in our northern region.",
+    "So we lost ground in Leeds and York.",
+  ) == "So [sales fell badly in our northern region|we lost ground in Leeds and York]."
+  expect marked("One two three. Four five six.", "A b c. D e f.")
+    == "[One two three|A b c]. [Four five six|D e f]."
+}
+
 table Piece | text: Str {
   the       | "the "
   cat       | "cat "

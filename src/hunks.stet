@@ -1,12 +1,31 @@
 // Finds the runs of words that differ between the original and a copy.
+//
+// Where words repeat, one edit has several equally short diffs, and which of them comes out depends
+// on the copy's other edits. So the diff is tidied, to give the same edit the same hunk in each
+// copy.
 import diff
 import ./words { Word }
 
 // The original's words from `start` up to `end` became the copy's from `new_start` up to `new_end`.
 pub data Hunk { start: Size, end: Size, new_start: Size, new_end: Size }
 
+// The words of both texts.
+type Texts { original: [Word], edited: [Word] }
+
+// A rewritten passage shares a few words with the old one by chance. Up to `max_chance_words` of
+// them, between two hunks of at least `min_rewrite_words` each, count as part of the rewrite.
+const max_chance_words = 2
+const min_rewrite_words = 3
+
 // Returns the hunks in order, with at least one unchanged word between any two.
 pub fn find(original: [Word], edited: [Word]) -> List<Hunk> {
+  texts = Texts { original, edited }
+  var hunks = texts.join_scattered(shortest(original, edited))
+  texts.move_to_boundaries(edit hunks)
+  texts.join_rewrites(hunks)
+}
+
+fn shortest(original: [Word], edited: [Word]) -> List<Hunk> {
   var hunks = List<Hunk>(), start: Size = 0, new_start: Size = 0
   for item in diff.items(original.map(word => word.text), edited.map(word => word.text)) {
     :same(end, new_end) = item else continue
@@ -19,4 +38,113 @@ pub fn find(original: [Word], edited: [Word]) -> List<Hunk> {
   }
 
   hunks
+}
+
+fn Hunk.is_insertion(self) -> Bool { @start == @end }
+
+fn Hunk.is_deletion(self) -> Bool { @new_start == @new_end }
+
+fn Hunk.size(self) -> Int { max(@end - @start, @new_end - @new_start) }
+
+fn Hunk.moved(self, by: Int) -> Hunk {
+  Hunk { start: @start + by, end: @end + by, new_start: @new_start + by, new_end: @new_end + by }
+}
+
+fn Hunk.through(self, last: Hunk) -> Hunk { Hunk { ..self, end: last.end, new_end: last.new_end } }
+
+// Returns the text that has the inserted or deleted words, and their range in it.
+fn Texts.side(self, hunk: Hunk) -> ([Word], Size, Size) {
+  if hunk.is_insertion() { return (@edited, hunk.new_start, hunk.new_end) }
+  (@original, hunk.start, hunk.end)
+}
+
+// Returns how many words, up to `limit`, an insertion or a deletion can move and still give the
+// same text. Deleting "cat sat. The" from "The cat sat. The dog" can move back by one.
+fn Texts.room(self, hunk: Hunk, direction: Direction, limit: Int) -> Int {
+  if not hunk.is_insertion() and not hunk.is_deletion() { return 0 }
+  (all, start, end) = @side(hunk)
+  for distance in 0..limit {
+    offset = if direction is :forward { distance } else { -distance - 1 }
+    if all[start + offset].text != all[end + offset].text { return distance }
+  }
+
+  limit
+}
+
+type Direction = back | forward
+
+// The words after a long deletion may have been matched with the same words inside it, which leaves
+// it in pieces. This joins the deletions that can move until they meet, and insertions likewise.
+fn Texts.join_scattered(self, hunks: [Hunk]) -> List<Hunk> {
+  var joined = List<Hunk>()
+  for next in hunks {
+    var hunk = next
+    while joined.last() is some(previous) and @meeting(previous, hunk) is some(both) {
+      hunk = both
+      _ = joined.pop()
+    }
+
+    joined.push(hunk)
+  }
+
+  joined
+}
+
+fn Texts.meeting(self, first: Hunk, second: Hunk) -> Hunk? {
+  are_insertions = first.is_insertion() and second.is_insertion()
+  are_deletions = first.is_deletion() and second.is_deletion()
+  if not are_insertions and not are_deletions { return none }
+  between = second.start - first.end
+  back = @room(second, :back, between)
+  forward = @room(first, :forward, between - back)
+  if back + forward < between { return none }
+  first.moved(forward).through(second.moved(-back))
+}
+
+// Moves each hunk to where it's most like a whole paragraph or sentence, or the last such place.
+fn Texts.move_to_boundaries(self, edit hunks: [Hunk]) {
+  for index in 0..hunks.size {
+    hunk = hunks[index]
+    earliest = if index == 0 { 0 } else { hunks[index - 1].end + 1 }
+    latest = if hunks.get(index + 1) is some(next) { next.start - 1 } else { @original.size }
+    var best = hunk.moved(-@room(hunk, :back, hunk.start - earliest))
+    for by in (best.start - hunk.start)..=@room(hunk, :forward, latest - hunk.end) {
+      if @wholeness(hunk.moved(by)) >= @wholeness(best) { best = hunk.moved(by) }
+    }
+
+    hunks[index] = best
+  }
+}
+
+fn Texts.wholeness(self, hunk: Hunk) -> Int {
+  (all, start, end) = @side(hunk)
+  boundary_strength(all, start) + boundary_strength(all, end)
+}
+
+// Returns how natural it is for an edit to start or end just before this word.
+fn boundary_strength(all: [Word], index: Size) -> Int {
+  if index == 0 or index == all.size or all[index - 1].is_paragraph_break() { return 3 }
+  if all[index - 1].ends_sentence() { return 2 }
+  if all[index].starts_line { 1 } else { 0 }
+}
+
+// Half of a rewritten sentence makes no sense, so it's offered whole.
+fn Texts.join_rewrites(self, hunks: [Hunk]) -> List<Hunk> {
+  var joined = List<Hunk>()
+  for hunk in hunks {
+    if joined.last() is some(previous) and @are_one_rewrite(previous, hunk) {
+      joined[joined.size - 1] = previous.through(hunk)
+    } else {
+      joined.push(hunk)
+    }
+  }
+
+  joined
+}
+
+fn Texts.are_one_rewrite(self, first: Hunk, second: Hunk) -> Bool {
+  between = @original[first.end..second.start]
+  between.size <= max_chance_words
+    and min(first.size(), second.size()) >= min_rewrite_words
+    and not between.any(word => word.is_paragraph_break() or word.ends_sentence())
 }

@@ -2,11 +2,13 @@
 // break between two paragraphs. All that lies between units is spacing.
 import unicode
 
-pub data Word { start: Size, text: Str }
+pub data Word { start: Size, text: Str, starts_line: Bool = false }
 
 pub fn Word.end(self) -> Size { @start + @text.size }
 
 pub fn Word.is_paragraph_break(self) -> Bool { @text.ends_with("\n") }
+
+pub fn Word.ends_sentence(self) -> Bool { @text is "." | "!" | "?" | "。" }
 
 pub const spacing = ascii_set(" \t\r\n")
 
@@ -17,7 +19,7 @@ pub fn split(text: Str) -> List<Word> {
     blank = rest[..rest.skip(0, spacing)]
     if blank.is_empty() {
       size = word_size(rest)
-      words.push(Word { start: at, text: rest[..size] })
+      words.push(Word { start: at, text: rest[..size], starts_line: text[..at].ends_with("\n") })
       at += size
     } else {
       if paragraph_break(blank) is some((start, end)) {
