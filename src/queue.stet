@@ -1,0 +1,75 @@
+// Combines the copies into one queue of proposals, and says where each proposal stands.
+import ./changes { Change }
+import ./compare
+import ./review { Proposal, Review }
+
+pub data EditedCopy { reviewer: Text, text: Text }
+
+// The proposals from `first` up to `end`. If there are several, they're linked by clashes.
+pub data Group { first: Size, end: Size } where first < end
+
+// A proposal is ruled out while it clashes with an accepted one, unless it was rejected anyway.
+pub table Status | label: Str {
+  undecided      | "to decide"
+  postponed      | "postponed"
+  accepted       | "accepted"
+  rejected       | "rejected"
+  ruled_out      | "ruled out"
+}
+
+// Makes one proposal of each different change, with its names in the order of the copies.
+pub fn gather(original: Str, copies: [EditedCopy]) -> Review {
+  var names = Map<Change, List<Text>>()
+  for edited in copies {
+    for change in compare.changes(original, edited.text) {
+      names.get_or_insert(change, []).push(edited.reviewer)
+    }
+  }
+
+  var proposals = names.map((change, reviewers) => Proposal { change, reviewers })
+  proposals.sort_by(it => (it.change.start, it.change.end, it.change.text[..]))
+  Review.new(original, proposals)
+}
+
+pub fn groups(state: Review) -> List<Group> {
+  var found = List<Group>(), first: Size = 0, furthest: Size = 0
+  for index in 1..=state.size() {
+    // The next proposal clashes with an earlier one only if it does with the one that reaches
+    // furthest.
+    if index == state.size() or not state.change(furthest).clashes_with(state.change(index)) {
+      found.push(Group { first, end: index })
+      (first, furthest) = (index, index)
+    } else if state.change(index).end > state.change(furthest).end {
+      furthest = index
+    }
+  }
+
+  found
+}
+
+pub fn statuses(state: Review) -> List<Status> {
+  claim result.size == state.choices.size
+  claim every i in 0..result.size { (result[i] is :accepted) == (state.choices[i] is :accepted) }
+
+  // Accepted proposals don't overlap, so only the nearest on each side needs a look.
+  var is_blocked = List.filled(state.size(), false), before: Size? = none, after: Size? = none
+  for index, choice in state.choices {
+    if before is some(other) and state.is_blocked_by(index, other) { is_blocked[index] = true }
+    if choice is :accepted { before = index }
+  }
+
+  for index, choice in reverse state.choices {
+    if after is some(other) and state.is_blocked_by(index, other) { is_blocked[index] = true }
+    if choice is :accepted { after = index }
+  }
+
+  List.filled_by(state.size(), index => status(state.choices[index], is_blocked[index]))
+}
+
+table status(choice: review.Choice, is_blocked: Bool) -> Status {
+  :accepted  | _     => :accepted
+  :rejected  | _     => :rejected
+  _          | true  => :ruled_out
+  :undecided | false => :undecided
+  :postponed | false => :postponed
+}
