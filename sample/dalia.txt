@@ -1,0 +1,11 @@
+Riverside Library: Annual Report
+
+This year the libary welcomed 41,200 visitors, which is a large increase on
+last year. Most of the growth came from the new evening hours and the homework
+club.
+
+The roof leaked again in March. It goes without saying that this was not ideal.
+We moved the local history collection upstairs, and no books were damaged.
+
+Next year we plan to open on Sundays hire a second children's librarian and
+replace the public computers. We will have the council's answer in April.
