@@ -1,4 +1,5 @@
 // Shows a proposal inside its paragraph, as that reads with the other choices made so far.
+import unicode
 import ./review { Review }
 import ./wording
 
@@ -72,12 +73,34 @@ fn add_context(
     if choice is not :accepted or index == shown or state.is_blocked_by(shown, index) { continue }
     change = state.change(index)
     if (index < shown) != (side is :before) or change.end < start or change.start > end { continue }
-    if change.start > at { add(edit pieces, :plain, original[at..change.start]) }
+    if change.start > at { add(edit pieces, :plain, flowed(original, at, change.start)) }
     add(edit pieces, :adopted, change.text)
     at = min(change.end, end)
   }
 
-  add(edit pieces, :plain, original[at..end])
+  add(edit pieces, :plain, flowed(original, at, end))
+}
+
+// Returns this part of the original with its wrapped lines joined. They'd be ragged if they were
+// wrapped again at the screen's width.
+fn flowed(original: Str, start: Size, end: Size) -> Text {
+  var text = "", at = start
+  while original[at..end].find('\n') is some(size) {
+    line = original[at..at + size]
+    text.add(if is_wrap(original, at + size) { line.trim_suffix("\r") + " " } else { line + "\n" })
+    at += size + 1
+  }
+
+  text + original[at..end]
+}
+
+// Guesses whether an editor put in the line break at this position. Such a line is about as wide
+// as a page, and the next isn't blank, indented or an item of a list.
+fn is_wrap(original: Str, position: Size) -> Bool {
+  before = original[..position].last_bytes(500)
+  line = before.cut_last('\n').1 else before
+  (next, _) = original.decode_char(position + 1) else return false
+  50 <= line.char_count() <= 120 and unicode.is_letter(next)
 }
 
 fn add(edit pieces: List<Piece>, role: Role, text: Str) {

@@ -46,3 +46,10 @@ test "a paragraph of many screens is cut on both sides" {
   text = shown(review_of("{filler}teh {filler}", ["{filler}the {filler}"]), 0)
   expect text.starts_with("…") and text.ends_with("…") and text.contains("é [-teh][+the] é")
 }
+
+test "wrapped lines are joined, but a list's aren't" {
+  long = "word ".repeat(12) + "end"
+  original = "{long}\nteh {long}\n- item"
+  expect shown(review_of(original, [original.replace("teh", "the")]), 0)
+    == "{long} [-teh][+the] {long}\n- item"
+}
