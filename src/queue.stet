@@ -28,6 +28,14 @@ pub fn gather(original: Str, copies: [EditedCopy]) -> Review {
 
   var proposals = names.map((change, reviewers) => Proposal { change, reviewers })
   proposals.sort_by(it => (it.change.start, it.change.end, it.change.text[..]))
+
+  var line: Size = 1, counted: Size = 0
+  for edit proposal in proposals {
+    line += original[counted..proposal.change.start].count("\n")
+    counted = proposal.change.start
+    proposal.line = line
+  }
+
   Review.new(original, proposals)
 }
 

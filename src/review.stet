@@ -1,8 +1,8 @@
 // The author's choices, and the report that they give. Only this module can change a choice.
 import ./changes { Change }
 
-// A change, with the names of all who made it.
-pub data Proposal { change: Change, reviewers: List<Text> }
+// A change, with the names of all who made it and the line of the original on which it starts.
+pub data Proposal { change: Change, reviewers: List<Text>, line: Size = 1 }
 
 pub type Choice = undecided | accepted | rejected | postponed
 

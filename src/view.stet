@@ -61,8 +61,9 @@ fn heading(app: App) {
 fn proposal_panel(edit app: App) {
   state = app.desk.review
   index = app.desk.selected
-  title = "Proposal {index + 1} of {state.size()}, line {wording.line_of(state, index)}"
-  names = wording.listed(state.proposals.value[index].reviewers)
+  proposal = state.proposals.value[index]
+  title = "Proposal {index + 1} of {state.size()}, line {proposal.line}"
+  names = wording.listed(proposal.reviewers)
   runs = paragraph_runs(excerpt.around(state, index))
   ui.panel(title, height: :fill, padding: (1, 0), () => {
     ui.styled_text([Run { text: "From ", style: muted }, Run { text: names, style: rows.names }])

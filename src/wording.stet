@@ -1,7 +1,6 @@
 // Puts changes and names into words, for the screen and for the notes.
 import unicode
 import ./changes { Change }
-import ./review { Review }
 
 pub fn removed(original: Str, change: Change) -> Str { original[change.start..change.end] }
 
@@ -49,9 +48,4 @@ fn one_line(text: Str, is_spacing: Bool, max_bytes: Size) -> Text {
 pub fn listed(names: [Text]) -> Text {
   if names.size < 2 { return names.join("") }
   "{names[..names.size - 1].join(", ")} and {names[names.size - 1]}"
-}
-
-// Returns the line of the original on which a proposal starts, counted from 1.
-pub fn line_of(state: Review, index: Size) -> Int {
-  state.original.value[..state.change(index).start].count("\n") + 1
 }

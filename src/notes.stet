@@ -1,0 +1,77 @@
+// Writes the note that tells one colleague what became of each of their suggestions.
+import ./changes { Change }
+import ./queue { Status }
+import ./review { Review }
+import ./wording
+
+table Outcome | heading: Str {
+  used        | "Used"
+  unused      | "Not used"
+  displaced   | "Not used, since I took another suggestion for the same words"
+  open        | "Not decided yet"
+}
+
+table outcome_of(status: Status) -> Outcome {
+  :accepted                => :used
+  :rejected                => :unused
+  :ruled_out               => :displaced
+  :undecided or :postponed => :open
+}
+
+// Returns what to tell this reviewer of each proposal, or none where it isn't theirs.
+fn outcomes(state: Review, reviewer: Text) -> List<Outcome?> {
+  claim result.size == state.choices.size
+  claim every i in 0..result.size {
+    (result[i] is not none) == state.proposals.value[i].reviewers.has(reviewer)
+      and if result[i] is some(outcome) { (outcome is :used) == (state.choices[i] is :accepted) }
+  }
+
+  statuses = queue.statuses(state)
+  List.filled_by(state.size(), index => {
+    if state.proposals.value[index].reviewers.has(reviewer) {
+      outcome_of(statuses[index])
+    } else {
+      none
+    }
+  })
+}
+
+pub fn write(state: Review, title: Str, reviewer: Text) -> Text {
+  told = outcomes(state, reviewer)
+  total = told.count(outcome => outcome is not none)
+  var note = "Dear {reviewer},\n\nThank you for reading {title}. "
+  if total == 0 { return note + "Your copy had no changes.\n" }
+
+  used = told.count(outcome => outcome == :used)
+  note.add("You made {total.with_noun("suggestion", "suggestions")}, and I used {used}.\n")
+  note.add("The line numbers are those of the text that I sent you.\n")
+  for outcome in Outcome.all {
+    if told.has(outcome) { note.add("\n{outcome.heading}:\n") }
+    for index, proposal in state.proposals.value {
+      if told[index] == outcome {
+        note.add("- Line {proposal.line}: {describe(state.original.value, proposal.change)}\n")
+      }
+    }
+  }
+
+  note
+}
+
+fn describe(original: Str, change: Change) -> Text {
+  (before, after) = wording.versions(original, change)
+  action = match (before.is_empty(), after.is_empty()) {
+    (true, _) => "add “{after}”"
+    (_, true) => "cut “{before}”"
+    else => "change “{before}” to “{after}”"
+  }
+
+  lead = lead_in(original[..change.start])
+  if lead.is_empty() { action } else { "{action} after “{lead}”" }
+}
+
+// Returns the last few words of the line, by which to find the place.
+fn lead_in(text: Str) -> Text {
+  near = text.last_bytes(60)
+  found = (near.cut_last('\n').1 else near).words().list()
+  wording.visible(found.last_items(3).join(" "), false)
+}

@@ -1,0 +1,49 @@
+fn sample() -> Review {
+  queue.gather("Title\n\nSo teh big dog ran.\nIt was very fast.", [
+    queue.EditedCopy { reviewer: "ann", text: "News\n\nSo the big cat ran off.\nIt was fast." },
+    queue.EditedCopy { reviewer: "bob", text: "Title\n\nSo the big fox ran.\nIt was very fast." },
+  ])
+}
+
+test "a note sorts all of a colleague's suggestions by what became of them" {
+  var state = sample()
+  for (index, choice) in [
+    (1, review.Choice.accepted),
+    (3, :accepted),
+    (4, :rejected),
+    (5, :postponed),
+  ] {
+    expect state.choose(index, choice)
+  }
+
+  expect write(state, "report.txt", "ann") == """
+    Dear ann,
+
+    Thank you for reading report.txt. You made 5 suggestions, and I used 1.
+    The line numbers are those of the text that I sent you.
+
+    Used:
+    - Line 3: change “teh” to “the” after “So”
+
+    Not used:
+    - Line 3: add “off” after “big dog ran”
+
+    Not used, since I took another suggestion for the same words:
+    - Line 3: change “dog” to “cat” after “So teh big”
+
+    Not decided yet:
+    - Line 1: change “Title” to “News”
+    - Line 4: cut “very” after “It was”
+
+    """
+
+  // A shared proposal is credited to each of its reviewers, and nobody hears of the others' edits.
+  other = write(state, "report.txt", "bob")
+  expect other.contains("You made 2 suggestions, and I used 2.")
+  expect not other.contains("Not ") and not other.contains("ann") and not other.contains("cat")
+}
+
+test "a colleague who changed nothing is thanked too" {
+  expect write(sample(), "report.txt", "cy")
+    == "Dear cy,\n\nThank you for reading report.txt. Your copy had no changes.\n"
+}
