@@ -65,3 +65,49 @@ test "it says what's wrong with its arguments" with scenarios {
       == refusal("cy.txt isn't plain text. Save it as text in UTF-8.")
   })
 }
+
+fn report() -> Text? { scenarios.read_file("settled/final-report.txt") }
+
+fn note(reviewer: Str) -> Text {
+  scenarios.read_file("settled/note-for-{reviewer}.txt") else ""
+}
+
+test "s saves the report and the notes" with scenarios {
+  with_documents(() => {
+    app = start()
+    press(app, "ajaps", "with 1 proposal still open")
+    expect report() == "Title\r\n\r\nSo the big fox ran."
+    expect note("ann").contains("I used 1.") and note("bob").contains("I used 2.")
+    app.type_text("q")
+    expect app.wait_for_exit(1s) == 0 and scenarios.read_file("report.txt") == original
+  })
+}
+
+test "rejecting everything saves the original, and quitting offers to save" with scenarios {
+  with_documents(() => {
+    app = start("{command} --out done/today")
+    press(app, "rrrrq", "Save before you quit?")
+    app.type_text("s")
+    expect app.wait_for_exit(1s) == 0 and screen(app).contains("Saved done/today/final-report.txt")
+    expect scenarios.read_file("done/today/final-report.txt") == original
+  })
+}
+
+test "a save that fails doesn't quit, and can be tried again" with scenarios {
+  with_documents(() => {
+    app = start()
+    press(app, "aq", "Save before you quit?")
+    scenarios.set_disk_fault(:full)
+    press(app, "s", "Not saved")
+    scenarios.set_disk_fault(:ok)
+    press(app, "s", "Saved")
+    expect report() == "Title\r\n\r\nSo the big dog ran."
+  })
+}
+
+test "it won't save among its inputs" with scenarios {
+  with_documents(() => {
+    expect run_command("{command} --out .")
+      == refusal("the folder to save in holds report.txt. Choose another with --out.")
+  })
+}

@@ -9,7 +9,20 @@ import ./rows
 import ./wording
 
 // `scroll` is how many rows the paragraph has been moved from where it shows the change.
-pub data App { title: Text, desk: Desk, scroll: Int = 0, message: Message? = none }
+// `saved_choices` are those of the last save, or else those that this run began with.
+pub data App {
+  title: Text,
+  desk: Desk,
+  saved_choices: List<Choice>,
+  scroll: Int = 0,
+  message: Message? = none,
+  dialog: Dialog? = none,
+}
+
+pub type Dialog = help | quitting
+
+// What a key asks the caller to do, since the view doesn't touch files.
+pub type Request = save | save_and_quit
 
 // It stays until the next key.
 pub type Message = notice(Text) | problem(Text)
@@ -17,8 +30,12 @@ pub type Message = notice(Text) | problem(Text)
 const muted = Style { dim: true }
 const max_queue_rows = 12
 
+pub fn App.new(title: Str, take desk: Desk) -> App {
+  App { title, saved_choices: desk.review.choices, desk }
+}
+
 // This runs again after every key, so it changes the state only inside a handler.
-pub fn show(edit app: App) {
+pub fn show(edit app: App) -> Request? {
   ui.intercept_keys(_ => {
     app.message = none
     false
@@ -41,9 +58,67 @@ pub fn show(edit app: App) {
     movement_keys(edit app)
   }
 
-  if ui.is_pressed(:char('q'), help: "quit") { ui.quit() }
+  var request: Request? = none
+  if ui.is_pressed(:char('s'), help: "save") { request = :save }
+  if ui.is_pressed(:char('q'), help: "quit") {
+    if app.desk.review.choices == app.saved_choices { ui.quit() } else { app.dialog = :quitting }
+  }
+
+  if ui.is_pressed(:char('?'), help: "help") { app.dialog = :help }
   message_line(app)
   ui.key_help()
+  match app.dialog {
+    some(:help) => help_dialog(edit app)
+    some(:quitting) => if quit_dialog(edit app) { request = :save_and_quit }
+    none => {}
+  }
+
+  request
+}
+
+const help_lines = [
+  "a          accept this proposal",
+  "A          accept it, and reject those that it clashes with",
+  "r          reject it",
+  "p          postpone it until the rest are decided",
+  "u          undo the last choice",
+  "↑ ↓  k j   move through the queue",
+  "Home End   go to either end of it",
+  "n          go to the next open proposal",
+  "PgUp PgDn  scroll a long paragraph",
+  "s          save the report, and a note for each colleague",
+  "q          quit",
+  "",
+  "[-old-][+new+] is the proposal. Underlined words come from",
+  "others that you've accepted.",
+  "",
+]
+
+fn help_dialog(edit app: App) {
+  ui.dialog("help", "Keys", width: :fixed(66), () => {
+    for line in help_lines { ui.label(line) }
+    if ui.is_pressed(:escape, help: "close")
+        or ui.is_pressed(:char('?'))
+        or ui.is_pressed(:char('q')) {
+      app.dialog = none
+    }
+
+    ui.key_help()
+  })
+}
+
+// Returns true if she wants to save first.
+fn quit_dialog(edit app: App) -> Bool {
+  var wants_save = false
+  ui.dialog("quit", "Save before you quit?", width: :fixed(60), gap: 1, () => {
+    ui.text("Your latest choices aren't in a saved report yet.")
+    if ui.is_pressed(:char('s'), help: "save and quit") { (wants_save, app.dialog) = (true, none) }
+    if ui.is_pressed(:char('q'), help: "just quit") { ui.quit() }
+    if ui.is_pressed(:escape, help: "go back") { app.dialog = none }
+    ui.key_help()
+  })
+
+  wants_save
 }
 
 fn heading(app: App) {
@@ -137,7 +212,7 @@ fn movement_keys(edit app: App) {
   if ui.is_pressed(:down) or ui.is_pressed(:char('j')) { app.desk.select(selected + 1) }
   if ui.is_pressed(:home) { app.desk.select(0) }
   if ui.is_pressed(:end) { app.desk.select(app.desk.review.size() - 1) }
-  if ui.is_pressed(:char('n'), help: "next open") { app.desk.select_next_open() }
+  if ui.is_pressed(:char('n'), help: "next") { app.desk.select_next_open() }
   if app.desk.selected != selected { app.scroll = 0 }
 }
 
@@ -150,7 +225,7 @@ fn message_line(app: App) {
 }
 
 fn hint(desk: Desk) -> Str {
-  if desk.open_count() == 0 { return "Everything is settled." }
+  if desk.open_count() == 0 { return "Everything is settled. Press s to save." }
   if desk.count(:undecided) == 0 { return "Only postponed proposals are left." }
   "↑ and ↓ move through the queue."
 }

@@ -2,7 +2,7 @@
 
 fn app_of(original: Str, copies: [(Str, Str)]) -> App {
   edited = copies.map(((reviewer, text)) => queue.EditedCopy { reviewer, text })
-  App { title: "report.txt", desk: Desk.new(queue.gather(original, edited)) }
+  App.new("report.txt", Desk.new(queue.gather(original, edited)))
 }
 
 fn sample() -> App {
@@ -15,9 +15,9 @@ fn sample() -> App {
 // Returns the text on the screen after these keys are typed.
 fn screen_after(edit app: App, keys: Str, size: (Int, Int) = (80, 24)) -> Text {
   var session = ui.Session.new(size)
-  _ = session.render((edit provider) => with ui.View = edit provider { show(edit app) })
+  _ = session.render((edit provider) => with ui.View = edit provider { _ = show(edit app) })
   session.send_keys(keys)
-  session.render((edit provider) => with ui.View = edit provider { show(edit app) }).text()
+  session.render((edit provider) => with ui.View = edit provider { _ = show(edit app) }).text()
 }
 
 test "a shared proposal has all its names, and alternatives are listed together" {
@@ -65,8 +65,17 @@ test "a long queue keeps the selected proposal in view" {
 }
 
 test "any keys work on a screen of any size" (keys: List<u8>, columns: u8, lines: u8) {
-  known = ["a", "r", "p", "A", "u", "n", "j", "k", "\x1b[5~", "\x1b[6~", "\x1b[H", "\x1b[F"]
+  known = [
+    "a", "r", "p", "A", "u", "n", "j", "k", "?", "q", "\x1b[5~", "\x1b[6~", "\x1b[H", "\x1b[F",
+  ]
   typed = keys.first_items(30).map(key => known[key % known.size]).join("")
   var app = sample()
   _ = screen_after(edit app, typed, (columns % 100, lines % 40))
+}
+
+test "no choice is made while the help is open" {
+  var app = sample()
+  expect screen_after(edit app, "?a").contains("undo the last choice")
+  expect not screen_after(edit app, "\x1b").contains("undo the last choice")
+  expect app.desk.count(:undecided) == 4
 }
