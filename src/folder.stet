@@ -1,7 +1,10 @@
-// The folder that the finished report and the notes go into. No other module writes files.
+// The folder that holds the choices, the finished report and the notes. No other module writes
+// files.
 import io
+import json
 import ./documents { Problem }
 import ./notes
+import ./record { Record }
 import ./review { Review }
 
 // `title` is the original's file name.
@@ -22,12 +25,56 @@ pub fn Folder.new(path: Path, inputs: [Path], title: Str, reviewers: [Text]) -> 
   Folder { path, title, reviewers }
 }
 
+// Two runs in one folder would overwrite each other's choices, so hold this while it's in use.
+pub fn Folder.lock(self) -> io.Lock {
+  io.make_folders(@path)
+  io.lock("{@path}/", wait: 0s) catch io.Error { reason: :busy, .. } {
+    fail Problem { message: "another run of settle is using {@path.display()}" }
+  }
+}
+
+fn Folder.record_path(self) -> Path { "{@path}/choices.json" }
+
+// A record that can't be used is refused, since starting afresh would erase it.
+fn Folder.read_record(self, state: Review) -> Record {
+  original = record.fingerprint(state.original.value)
+  bytes = io.read(@record_path()) catch io.Error { reason: :missing, .. } {
+    return Record { original }
+  }
+
+  name = @record_path().display()
+  saved = json.decode_saved<Record>(bytes) catch e {
+    fail Problem { message: "{name} is damaged: {e}" }
+  }
+
+  if saved.original != original {
+    fail Problem {
+      message: "{name} is for a different original. Choose another folder with --out.",
+    }
+  }
+
+  saved
+}
+
+fn Folder.write_record(self, saved: Record) {
+  io.make_folders(@path)
+  io.save(@record_path(), json.encode(saved))
+}
+
+pub fn Folder.restore_choices(self, edit state: Review) { @read_record(state).restore(edit state) }
+
+pub fn Folder.keep_choices(self, state: Review) {
+  var saved = @read_record(state)
+  saved.update(state)
+  @write_record(saved)
+}
+
 pub fn Folder.report_path(self) -> Path { "{@path}/final-{@title}" }
 
 // The old notes go first and the new ones come last. So wherever this is stopped, each note that's
 // there is true of the report that's there.
 pub fn Folder.save_results(self, state: Review) {
-  io.make_folders(@path)
+  @keep_choices(state)
   for name in io.list_names(@path) {
     if name.starts_with(note_prefix) { io.remove("{@path}/{name}") }
   }

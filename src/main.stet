@@ -12,6 +12,7 @@ import ./desk { Desk }
 import ./documents { Problem }
 import ./folder { Folder }
 import ./queue
+import ./review { Choice }
 import ./view { App }
 import ./wording
 
@@ -33,10 +34,18 @@ const screen_options = ui.Options { uses_mouse: false, uses_alt: false }
 // How long the program has to finish after a signal such as SIGTERM.
 const time_to_stop = 5s
 
+// `tried_choices` are those last sent to the folder, and `are_kept` says whether they got there.
+type State { app: App, tried_choices: List<Choice>, are_kept: Bool = true }
+
+// Does the work, and puts any failure into words.
+fn explained<T: Owned>(work: fn() -> T fails Problem | io.Error) -> T {
+  work() catch io.Error(error) { fail Problem { message: "{error.unquoted()}" } }
+}
+
 // Returns false if it couldn't. Either way, the screen says what happened.
 fn save(edit app: App, out: Folder) -> Bool {
-  out.save_results(app.desk.review) catch e {
-    app.message = :problem("Not saved: {e.unquoted()}")
+  explained(() => out.save_results(app.desk.review)) catch e {
+    app.message = :problem("Not saved: {e.message}")
     return false
   }
 
@@ -52,18 +61,30 @@ fn save(edit app: App, out: Folder) -> Bool {
   true
 }
 
-fn show(edit app: App, out: Folder) {
-  match view.show(edit app) {
-    some(:save) => _ = save(edit app, out)
-    some(:save_and_quit) => if save(edit app, out) { ui.quit() }
-    none => {}
+// Each choice goes to disk as it's made. After a failure, the next choice tries again.
+fn keep_new_choices(edit state: State, out: Folder) {
+  if state.app.desk.review.choices == state.tried_choices { return }
+  (state.tried_choices, state.are_kept) = (state.app.desk.review.choices, false)
+  explained(() => out.keep_choices(state.app.desk.review)) catch e {
+    state.app.message = :problem("Your choices aren't being kept: {e.message}")
+    return
+  }
+
+  state.are_kept = true
+}
+
+fn show(edit state: State, out: Folder) {
+  match view.show(edit state.app) {
+    some(:save) => _ = save(edit state.app, out)
+    some(:save_and_quit) => if save(edit state.app, out) { ui.quit() }
+    none => keep_new_choices(edit state, out)
   }
 }
 
 // Takes over the terminal, runs the view until it ends, and then puts the terminal back.
-fn run_on_screen(edit app: App, out: Folder) -> ui.Ending {
+fn run_on_screen(edit state: State, out: Folder) -> ui.Ending {
   (ending, received) = terminal.full_screen(time_to_stop, screen => with ScreenIo = screen.io() {
-    ui.run(edit app, screen_options, (edit draft, edit provider) => with ui.View = edit provider {
+    ui.run(edit state, screen_options, (edit draft, edit provider) => with ui.View = edit provider {
       show(edit draft, out)
     })
   })
@@ -82,25 +103,31 @@ fn run(options: Options) -> ui.Ending {
   out_path: Path = if options.out is some(file) { file.path() } else { "settled" }
   out = Folder.new(out_path, [original_path] + copy_paths, title, copies.map(it => it.reviewer))
 
-  var app = App.new(title, Desk.new(queue.gather(original, copies)))
-  ending = run_on_screen(edit app, out) catch e {
+  _lock = out.lock()
+  var gathered = queue.gather(original, copies)
+  out.restore_choices(edit gathered)
+
+  app = App.new(title, Desk.new(gathered))
+  var state = State { tried_choices: app.saved_choices, app }
+  ending = run_on_screen(edit state, out) catch e {
     fail Problem { message: "can't use the terminal: {e}" }
   }
 
+  if not state.are_kept or state.app.desk.review.choices != state.tried_choices {
+    explained(() => out.keep_choices(state.app.desk.review)) catch e {
+      fail Problem { message: "your latest choices couldn't be kept: {e.message}" }
+    }
+  }
+
   // What was saved on the way out would otherwise vanish with the screen.
-  if app.message is some(:notice(text)) { Console.print(wording.visible(text, false)) }
+  if state.app.message is some(:notice(text)) { Console.print(wording.visible(text, false)) }
   ending
 }
 
 fn main() -> u8 {
   options = cli.read<Options>("settle") catch e { return cli.report(e) }
-  ending = run(options) catch e {
-    message = match e {
-      Problem(problem) => problem.message
-      io.Error(error) => "{error.unquoted()}"
-    }
-
-    return io.report(1, "settle: {system.unquoted_line(message)}")
+  ending = explained(() => run(options)) catch e {
+    return io.report(1, "settle: {system.unquoted_line(e.message)}")
   }
 
   match ending {

@@ -111,3 +111,50 @@ test "it won't save among its inputs" with scenarios {
       == refusal("the folder to save in holds report.txt. Choose another with --out.")
   })
 }
+
+test "choices outlast a kill, and hold when a late copy comes in" with scenarios {
+  with_documents(() => {
+    first = start()
+    press(first, "ap", "1 postponed")
+    first.signal(each(:kill, :term, :hup))
+    _ = first.wait_for_exit(10s)
+
+    scenarios.write_file("cy.txt", "News\n\nSo teh big dog ran.")
+    second = start("{command} cy.txt")
+    press(second, "", "3 to decide  1 postponed  1 accepted")
+    press(second, "as", "Saved")
+    expect report() == "News\r\n\r\nSo the big dog ran."
+  })
+}
+
+test "a second run can't use the folder while the first does" with scenarios {
+  with_documents(() => {
+    first = start()
+    expect run_command(command) == refusal("another run of settle is using settled")
+    press(first, "as", "Saved")
+  })
+}
+
+test "choices that are damaged, or for another original, are left alone" with scenarios {
+  with_documents(() => {
+    (contents, complaint) = each(("[1,", "is damaged"), (`{"original":"00"}`, "different original"))
+    scenarios.write_file("settled/choices.json", contents)
+    result = run_command(command)
+    expect result.exit_code == 1 and result.stderr.contains(complaint)
+    expect scenarios.read_file("settled/choices.json") == contents
+  })
+}
+
+test "she's told if her choices can't be kept, and it's tried again at the end" with scenarios {
+  with_documents(() => {
+    app = start()
+    scenarios.set_disk_fault(:full)
+    press(app, "a", "Your choices aren't being kept")
+    recovers = each(true, false)
+    if recovers { scenarios.set_disk_fault(:ok) }
+    app.type_text("qq")
+    expect app.wait_for_exit(1s) == if recovers { 0 } else { 1 }
+    expect screen(app).contains("couldn't be kept") != recovers
+    if recovers { press(start(), "", "1 accepted") }
+  })
+}

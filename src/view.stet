@@ -111,7 +111,7 @@ fn help_dialog(edit app: App) {
 fn quit_dialog(edit app: App) -> Bool {
   var wants_save = false
   ui.dialog("quit", "Save before you quit?", width: :fixed(60), gap: 1, () => {
-    ui.text("Your latest choices aren't in a saved report yet.")
+    ui.text("Your latest choices aren't in the saved report yet.")
     if ui.is_pressed(:char('s'), help: "save and quit") { (wants_save, app.dialog) = (true, none) }
     if ui.is_pressed(:char('q'), help: "just quit") { ui.quit() }
     if ui.is_pressed(:escape, help: "go back") { app.dialog = none }
