@@ -69,18 +69,43 @@ pub fn Folder.keep_choices(self, state: Review) {
   @write_record(saved)
 }
 
-pub fn Folder.report_path(self) -> Path { "{@path}/final-{@title}" }
+fn Folder.report_name(self) -> Text { "final-{@title}" }
 
-// The old notes go first and the new ones come last. So wherever this is stopped, each note that's
-// there is true of the report that's there.
-pub fn Folder.save_results(self, state: Review) {
-  @keep_choices(state)
+pub fn Folder.report_path(self) -> Path { "{@path}/{@report_name()}" }
+
+// Saves the report and the notes. A file that the author has edited since it was saved is renamed
+// and not replaced, and its new name is returned.
+pub fn Folder.save_results(self, state: Review) -> List<Text> {
+  report = state.report()
+  texts = @reviewers.map(reviewer => notes.write(state, @title, reviewer))
+  var saved = @read_record(state)
+  saved.update(state)
+  saved.written.push_unique(record.fingerprint(report))
+  for text in texts { saved.written.push_unique(record.fingerprint(text)) }
+  @write_record(saved)
+
+  // The old notes go first and the new ones come last. So wherever this is stopped, each note
+  // that's there is true of the report that's there.
+  var renamed = List<Text>()
   for name in io.list_names(@path) {
-    if name.starts_with(note_prefix) { io.remove("{@path}/{name}") }
+    is_note = name.starts_with(note_prefix)
+    if not is_note and name != @report_name() { continue }
+    if not saved.written.has(record.fingerprint(io.read("{@path}/{name}"))) {
+      renamed.push(@set_aside(name))
+    } else if is_note {
+      io.remove("{@path}/{name}")
+    }
   }
 
-  io.save(@report_path(), state.report())
-  for reviewer in @reviewers {
-    io.save("{@path}/{note_prefix}{reviewer}.txt", notes.write(state, @title, reviewer))
-  }
+  io.save(@report_path(), report)
+  for index, reviewer in @reviewers { io.save("{@path}/{note_prefix}{reviewer}.txt", texts[index]) }
+  renamed
+}
+
+fn Folder.set_aside(self, name: Str) -> Text {
+  var number = 1
+  while io.exists("{@path}/edited-{number}-{name}") { number += 1 }
+  new_name = "edited-{number}-{name}"
+  io.rename_new("{@path}/{name}", "{@path}/{new_name}")
+  new_name
 }

@@ -44,7 +44,7 @@ fn explained<T: Owned>(work: fn() -> T fails Problem | io.Error) -> T {
 
 // Returns false if it couldn't. Either way, the screen says what happened.
 fn save(edit app: App, out: Folder) -> Bool {
-  explained(() => out.save_results(app.desk.review)) catch e {
+  renamed = explained(() => out.save_results(app.desk.review)) catch e {
     app.message = :problem("Not saved: {e.message}")
     return false
   }
@@ -57,7 +57,12 @@ fn save(edit app: App, out: Folder) -> Bool {
     ""
   }
 
-  app.message = :notice("Saved {out.report_path().display()} and the notes{caveat}.")
+  var text = "Saved {out.report_path().display()} and the notes{caveat}."
+  if not renamed.is_empty() {
+    text.add(" Your own edits are in {wording.listed(renamed)}.")
+  }
+
+  app.message = :notice(text)
   true
 }
 

@@ -158,3 +158,41 @@ test "she's told if her choices can't be kept, and it's tried again at the end" 
     if recovers { press(start(), "", "1 accepted") }
   })
 }
+
+test "saving again replaces its own files, but not one that she has edited" with scenarios {
+  with_documents(() => {
+    app = start()
+    press(app, "s", "4 proposals still open")
+    press(app, "as", "3 proposals still open")
+    expect not screen(app).contains("Your own edits")
+
+    for round in 1..=2 {
+      scenarios.write_file("settled/final-report.txt", "Polished {round}")
+      press(app, "s", "edited-{round}-final-report.txt")
+    }
+
+    scenarios.write_file("settled/note-for-ann.txt", "Hi Ann!")
+    press(app, "s", "edited-1-note-for-ann.txt")
+    expect scenarios.read_file("settled/edited-1-final-report.txt") == "Polished 1"
+    expect scenarios.read_file("settled/edited-2-final-report.txt") == "Polished 2"
+    expect scenarios.read_file("settled/edited-1-note-for-ann.txt") == "Hi Ann!"
+    expect report() == "Title\r\n\r\nSo the big dog ran." and note("ann").contains("I used 1.")
+  })
+}
+
+test "wherever the disk fails in a save, no note is at odds with the report" with scenarios {
+  with_documents(() => {
+    app = start()
+    press(app, "s", "Saved")
+    press(app, "a", "1 accepted")
+    scenarios.set_disk_fault(:error_after(each(0..20)), optional: true, checks_next_run: false)
+    press(app, "s", "aved")  // It says "Saved" or "Not saved".
+
+    is_new = report() == "Title\r\n\r\nSo the big dog ran."
+    expect is_new or report() == original
+    for text in [note("ann"), note("bob")] {
+      expect text.is_empty() or text.contains("I used 1.") == is_new
+      expect screen(app).contains("Not saved") or text.contains("I used 1.")
+    }
+  })
+}

@@ -8,8 +8,9 @@ import ./review { Choice, Review }
 
 pub data Entry { change: Change, choice: Choice }
 
-// `original` is the fingerprint of the text that the changes apply to.
-pub data Record { original: Text, entries: List<Entry> = [] }
+// `original` is the fingerprint of the text that the changes apply to, and `written` has that of
+// each report and note that has been saved.
+pub data Record { original: Text, entries: List<Entry> = [], written: List<Text> = [] }
 
 pub Record is Json { is_saved = true }
 
