@@ -67,6 +67,21 @@ test "an edit among repeated words is the same change whatever else was edited" 
   expect found.has(Change { start: 15, end: 19, text: "" })
 }
 
+test "replacing one of two equal words is one change" {
+  (start, end) = (each("We", "I"), each("go", "run"))
+  expect marked("We saw that that dog would go", "{start} saw how that dog would {end}")
+    .contains("saw [that|how] that dog")
+}
+
+test "a sentence's last word and the sentence after it are separate changes" {
+  (start, end) = (each("We", "I"), each("go", "run"))
+  original = "We had a wrod. It was short. Then we had to go"
+  expect marked(original, "{start} had a word. Then we had to {end}")
+    .contains("[wrod|word].[ It was short.|] Then")
+  expect marked(original, "{start} had a word. Just one. It was short. Then we had to {end}")
+    .contains("[wrod|word]. [|Just one. ]It")
+}
+
 test "a rewrite isn't split at a word that it shares by chance" {
   expect marked(
     "So sales fell badly in our northern region.",

@@ -61,7 +61,12 @@ fn Folder.write_record(self, saved: Record) {
   io.save(@record_path(), json.encode(saved))
 }
 
-pub fn Folder.restore_choices(self, edit state: Review) { @read_record(state).restore(edit state) }
+// Returns true if some of the choices were made after the report was last saved.
+pub fn Folder.restore_choices(self, edit state: Review) -> Bool {
+  saved = @read_record(state)
+  saved.restore(edit state)
+  saved.needs_saving
+}
 
 pub fn Folder.keep_choices(self, state: Review) {
   var saved = @read_record(state)
@@ -99,6 +104,7 @@ pub fn Folder.save_results(self, state: Review) -> List<Text> {
 
   io.save(@report_path(), report)
   for index, reviewer in @reviewers { io.save("{@path}/{note_prefix}{reviewer}.txt", texts[index]) }
+  @write_record(Record { ..saved, needs_saving: false })
   renamed
 }
 

@@ -20,7 +20,7 @@ const min_rewrite_words = 3
 // Returns the hunks in order, with at least one unchanged word between any two.
 pub fn find(original: [Word], edited: [Word]) -> List<Hunk> {
   texts = Texts { original, edited }
-  var hunks = texts.join_scattered(shortest(original, edited))
+  var hunks = texts.split_at_stops(texts.join_scattered(shortest(original, edited)))
   texts.move_to_boundaries(edit hunks)
   texts.join_rewrites(hunks)
 }
@@ -73,8 +73,8 @@ fn Texts.room(self, hunk: Hunk, direction: Direction, limit: Int) -> Int {
 
 type Direction = back | forward
 
-// The words after a long deletion may have been matched with the same words inside it, which leaves
-// it in pieces. This joins the deletions that can move until they meet, and insertions likewise.
+// Matching a word with the wrong one of its twins leaves an edit in pieces. This joins the hunks
+// that can move until they meet, unless they're different kinds of edit to different sentences.
 fn Texts.join_scattered(self, hunks: [Hunk]) -> List<Hunk> {
   var joined = List<Hunk>()
   for next in hunks {
@@ -93,12 +93,43 @@ fn Texts.join_scattered(self, hunks: [Hunk]) -> List<Hunk> {
 fn Texts.meeting(self, first: Hunk, second: Hunk) -> Hunk? {
   are_insertions = first.is_insertion() and second.is_insertion()
   are_deletions = first.is_deletion() and second.is_deletion()
-  if not are_insertions and not are_deletions { return none }
+  if not are_insertions and not are_deletions and @has_stop_between(first, second) { return none }
   between = second.start - first.end
   back = @room(second, :back, between)
   forward = @room(first, :forward, between - back)
   if back + forward < between { return none }
   first.moved(forward).through(second.moved(-back))
+}
+
+// If a sentence's last word is changed and the next sentence is cut or added, the diff may match
+// the wrong full stop, and make one hunk of the two edits. This parts them again.
+fn Texts.split_at_stops(self, hunks: [Hunk]) -> List<Hunk> {
+  var parted = List<Hunk>()
+  for index, hunk in hunks {
+    has_room = if hunks.get(index + 1) is some(next) { next.start > hunk.end + 1 } else { true }
+    if has_room and @up_to_stop(hunk) is some(first) {
+      parted.push(first)
+      parted.push(Hunk { ..hunk, start: first.end, new_start: first.new_end }.moved(1))
+    } else {
+      parted.push(hunk)
+    }
+  }
+
+  parted
+}
+
+// If the stop that follows a replacement is also inside just one of its sides, returns the part
+// before that.
+fn Texts.up_to_stop(self, hunk: Hunk) -> Hunk? {
+  stop = try @original.get(hunk.end)
+  if not is_stop(stop) or hunk.is_insertion() or hunk.is_deletion() { return none }
+  in_old = @original[hunk.start..hunk.end].find_where(word => word.text == stop.text)
+  in_new = @edited[hunk.new_start..hunk.new_end].find_where(word => word.text == stop.text)
+  match (in_old, in_new) {
+    (some(size), none) => Hunk { ..hunk, end: hunk.start + size }
+    (none, some(size)) => Hunk { ..hunk, new_end: hunk.new_start + size }
+    else => none
+  }
 }
 
 // Moves each hunk to where it's most like a whole paragraph or sentence, or the last such place.
@@ -143,8 +174,13 @@ fn Texts.join_rewrites(self, hunks: [Hunk]) -> List<Hunk> {
 }
 
 fn Texts.are_one_rewrite(self, first: Hunk, second: Hunk) -> Bool {
-  between = @original[first.end..second.start]
-  between.size <= max_chance_words
+  second.start - first.end <= max_chance_words
     and min(first.size(), second.size()) >= min_rewrite_words
-    and not between.any(word => word.is_paragraph_break() or word.ends_sentence())
+    and not @has_stop_between(first, second)
 }
+
+fn Texts.has_stop_between(self, first: Hunk, second: Hunk) -> Bool {
+  @original[first.end..second.start].any(word => is_stop(word))
+}
+
+fn is_stop(word: Word) -> Bool { word.ends_sentence() or word.is_paragraph_break() }

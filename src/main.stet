@@ -110,10 +110,10 @@ fn run(options: Options) -> ui.Ending {
 
   _lock = out.lock()
   var gathered = queue.gather(original, copies)
-  out.restore_choices(edit gathered)
+  needs_saving = out.restore_choices(edit gathered)
 
-  app = App.new(title, Desk.new(gathered))
-  var state = State { tried_choices: app.saved_choices, app }
+  app = App.new(title, Desk.new(gathered), needs_saving)
+  var state = State { tried_choices: app.desk.review.choices, app }
   ending = run_on_screen(edit state, out) catch e {
     fail Problem { message: "can't use the terminal: {e}" }
   }

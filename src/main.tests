@@ -196,3 +196,14 @@ test "wherever the disk fails in a save, no note is at odds with the report" wit
     }
   })
 }
+
+test "a later run still offers to save the choices that an earlier one didn't" with scenarios {
+  with_documents(() => {
+    for keys in ["aqq", "qs", "q"] {
+      expect (report() is none) == (keys != "q")
+      app = start()
+      app.type_text(keys)
+      expect app.wait_for_exit(1s) == 0
+    }
+  })
+}

@@ -43,7 +43,9 @@ pub fn write(state: Review, title: Str, reviewer: Text) -> Text {
   if total == 0 { return note + "Your copy had no changes.\n" }
 
   used = told.count(outcome => outcome == :used)
-  note.add("You made {total.with_noun("suggestion", "suggestions")}, and I used {used}.\n")
+  note.add(
+    "You made {total.with_noun("suggestion", "suggestions")}, and I used {used.with_commas()}.\n"
+  )
   note.add("The line numbers are those of the text that I sent you.\n")
   for outcome in Outcome.all {
     if told.has(outcome) { note.add("\n{outcome.heading}:\n") }

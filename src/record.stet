@@ -8,9 +8,12 @@ import ./review { Choice, Review }
 
 pub data Entry { change: Change, choice: Choice }
 
-// `original` is the fingerprint of the text that the changes apply to, and `written` has that of
-// each report and note that has been saved.
-pub data Record { original: Text, entries: List<Entry> = [], written: List<Text> = [] }
+pub data Record {
+  original: Text,  // The fingerprint of the text that the changes apply to.
+  entries: List<Entry> = [],
+  written: List<Text> = [],    // The fingerprint of each report and note that has been saved.
+  needs_saving: Bool = false,  // Whether a choice has been made since the last complete save.
+}
 
 pub Record is Json { is_saved = true }
 
@@ -26,6 +29,7 @@ pub fn Record.update(edit self, state: Review) {
   }
 
   @entries = entries + @entries.filter(entry => not current.has(entry.change))
+  @needs_saving = true
 }
 
 // Makes the recorded choices again. Two accepted ones can clash if their copies were never loaded

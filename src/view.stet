@@ -9,11 +9,12 @@ import ./rows
 import ./wording
 
 // `scroll` is how many rows the paragraph has been moved from where it shows the change.
-// `saved_choices` are those of the last save, or else those that this run began with.
+// `saved_choices` are those of the last save, or else those that this run began with. It's none
+// if an earlier run left choices that were never saved in a report.
 pub data App {
   title: Text,
   desk: Desk,
-  saved_choices: List<Choice>,
+  saved_choices: List<Choice>?,
   scroll: Int = 0,
   message: Message? = none,
   dialog: Dialog? = none,
@@ -30,9 +31,11 @@ pub type Message = notice(Text) | problem(Text)
 const muted = Style { dim: true }
 const max_queue_rows = 12
 
-pub fn App.new(title: Str, take desk: Desk) -> App {
-  App { title, saved_choices: desk.review.choices, desk }
+pub fn App.new(title: Str, take desk: Desk, needs_saving: Bool = false) -> App {
+  App { title, saved_choices: if needs_saving { none } else { desk.review.choices }, desk }
 }
+
+fn App.needs_saving(self) -> Bool { @saved_choices != @desk.review.choices }
 
 // This runs again after every key, so it changes the state only inside a handler.
 pub fn show(edit app: App) -> Request? {
@@ -61,7 +64,7 @@ pub fn show(edit app: App) -> Request? {
   var request: Request? = none
   if ui.is_pressed(:char('s'), help: "save") { request = :save }
   if ui.is_pressed(:char('q'), help: "quit") {
-    if app.desk.review.choices == app.saved_choices { ui.quit() } else { app.dialog = :quitting }
+    if app.needs_saving() { app.dialog = :quitting } else { ui.quit() }
   }
 
   if ui.is_pressed(:char('?'), help: "help") { app.dialog = :help }
@@ -194,7 +197,11 @@ fn choice_keys(edit app: App) {
   }
 
   if ui.is_pressed(:char('u'), help: "undo") {
-    if app.desk.undo() { app.scroll = 0 } else { app.message = :notice("There's nothing to undo.") }
+    if app.desk.undo() {
+      app.scroll = 0
+    } else {
+      app.message = :problem("There's nothing to undo.")
+    }
   }
 }
 

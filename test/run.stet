@@ -1,6 +1,4 @@
 // Types into the built program, PROGRAM, on a terminal of its own, and checks what it draws.
-//
-// Keep this to starting, a key or two and quitting. Test whole screens with a ui.Session.
 import exec
 import io
 import net
@@ -36,8 +34,13 @@ fn main() {
   terminal.add("a".bytes)
   wait_for(terminal, edit screen, "1 accepted")
   terminal.add("q".bytes)
+  wait_for(terminal, edit screen, "Save before you quit?")
+  terminal.add("s".bytes)
 
   // Read to the end, since it can't end while the terminal's buffer is full.
   while tasks.limit_waits(10s, () => terminal.next()) is not none {}
   if not exec.wait_for_end(child) is :exited(0) { panic("it didn't end cleanly") }
+  if io.read_text("settled/final-report.txt") != "So the dog ran.\n" {
+    panic("the report is wrong")
+  }
 }

@@ -1,0 +1,85 @@
+#!/usr/bin/env python3
+# Settles a book of 200,000 words with five edited copies, in the built program on a terminal.
+import fcntl, os, pty, random, select, struct, termios, time
+
+WORDS = int(os.environ.get("WORDS", 200_000))
+NAMES = ["ann", "bob", "chen", "dalia", "eve"]
+rng = random.Random(1)
+
+
+def write(path, words, ends):
+    with open(path, "w") as file:
+        file.write("".join(word + end for word, end in zip(words, ends)))
+
+
+def read(path):
+    with open(path) as file:
+        return file.read()
+
+
+class Run:
+    def __init__(self, *arguments):
+        self.pid, self.terminal = pty.fork()
+        if self.pid == 0:
+            fcntl.ioctl(0, termios.TIOCSWINSZ, struct.pack("HHHH", 24, 100, 0, 0))
+            os.execv(os.environ["PROGRAM"], ["settle", *arguments])
+
+    def press(self, keys, expected):
+        started, output = time.time(), b""
+        os.write(self.terminal, keys.encode())
+        while expected.encode() not in output:
+            assert select.select([self.terminal], [], [], 60)[0], (expected, output[-2000:])
+            output += os.read(self.terminal, 1 << 16)
+        print(f"{time.time() - started:.2f}s until {expected!r}")
+
+    def quit(self):
+        os.write(self.terminal, b"q")
+        try:
+            while os.read(self.terminal, 1 << 16):
+                pass
+        except OSError:  # Linux reports the end of a terminal's output as an error.
+            pass
+        assert os.waitpid(self.pid, 0)[1] == 0
+
+
+# A few words are common and most are rare, as in prose.
+vocabulary = [f"w{rank}" for rank in range(1, 20_000)]
+words = rng.choices(vocabulary, [1 / rank for rank in range(1, 20_000)], k=WORDS)
+ends = rng.choices([" ", ", ", ". ", ".\n\n"], [85, 7, 7, 1], k=WORDS)
+write("book.txt", words, ends)
+
+# Every 50th word gets one of two corrections from each of two colleagues.
+edits = {name: {} for name in NAMES}
+for place in range(10, WORDS, 50):
+    for name in rng.sample(NAMES, 2):
+        edits[name][place] = rng.choice(["red", "blue"])
+for name in NAMES:
+    write(f"{name}.txt", [edits[name].get(place, word) for place, word in enumerate(words)], ends)
+proposals = sorted({edit for name in NAMES for edit in edits[name].items()})
+copies = [f"{name}.txt" for name in NAMES]
+
+run = Run("book.txt", *copies)
+run.press("", f"Proposal 1 of {len(proposals)},")
+run.press("s", "Saved")
+assert read("settled/final-book.txt") == read("book.txt")
+
+# Each key accepts the first alternative at the next place.
+run.press("a" * 100 + "?", "undo the last choice")
+run.press("?s", "Saved")
+run.quit()
+chosen = {place: word for place, word in reversed(proposals) if place < 100 * 50}
+write("expected.txt", [chosen.get(place, word) for place, word in enumerate(words)], ends)
+assert read("settled/final-book.txt") == read("expected.txt")
+for name in NAMES:
+    used = sum(chosen.get(place) == word for place, word in edits[name].items())
+    assert f"made {len(edits[name]):,} suggestions, and I used {used:,}." in read(
+        f"settled/note-for-{name}.txt"
+    )
+
+# An empty copy deletes the whole book, and so clashes with every other proposal.
+write("nobody.txt", [], [])
+run = Run("book.txt", *copies, "nobody.txt", "--out", "emptied")
+run.press("", f"{len(proposals) + 1} alternatives")
+run.press("as", "Saved")
+run.quit()
+assert read("emptied/final-book.txt").strip() == ""
