@@ -40,6 +40,7 @@ pub fn Review.new(take original: Text, take proposals: List<Proposal>) -> Review
   claim result.original.value == original and result.proposals.value == proposals
   claim every choice in result.choices { choice is :undecided }
 
+  // This loop is only for the proof, which goes from the order of neighbors to that of every pair.
   for done in 0..proposals.size {
     invariant fit_in_order(proposals[..done], original.size)
   }
@@ -98,16 +99,9 @@ pub fn Review.report(self) -> List<u8> {
   original = @original.value.bytes
   var report = List<u8>(), copied: Size = 0
   for index, choice in @choices {
-    invariant copied <= original.size
     invariant every end in copied..=original.size {
       @revised(index, end) == report + original[copied..end]
     }
-
-    invariant every later in index..@choices.size {
-      if @choices[later] is :accepted { copied <= @proposals.value[later].change.start }
-    }
-
-    invariant if not @choices[..index].has(:accepted) { copied == 0 and report.is_empty() }
 
     if choice is :accepted {
       change = @change(index)
@@ -131,12 +125,7 @@ pub fn Review.choose_all(edit self, steps: [Step]) -> Bool {
     every i in 0..@choices.size { is_outcome(steps, i, (old @choices)[i], @choices[i]) }
   }
 
-  for done, step in steps {
-    invariant @original == old @original and @proposals == old @proposals
-    invariant every i in 0..@choices.size {
-      is_outcome(steps[..done], i, (old @choices)[i], @choices[i])
-    }
-
+  for step in steps {
     if not @choose(step.index, step.choice) { return false }
   }
 
