@@ -207,3 +207,34 @@ test "a later run still offers to save the choices that an earlier one didn't" w
     }
   })
 }
+
+// Both add "the", and ann also corrects the word after it.
+fn with_shared_addition(scene: fn()) {
+  files: List<(Str, [u8])> = [
+    ("report.txt", "We saw libary today.\n"),
+    ("ann.txt", "We saw the library today.\n"),
+    ("bob.txt", "We saw the libary today.\n"),
+  ]
+
+  scenarios.run(main, autostart: false, files: files, scene)
+}
+
+test "two versions of one addition are rivals on the screen and in the notes" with scenarios {
+  with_shared_addition(() => {
+    app = start()
+    for text in ["2 alternatives", "┌    add “the”", "└ or libary → the library"] {
+      press(app, "", text)
+    }
+
+    press(app, "as", "Saved")
+    expect screen(app).contains("1 ruled out") and report() == "We saw the libary today.\n"
+    expect note("ann").contains("Not used, since I took another suggestion")
+
+    press(app, "ja", "Press A to accept this instead")
+    expect screen(app).contains("We saw [-libary-][+the library+] today.")
+    press(app, "As", "Saved")
+    expect report() == "We saw the library today.\n"
+    expect note("ann").contains("Used:\n- Line 1: change “libary” to “the library”")
+    expect note("bob").contains("Not used:\n- Line 1: add “the”")
+  })
+}

@@ -100,3 +100,56 @@ test "a proposal is ruled out just when it can't be accepted" (places: List<Plac
     }
   }
 }
+
+// Returns the report that accepting two colleagues' proposals gives, or none if they're
+// alternatives. It checks that the queue shows them so, and that the order makes no difference.
+fn both_accepted(original: Str, ann: Str, bob: Str) -> Text? {
+  var state = review_of("{original}\n", ["{ann}\n", "{bob}\n"])
+  (first, second) = each((0, 1), (1, 0))
+  expect state.size() == 2 and state.choose(first, :accepted)
+  is_ruled_out = statuses(state)[second] is :ruled_out
+  expect state.choose(second, :accepted) != is_ruled_out
+  expect groups(state).size == if is_ruled_out { 1 } else { 2 }
+  if is_ruled_out { none } else { state.report().utf8_lossy().trim_suffix("\n") }
+}
+
+test "one addition is two alternatives, if a colleague also edits beside it" {
+  (original, ann, bob) = each(
+    ("We saw libary today.", "We saw the library today.", "We saw the libary today."),
+    ("It was a sucess", "It was a success.", "It was a sucess."),
+    ("However teh plan failed.", "However, the plan failed.", "However, teh plan failed."),
+    ("We ate then left.", "We ate, and then left.", "We ate and then left."),
+    ("We met libary.", "We met in the library.", "We met in the libary."),
+    ("We saw teh libary.", "We saw the main libary.", "We saw teh main library."),
+    (
+      "We visited\nlibrary today.",
+      "We visited the\nlibrary today.",
+      "We visited\nthe library today.",
+    ),
+  )
+
+  expect both_accepted(original, ann, bob) is none
+}
+
+test "proposals that meet without a repeat, or that don't meet, can both be accepted" {
+  (original, ann, bob, both) = each(
+    ("We ate then left.", "We ate, then left.", "We ate and then left.", "We ate, and then left."),
+    (
+      "We saw thery today.",
+      "We saw theory today.",
+      "We saw the thery today.",
+      "We saw the theory today.",
+    ),
+    ("See libary.", "See The library.", "See the libary.", "See the The library."),
+    ("See libary.", "See the library.", "See a libary.", "See a the library."),
+    ("Teh big dgo", "dog big dgo", "Teh big dog", "dog big dog"),
+    (
+      "Reslts\n\nReslts are good.",
+      "Results\n\nReslts are good.",
+      "Reslts\n\nResults are good.",
+      "Results\n\nResults are good.",
+    ),
+  )
+
+  expect both_accepted(original, ann, bob) == both
+}
