@@ -1,3 +1,5 @@
+import random
+
 fn review_of(original: Str, texts: [Text]) -> Review {
   gather(original, List.filled_by(texts.size, i => EditedCopy { reviewer: "r{i}", text: texts[i] }))
 }
@@ -152,4 +154,60 @@ test "proposals that meet without a repeat, or that don't meet, can both be acce
   )
 
   expect both_accepted(original, ann, bob) == both
+}
+
+// Three colleagues make the same addition between two words, each with their own spacing, and each
+// may also edit the word on either side. Nothing in an addition is in the original.
+table Added | text: Str {
+  the       | "the"
+  theory    | "theory"
+  number    | "3.5"
+  han       | "好"
+  comma     | ","
+  cry       | "!"
+}
+
+table Spacing | text: Str {
+  space       | " "
+  spaces      | "  "
+  line        | "\n"
+}
+
+type Addition = List<Added> where 1 <= it.size <= 4
+type Beside = keep | correct | reword | cut
+type Colleague { left: Beside, right: Beside, spacing: [Spacing; 3] }
+
+fn Beside.applied_to(self, word: Str, colleague: Size) -> Text {
+  match self {
+    :keep => word
+    :correct => "{word}x"
+    :reword => "other{colleague} words{colleague}"
+    :cut => ""
+  }
+}
+
+// Returns the words and marks of the report, once every proposal that can be accepted has been.
+fn accepted_in_any_order(original: Str, copies: [Text], seed: u64) -> List<Text> {
+  var state = review_of(original, copies), rng = random.new(seed)
+  var order = List.filled_by(state.size(), index => index)
+  rng.shuffle(edit order)
+  for index in order { _ = state.choose(index, :accepted) }
+  state.report().utf8_lossy().words().map(word => "{word}")
+}
+
+test "what colleagues all add at one spot is in the report once, whatever is accepted" (
+  addition: Addition,
+  colleagues: [Colleague; 3],
+  spacing: Spacing,
+  seed: u64,
+) {
+  added = addition.map(it => "{it.text}")
+  copies = List.filled_by(3, i => {
+    Colleague { left, right, spacing: [before, inside, after] } = colleagues[i]
+    middle = "{before.text}{added.join(inside.text)}{after.text}"
+    "We all {left.applied_to("saw", i)}{middle}{right.applied_to("it", i)} here today."
+  })
+
+  report = accepted_in_any_order("We all saw{spacing.text}it here today.", copies, seed)
+  expect report.filter(word => added.has(word)) == added
 }
