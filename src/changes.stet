@@ -1,4 +1,4 @@
-// A change to the original, and what it means for two of them to clash.
+// A change to the original, and what it means for two of them to overlap.
 
 // Replaces the original's bytes from `start` up to `end` with `text`. An insertion has
 // `start == end`, and a deletion has no text.
@@ -8,9 +8,9 @@ pub fn Change.is_insertion(self) -> Bool { @start == @end }
 
 pub spec fn Change.covers(self, position: Int) -> Bool { @start <= position < @end }
 
-// Returns whether the two can't both be made. Changes that only touch don't clash, so one
-// colleague's spelling can go with another's comma after it.
-pub fn Change.clashes_with(self, other: Change) -> Bool {
+// Returns whether the two change the same text, or insert at the same place. Changes that only
+// touch don't overlap, so one colleague's spelling can go with another's comma after it.
+pub fn Change.overlaps(self, other: Change) -> Bool {
   (@start < other.end and other.start < @end) or (@start == other.start and @end == other.end)
 }
 
@@ -19,12 +19,12 @@ pub fn Change.is_no_later_than(self, other: Change) -> Bool {
   @start < other.start or (@start == other.start and @end <= other.end)
 }
 
-pub proof fn what_clashes(a: Change, b: Change, position: Int) {
-  claim a.clashes_with(b) == b.clashes_with(a)
-  claim if a.covers(position) and b.covers(position) { a.clashes_with(b) }
-  claim if a.is_insertion() and b.is_insertion() { a.clashes_with(b) == (a.start == b.start) }
-  claim if a.is_insertion() and b.start < a.start < b.end { a.clashes_with(b) }
+pub proof fn what_overlaps(a: Change, b: Change, position: Int) {
+  claim a.overlaps(b) == b.overlaps(a)
+  claim if a.covers(position) and b.covers(position) { a.overlaps(b) }
+  claim if a.is_insertion() and b.is_insertion() { a.overlaps(b) == (a.start == b.start) }
+  claim if a.is_insertion() and b.start < a.start < b.end { a.overlaps(b) }
 
-  // Changes to different words never get in each other's way.
-  claim if a.end <= b.start and a.start < b.end { not a.clashes_with(b) }
+  // Changes to different words never overlap.
+  claim if a.end <= b.start and a.start < b.end { not a.overlaps(b) }
 }

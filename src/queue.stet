@@ -44,7 +44,7 @@ pub fn groups(state: Review) -> List<Group> {
   for index in 1..=state.size() {
     // The next proposal clashes with an earlier one only if it does with the one that reaches
     // furthest.
-    if index == state.size() or not state.change(furthest).clashes_with(state.change(index)) {
+    if index == state.size() or not state.change(furthest).overlaps(state.change(index)) {
       found.push(Group { first, end: index })
       (first, furthest) = (index, index)
     } else if state.change(index).end > state.change(furthest).end {

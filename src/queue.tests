@@ -77,7 +77,7 @@ test "no proposal appears twice, and a group is just what's linked by clashes" (
       var rivals = 0
       for other in 0..index {
         expect state.change(other) != state.change(index)
-        if state.change(other).clashes_with(state.change(index)) {
+        if state.change(other).overlaps(state.change(index)) {
           expect other >= group.first
           rivals += 1
         }

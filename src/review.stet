@@ -19,7 +19,7 @@ pub type Review {
   claim every i in 0..@choices.size {
     every j in 0..i {
       if @choices[i] is :accepted and @choices[j] is :accepted {
-        not @proposals.value[i].change.clashes_with(@proposals.value[j].change)
+        not @proposals.value[i].change.overlaps(@proposals.value[j].change)
       }
     }
   }
@@ -55,7 +55,7 @@ pub fn Review.change(self, index: Size) -> read Change { @proposals.value[index]
 
 // Returns whether `other` is an accepted proposal that keeps `index` from being accepted.
 pub fn Review.is_blocked_by(self, index: Size, other: Size) -> Bool {
-  other != index and @choices[other] is :accepted and @change(other).clashes_with(@change(index))
+  other != index and @choices[other] is :accepted and @change(other).overlaps(@change(index))
 }
 
 // Returns false, and changes nothing, if this would accept a proposal that clashes with an accepted
