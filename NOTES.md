@@ -1,9 +1,7 @@
 # Notes
 
 ## Open questions about the spec
-- **What kind of file is a report?** The spec doesn't say. It's taken to be UTF-8 text, such as .txt or .md. Anything else, such as .docx, is refused.
-- **Is re-wrapping a paragraph a change?** It's taken to be one, since a line break can matter and no edit should be dropped unseen. A copy that an editor has re-wrapped gives many proposals about spacing.
-- **May she save while proposals are postponed?** She may. Their words stay as in the original, and the notes say that they aren't decided yet.
+None.
 
 ## Rules that must always hold
 1. If I reject everything, I get my original back, byte for byte.
@@ -13,14 +11,19 @@
 5. I see an identical proposal once, with all its names, and I see overlapping ones together.
 6. A note tells a colleague that a suggestion was used only if it's in the report, and leaves none of theirs out.
 7. I never lose work: my original and the copies are never written to, and my choices outlast the program.
+8. Words or marks that two colleagues both put at one spot are never doubled by my accepting both of their proposals.
 
 ## Other rules that a user would notice
+- A file that isn't UTF-8 text, such as a .docx, is refused.
+- Re-wrapping a paragraph is a change, so a copy that an editor has re-wrapped gives many proposals about spacing.
+- She may save while proposals are postponed. Their words stay as in the original, and the notes say that they aren't decided yet.
 - A punctuation mark is a word of its own, but "don't", "well-known", "1,250.75" and "ann@example.com" are each one word. Chinese, Japanese, Thai and similar scripts are compared a character at a time.
 - Neighboring words that one colleague changed are one proposal. So is a rewrite that shares only a word or two with the old sentence.
 - Text that was moved is two proposals: a cut and an addition.
 - A copy's line endings and byte-order mark are made to match the original's, and aren't proposals. That goes for rule 4 too. If the original mixes line endings, each copy keeps its own.
-- Two different insertions at one place clash, and so does an insertion inside words that another proposal changes. Proposals that only touch don't clash, so a spelling and a comma after it can both be used.
-- Alternatives that don't clash with each other can both be accepted, such as two fixes inside a sentence that a third colleague cut.
+- Two different insertions at one place clash, and so does an insertion inside words that another proposal changes.
+- Two proposals meet if the original has nothing between them, or only spacing that isn't a paragraph break. They then clash if the earlier one's new wording ends with the same one or more words or marks that the later one's begins with. Whole words and marks are compared exactly, and spacing in the new wording is ignored, even a paragraph break. Others that meet don't clash, so a spelling and a comma after it can both be used.
+- Alternatives that don't clash with each other can both be accepted, such as two fixes inside a sentence that a third colleague cut. A proposal that lies between two that clash is listed among their alternatives.
 - Pressing a on a proposal that clashes with an accepted one is refused. It shows as "ruled out", and is open again if the other is given up.
 - Postponed proposals come back when no undecided ones are left. Undo goes back to the start of this run.
 - A note names no other colleague, and quotes none of their suggestions.

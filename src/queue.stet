@@ -1,11 +1,13 @@
 // Combines the copies into one queue of proposals, and says where each proposal stands.
 import ./changes { Change }
 import ./compare
+import ./repeats
 import ./review { Proposal, Review }
 
 pub data EditedCopy { reviewer: Text, text: Text }
 
-// The proposals from `first` up to `end`. If there are several, they're linked by clashes.
+// The proposals from `first` up to `end`. If there are several, they're linked by clashes, or lie
+// between two that clash.
 pub data Group { first: Size, end: Size } where first < end
 
 // A proposal is ruled out while it clashes with an accepted one, unless it was rejected anyway.
@@ -36,20 +38,26 @@ pub fn gather(original: Str, copies: [EditedCopy]) -> Review {
     proposal.line = line
   }
 
+  repeats.mark(original, edit proposals)
   Review.new(original, proposals)
 }
 
 pub fn groups(state: Review) -> List<Group> {
-  var found = List<Group>(), first: Size = 0, furthest: Size = 0
-  for index in 1..=state.size() {
-    // The next proposal clashes with an earlier one only if it does with the one that reaches
-    // furthest.
-    if index == state.size() or not state.change(furthest).overlaps(state.change(index)) {
-      found.push(Group { first, end: index })
-      (first, furthest) = (index, index)
-    } else if state.change(index).end > state.change(furthest).end {
-      furthest = index
+  var found = List<Group>(), furthest: Size = 0
+  for index in 0..state.size() {
+    // A proposal overlaps an earlier one only if it overlaps the one that reaches furthest.
+    overlaps = state.change(furthest).overlaps(state.change(index))
+    var first = if overlaps { furthest } else { index }
+    if not overlaps or state.change(index).end > state.change(furthest).end { furthest = index }
+    for other in state.repeats(index) { first = min(first, other) }
+
+    // It joins every group as far back as its first rival's.
+    while found.last() is some(group) and group.end > first {
+      first = min(first, group.first)
+      _ = found.pop()
     }
+
+    found.push(Group { first, end: index + 1 })
   }
 
   found
@@ -59,7 +67,7 @@ pub fn statuses(state: Review) -> List<Status> {
   claim result.size == state.choices.size
   claim every i in 0..result.size { (result[i] is :accepted) == (state.choices[i] is :accepted) }
 
-  // Accepted proposals don't overlap, so only the nearest on each side needs a look.
+  // Accepted proposals don't overlap, so only the nearest on each side can overlap this one.
   var is_blocked = List.filled(state.size(), false), before: Size? = none, after: Size? = none
   for index, choice in state.choices {
     if before is some(other) and state.is_blocked_by(index, other) { is_blocked[index] = true }
@@ -69,6 +77,14 @@ pub fn statuses(state: Review) -> List<Status> {
   for index, choice in reverse state.choices {
     if after is some(other) and state.is_blocked_by(index, other) { is_blocked[index] = true }
     if choice is :accepted { after = index }
+  }
+
+  // Another accepted proposal may lie between two that repeat.
+  for index in 0..state.size() {
+    for other in state.repeats(index) {
+      if state.is_blocked_by(index, other) { is_blocked[index] = true }
+      if state.is_blocked_by(other, index) { is_blocked[other] = true }
+    }
   }
 
   List.filled_by(state.size(), index => status(state.choices[index], is_blocked[index]))

@@ -65,29 +65,57 @@ test "accepting all of one colleague's proposals gives that colleague's copy" (
   expect state.report() == copy_of(places, reviewer)
 }
 
-test "no proposal appears twice, and a group is just what's linked by clashes" (
+// The words and marks of a text that's made of Pieces.
+fn plain_words(text: Str) -> List<Text> { text.replace(".", " . ").words().map(word => "{word}") }
+
+// A slow model of when two proposals clash.
+fn should_clash(state: Review, earlier: Size, later: Size) -> Bool {
+  (first, second) = (state.change(earlier), state.change(later))
+  if first.overlaps(second) { return true }
+  between = state.original.value[first.end..second.start]
+  if not between.is_blank() or between.count("\n") > 1 { return false }
+  (ending, beginning) = (plain_words(first.text), plain_words(second.text))
+  for start in 0..ending.size {
+    if ending[start..] == beginning.first_items(ending.size - start) { return true }
+  }
+
+  false
+}
+
+test "accepting one proposal refuses just those that the model says" (places: List<Place>) {
+  state = generated(places)
+  for later in 0..state.size() {
+    for earlier in 0..later {
+      for (first, second) in [(earlier, later), (later, earlier)] {
+        var trial = copy state
+        expect trial.choose(first, :accepted)
+        expect trial.choose(second, :accepted) != should_clash(state, earlier, later)
+      }
+    }
+  }
+}
+
+test "no proposal appears twice, and a group ends just where no clash reaches across" (
   places: List<Place>,
 ) {
   state = generated(places)
-  var next = 0
-  for group in groups(state) {
-    expect group.first == next
-    next = group.end
-    for index in group.first..group.end {
-      var rivals = 0
-      for other in 0..index {
-        expect state.change(other) != state.change(index)
-        if state.change(other).overlaps(state.change(index)) {
-          expect other >= group.first
-          rivals += 1
-        }
+  var expected = List<Group>(), first: Size = 0
+  for end in 1..=state.size() {
+    var is_crossed = false
+    for earlier in first..end {
+      for later in end..state.size() {
+        expect state.change(earlier) != state.change(later)
+        if should_clash(state, earlier, later) { is_crossed = true }
       }
+    }
 
-      expect rivals > 0 or index == group.first
+    if not is_crossed {
+      expected.push(Group { first, end })
+      first = end
     }
   }
 
-  expect next == state.size()
+  expect groups(state) == expected
 }
 
 test "a proposal is ruled out just when it can't be accepted" (places: List<Place>) {
@@ -154,6 +182,23 @@ test "proposals that meet without a repeat, or that don't meet, can both be acce
   )
 
   expect both_accepted(original, ann, bob) == both
+}
+
+test "a paragraph break in the new wording is only spacing" {
+  expect both_accepted("So teh end", "So the big\n\nend", "So teh big ending") is none
+}
+
+test "two that repeat are rivals even with an accepted proposal between them" {
+  var state = review_of("We saw teh libary.", [
+    "We saw the main libary.",
+    "We saw teh old libary.",
+    "We saw teh main library.",
+  ])
+
+  expect groups(state) == [Group { first: 0, end: 3 }]
+  (accepted, rival) = each((0, 2), (2, 0))
+  expect state.choose(1, :accepted) and state.choose(accepted, :accepted)
+  expect statuses(state)[rival] is :ruled_out and not state.choose(rival, :accepted)
 }
 
 // Three colleagues make the same addition between two words, each with their own spacing, and each

@@ -2,7 +2,13 @@
 import ./changes { Change }
 
 // A change, with the names of all who made it and the line of the original on which it starts.
-pub data Proposal { change: Change, reviewers: List<Text>, line: Size = 1 }
+// `repeats` has the index of each earlier proposal that makes the same addition right beside it.
+pub data Proposal {
+  change: Change,
+  reviewers: List<Text>,
+  line: Size = 1,
+  repeats: List<Size> = [],
+}
 
 pub type Choice = undecided | accepted | rejected | postponed
 
@@ -15,11 +21,12 @@ pub type Review {
 }
   claim @choices.size == @proposals.value.size
   claim fit_in_order(@proposals.value, @original.value.size)
-  // No two accepted proposals clash.
+  // No two accepted proposals clash: they don't overlap, and neither repeats the other.
   claim every i in 0..@choices.size {
     every j in 0..i {
       if @choices[i] is :accepted and @choices[j] is :accepted {
         not @proposals.value[i].change.overlaps(@proposals.value[j].change)
+          and not @proposals.value[i].repeats.has(j)
       }
     }
   }
@@ -53,9 +60,16 @@ pub fn Review.size(self) -> Size { @choices.size }
 
 pub fn Review.change(self, index: Size) -> read Change { @proposals.value[index].change }
 
+pub fn Review.repeats(self, index: Size) -> [Size] { @proposals.value[index].repeats }
+
+// Returns whether two different proposals can't both be accepted.
+pub fn Review.are_rivals(self, a: Size, b: Size) -> Bool {
+  @change(a).overlaps(@change(b)) or @repeats(max(a, b)).has(min(a, b))
+}
+
 // Returns whether `other` is an accepted proposal that keeps `index` from being accepted.
 pub fn Review.is_blocked_by(self, index: Size, other: Size) -> Bool {
-  other != index and @choices[other] is :accepted and @change(other).overlaps(@change(index))
+  other != index and @choices[other] is :accepted and @are_rivals(index, other)
 }
 
 // Returns false, and changes nothing, if this would accept a proposal that clashes with an accepted
