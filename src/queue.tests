@@ -256,3 +256,16 @@ test "what colleagues all add at one spot is in the report once, whatever is acc
   report = accepted_in_any_order("We all saw{spacing.text}it here today.", copies, seed)
   expect report.filter(word => added.has(word)) == added
 }
+
+// The diff can match the original's comma with either of a copy's two, so one colleague's addition
+// comes out before it and the other's after it.
+test "one new item of a list is two alternatives, if a colleague also edits beside it" {
+  (original, ann, bob) = each(
+    ("Buy aples, pears.", "Buy apples, plums, pears.", "Buy aples, plums, pears."),
+    ("We saw teh end.", "We saw teh start of teh end.", "We read teh start of teh end."),
+    ("- figs\n- peers", "- figs\n- plums\n- pears", "- figs\n- plums\n- peers"),
+    ("Title\n\nIt ran.", "Title.\n\nNews\n\nIt ran.", "Title\n\nNews\n\nIt ran."),
+  )
+
+  expect both_accepted(original, ann, bob) is none
+}
