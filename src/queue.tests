@@ -269,3 +269,30 @@ test "one new item of a list is two alternatives, if a colleague also edits besi
 
   expect both_accepted(original, ann, bob) is none
 }
+
+table Joint | text: Str {
+  comma     | ", "
+  word      | " and "
+  both      | ", and "
+  bullet    | "\n- "
+  sentence  | ". "
+  heading   | "\n\n"
+  paragraph | ".\n\n"
+}
+
+test "a new item is in the report once, though what joins it to the others is already there" (
+  addition: Addition,
+  joint: Joint,
+  besides: [(Beside, Beside); 3],
+  seed: u64,
+) {
+  added = addition.filter(it => it is not :comma | :cry).map(it => "{it.text}") + ["new"]
+  copies = List.filled_by(3, i => {
+    (left, right) = besides[i]
+    items = ["We all {left.applied_to("saw", i)}", added.join(" "), right.applied_to("it", i)]
+    "{items.join(joint.text)} here today."
+  })
+
+  report = accepted_in_any_order("We all saw{joint.text}it here today.", copies, seed)
+  expect report.count(word => word.starts_with("new")) == 1
+}
