@@ -1,7 +1,8 @@
 # Notes
 
 ## Open questions about the spec
-None.
+- **Should two proposals that don't meet ever clash over one addition?** They do where rule 8 needs it. If both colleagues add "plums" to "aples, pears" and one corrects "aples", their proposals fall on either side of the comma. Taking both would give "apples, plums, plums, pears", so they're alternatives.
+- **How far does rule 8 go?** Only as far as the repeats that are defined below. A word that two colleagues add can still be doubled if it isn't at the end of one's new wording and the start of the other's. Adding "big red" before "dgo", and changing "dgo" to "big dog", give "big red big dog". They meet without a repeat, and such proposals are to stay free to accept.
 
 ## Rules that must always hold
 1. If I reject everything, I get my original back, byte for byte.
@@ -23,6 +24,7 @@ None.
 - A copy's line endings and byte-order mark are made to match the original's, and aren't proposals. That goes for rule 4 too. If the original mixes line endings, each copy keeps its own.
 - Two different insertions at one place clash, and so does an insertion inside words that another proposal changes.
 - Two proposals meet if the original has nothing between them, or only spacing that isn't a paragraph break. They then clash if the earlier one's new wording ends with the same one or more words or marks that the later one's begins with. Whole words and marks are compared exactly, and spacing in the new wording is ignored, even a paragraph break. Others that meet don't clash, so a spelling and a comma after it can both be used.
+- Two that don't meet clash if they're one addition made on either side of what lies between them. That is, the earlier one's new wording ends with what's between and then the added words, and the later one's begins with the added words and then what's between. They don't clash if one colleague made both.
 - Alternatives that don't clash with each other can both be accepted, such as two fixes inside a sentence that a third colleague cut. A proposal that lies between two that clash is listed among their alternatives.
 - Pressing a on a proposal that clashes with an accepted one is refused. It shows as "ruled out", and is open again if the other is given up.
 - Postponed proposals come back when no undecided ones are left. Undo goes back to the start of this run.

@@ -65,18 +65,31 @@ test "accepting all of one colleague's proposals gives that colleague's copy" (
   expect state.report() == copy_of(places, reviewer)
 }
 
-// The words and marks of a text that's made of Pieces.
-fn plain_words(text: Str) -> List<Text> { text.replace(".", " . ").words().map(word => "{word}") }
+// The words and marks of a text that's made of Pieces, and perhaps its paragraph breaks.
+fn plain_words(text: Str, keeps_breaks: Bool) -> List<Text> {
+  spaced = text.replace(".", " . ").replace("\n", if keeps_breaks { " ¶ " } else { " " })
+  var found = List<Text>()
+  for word in spaced.words() {
+    if word != "¶" or found.last() != "¶" { found.push(word) }
+  }
 
-// A slow model of when two proposals clash.
+  found
+}
+
+// A slow model of when two proposals clash. If they meet, `between` is empty.
 fn should_clash(state: Review, earlier: Size, later: Size) -> Bool {
-  (first, second) = (state.change(earlier), state.change(later))
-  if first.overlaps(second) { return true }
-  between = state.original.value[first.end..second.start]
-  if not between.is_blank() or between.count("\n") > 1 { return false }
-  (ending, beginning) = (plain_words(first.text), plain_words(second.text))
+  (first, second) = (state.proposals.value[earlier], state.proposals.value[later])
+  if first.change.overlaps(second.change) { return true }
+  between = plain_words(state.original.value[first.change.end..second.change.start], true)
+  if not between.is_empty() and first.reviewers.any(it => second.reviewers.has(it)) { return false }
+  ending = plain_words(first.change.text, between.has("¶"))
+  beginning = plain_words(second.change.text, between.has("¶"))
   for start in 0..ending.size {
-    if ending[start..] == beginning.first_items(ending.size - start) { return true }
+    added = ending[start..]
+    if added.first_items(between.size) == between
+        and added[between.size..] + between == beginning.first_items(added.size) {
+      return true
+    }
   }
 
   false
@@ -265,6 +278,7 @@ test "one new item of a list is two alternatives, if a colleague also edits besi
     ("We saw teh end.", "We saw teh start of teh end.", "We read teh start of teh end."),
     ("- figs\n- peers", "- figs\n- plums\n- pears", "- figs\n- plums\n- peers"),
     ("Title\n\nIt ran.", "Title.\n\nNews\n\nIt ran.", "Title\n\nNews\n\nIt ran."),
+    ("Title\n\nIt ran.", "Title.\n\nNews\n\nIt ran.", "Title\n\nNews\n\n\nIt ran."),
   )
 
   expect both_accepted(original, ann, bob) is none
@@ -295,4 +309,10 @@ test "a new item is in the report once, though what joins it to the others is al
 
   report = accepted_in_any_order("We all saw{joint.text}it here today.", copies, seed)
   expect report.count(word => word.starts_with("new")) == 1
+}
+
+test "a repeat that one colleague made alone can be accepted" {
+  var state = review_of("a very b", ["very very very"])
+  expect state.size() == 2 and state.choose(0, :accepted) and state.choose(1, :accepted)
+  expect state.report() == "very very very"
 }
