@@ -61,11 +61,11 @@ fn Folder.write_record(self, saved: Record) {
   io.save(@record_path(), json.encode(saved))
 }
 
-// Returns true if some of the choices were made after the report was last saved.
+// Returns true if some of the choices aren't those that the report was last saved with.
 pub fn Folder.restore_choices(self, edit state: Review) -> Bool {
   saved = @read_record(state)
-  saved.restore(edit state)
-  saved.needs_saving
+  has_changed = saved.restore(edit state)
+  saved.needs_saving or has_changed
 }
 
 pub fn Folder.keep_choices(self, state: Review) {

@@ -238,3 +238,32 @@ test "two versions of one addition are rivals on the screen and in the notes" wi
     expect note("bob").contains("Not used:\n- Line 1: add “the”")
   })
 }
+
+test "old choices that accept both versions keep the first, and quitting offers to save"
+    with scenarios {
+  with_shared_addition(() => {
+    // This is what was written after `a` `a`, before the two clashed.
+    scenarios.write_file(
+      "settled/choices.json",
+      [
+        `{"original":"b95303bb8d34b2ef7756e467a75972d2845d4d2926e62fa2a964eca69340b20d","entries":[`,
+        `{"change":{"start":7,"end":7,"text":"the "},"choice":"accepted"},`,
+        `{"change":{"start":7,"end":13,"text":"the library"},"choice":"accepted"}],`,
+        `"written":[],"needs_saving":`,
+        each("true}", "false}"),
+      ].join(""),
+    )
+
+    app = start()
+    press(app, "", "accepted  ┌    add “the”")
+    press(app, "", "ruled out └ or libary → the library")
+    press(app, "q", "Save before you quit?")
+    app.type_text("s")
+    expect app.wait_for_exit(1s) == 0 and report() == "We saw the libary today.\n"
+
+    again = start()
+    press(again, "", "1 accepted  1 ruled out")
+    again.type_text("q")
+    expect again.wait_for_exit(1s) == 0
+  })
+}

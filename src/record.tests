@@ -5,7 +5,7 @@ const bob = "teh big fox ran off"
 
 fn resumed(saved: Record, texts: [Str]) -> Review {
   var state = queue.gather("teh big dog ran", texts.map(text => EditedCopy { reviewer: "r", text }))
-  json.decode_saved<Record>(json.encode(saved)).restore(edit state)
+  _ = json.decode_saved<Record>(json.encode(saved)).restore(edit state)
   state
 }
 
@@ -27,4 +27,41 @@ test "choices outlast a run without their copy, and the newer of two rivals wins
 
   expect resumed(saved, [ann]).report() == ann
   expect resumed(saved, [ann, bob]).report() == "the big fox ran off"
+}
+
+// Proposal 1 repeats 0, and 2 and 3 both repeat 1 and overlap each other.
+fn repeating() -> Review {
+  texts = [
+    "We saw the libary.",
+    "We saw the library.",
+    "We saw libary library.",
+    "We saw libary library too.",
+  ]
+  queue.gather("We saw libary.", texts.map(text => EditedCopy { reviewer: text, text }))
+}
+
+// Returns the proposals that stay accepted, if the record has these accepted, newest first.
+fn still_accepted(indexes: [Size], knew_repeats: Bool) -> List<Size> {
+  var state = repeating()
+  entries = indexes.map(i => Entry { change: state.change(i), choice: :accepted, knew_repeats })
+  _ = Record { original: "", entries }.restore(edit state)
+  List.filled_by(4, i => Size(i)).filter(i => state.choices[i] is :accepted)
+}
+
+test still_accepted {
+  [0, 1], false       => [0]
+  [1, 0], false       => [0]
+  [2, 1, 0], false    => [0, 2]
+  [3, 2, 1, 0], false => [0, 3]
+  [0, 1], true        => [0]
+  [1, 0], true        => [1]
+}
+
+test "a choice that's made today outranks an old one that it repeats" {
+  var state = repeating(), reopened = repeating()
+  var saved = Record { original: "" }
+  expect state.choose(1, :accepted)
+  saved.update(state)
+  saved.entries.push(Entry { change: state.change(0), choice: :accepted })
+  expect not saved.restore(edit reopened) and reopened.choices == state.choices
 }
