@@ -83,3 +83,18 @@ run.press("", f"{len(proposals) + 1} alternatives")
 run.press("as", "Saved")
 run.quit()
 assert read("emptied/final-book.txt").strip() == ""
+
+# Two colleagues add one word all through the book, and one of them also corrects the next word.
+spots = range(10, WORDS, 50)
+added, corrected = list(words), list(words)
+for place in spots:
+    added[place], corrected[place] = f"new {words[place]}", "new red"
+write("fay.txt", added, ends)
+write("gil.txt", corrected, ends)
+run = Run("book.txt", "fay.txt", "gil.txt", "--out", "repeated")
+run.press("", "2 alternatives")
+run.press("a" * 100 + "?", "undo the last choice")
+run.press("?s", "Saved")
+run.quit()
+write("expected.txt", added[: spots[100]] + words[spots[100] :], ends)
+assert read("repeated/final-book.txt") == read("expected.txt")
