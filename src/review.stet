@@ -63,7 +63,7 @@ pub fn Review.change(self, index: Size) -> read Change { @proposals.value[index]
 pub fn Review.repeats(self, index: Size) -> [Size] { @proposals.value[index].repeats }
 
 // Returns whether two different proposals can't both be accepted.
-pub fn Review.are_rivals(self, a: Size, b: Size) -> Bool {
+fn Review.are_rivals(self, a: Size, b: Size) -> Bool {
   @change(a).overlaps(@change(b)) or @repeats(max(a, b)).has(min(a, b))
 }
 
