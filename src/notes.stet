@@ -18,12 +18,24 @@ table outcome_of(status: Status) -> Outcome {
   :undecided or :postponed => :open
 }
 
+// What each heading tells a colleague.
+spec fn is_true_of(outcome: Outcome, state: Review, index: Int) -> Bool {
+  if not 0 <= index < state.choices.size { return false }
+  choice = state.choices[index]
+  match outcome {
+    :used => choice is :accepted
+    :unused => choice is :rejected
+    :displaced => choice is :undecided | :postponed and state.is_blocked(index)
+    :open => choice is :undecided | :postponed and not state.is_blocked(index)
+  }
+}
+
 // Returns what to tell this reviewer of each proposal, or none where it isn't theirs.
 fn outcomes(state: Review, reviewer: Text) -> List<Outcome?> {
   claim result.size == state.choices.size
   claim every i in 0..result.size {
     (result[i] is not none) == state.proposals.value[i].reviewers.has(reviewer)
-      and if result[i] is some(outcome) { (outcome is :used) == (state.choices[i] is :accepted) }
+      and if result[i] is some(outcome) { is_true_of(outcome, state, i) }
   }
 
   statuses = queue.statuses(state)

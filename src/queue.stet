@@ -1,4 +1,5 @@
 // Combines the copies into one queue of proposals, and says where each proposal stands.
+import ./blocked
 import ./changes { Change }
 import ./compare
 import ./repeats
@@ -65,29 +66,23 @@ pub fn groups(state: Review) -> List<Group> {
 
 pub fn statuses(state: Review) -> List<Status> {
   claim result.size == state.choices.size
-  claim every i in 0..result.size { (result[i] is :accepted) == (state.choices[i] is :accepted) }
+  claim every i in 0..result.size { is_true_of(result[i], state, i) }
 
-  // Accepted proposals don't overlap, so only the nearest on each side can overlap this one.
-  var is_blocked = List.filled(state.size(), false), before: Size? = none, after: Size? = none
-  for index, choice in state.choices {
-    if before is some(other) and state.is_blocked_by(index, other) { is_blocked[index] = true }
-    if choice is :accepted { before = index }
-  }
-
-  for index, choice in reverse state.choices {
-    if after is some(other) and state.is_blocked_by(index, other) { is_blocked[index] = true }
-    if choice is :accepted { after = index }
-  }
-
-  // Another accepted proposal may lie between two that repeat.
-  for index in 0..state.size() {
-    for other in state.repeats(index) {
-      if state.is_blocked_by(index, other) { is_blocked[index] = true }
-      if state.is_blocked_by(other, index) { is_blocked[other] = true }
-    }
-  }
-
+  is_blocked = blocked.find(state)
   List.filled_by(state.size(), index => status(state.choices[index], is_blocked[index]))
+}
+
+// What each status tells the author. `Review.choose` refuses to accept just those that are blocked.
+pub spec fn is_true_of(shown: Status, state: Review, index: Int) -> Bool {
+  if not 0 <= index < state.choices.size { return false }
+  choice = state.choices[index]
+  match shown {
+    :accepted => choice is :accepted
+    :rejected => choice is :rejected
+    :undecided => choice is :undecided and not state.is_blocked(index)
+    :postponed => choice is :postponed and not state.is_blocked(index)
+    :ruled_out => choice is :undecided | :postponed and state.is_blocked(index)
+  }
 }
 
 table status(choice: review.Choice, is_blocked: Bool) -> Status {

@@ -38,6 +38,22 @@ spec fn fit_in_order(proposals: [Proposal], size: Int) -> Bool {
   }
 }
 
+// Whether these are two different proposals that overlap, or of which the later repeats the
+// earlier.
+pub spec fn clash(proposals: [Proposal], a: Int, b: Int) -> Bool {
+  (earlier, later) = if a < b { (a, b) } else { (b, a) }
+  0 <= earlier < later < proposals.size
+    and (proposals[earlier].change.overlaps(proposals[later].change)
+      or any other in proposals[later].repeats { other == earlier })
+}
+
+// Whether this proposal clashes with an accepted one.
+pub spec fn Review.is_blocked(self, index: Int) -> Bool {
+  any other in 0..@choices.size {
+    @choices[other] is :accepted and clash(@proposals.value, index, other)
+  }
+}
+
 pub fn Review.new(take original: Text, take proposals: List<Proposal>) -> Review {
   require proposals.all(proposal => proposal.change.end <= original.size)
   require every i in 1..proposals.size {
@@ -69,6 +85,8 @@ fn Review.are_rivals(self, a: Size, b: Size) -> Bool {
 
 // Returns whether `other` is an accepted proposal that keeps `index` from being accepted.
 pub fn Review.is_blocked_by(self, index: Size, other: Size) -> Bool {
+  claim result == (clash(@proposals.value, index, other) and @choices[other] is :accepted)
+
   other != index and @choices[other] is :accepted and @are_rivals(index, other)
 }
 
@@ -76,9 +94,7 @@ pub fn Review.is_blocked_by(self, index: Size, other: Size) -> Bool {
 // one. To have it displace that one would make the report depend on which was accepted last.
 pub fn Review.choose(edit self, index: Size, choice: Choice) -> Bool {
   require index < @choices.size
-  claim result
-    == (choice is not :accepted
-      or every other in 0..@choices.size { not (old self).is_blocked_by(index, other) })
+  claim result == (choice is not :accepted or not (old self).is_blocked(index))
   claim @original == old @original and @proposals == old @proposals
   claim every i in 0..@choices.size {
     @choices[i] == if result and i == index { choice } else { (old @choices)[i] }
