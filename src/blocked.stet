@@ -44,7 +44,6 @@ pub fn find(state: Review) -> List<Bool> {
   // Another accepted proposal may lie between two that repeat.
   for index in 0..state.size() {
     invariant marks_only_blocked(state, is_blocked)
-    invariant marks_clashes(state, is_blocked, index)
 
     for done, other in state.repeats(index) {
       invariant marks_clashes(state, is_blocked, index)

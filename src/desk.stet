@@ -1,5 +1,6 @@
 // The author's place in the queue, and what she can do there. It knows nothing about the screen.
-import ./queue { Group, Status }
+import ./grouping { Group }
+import ./queue { Status }
 import ./review { Choice, Review, Step }
 
 // `steps` put back the choices that one key changed, and `selected` is where it was pressed.
@@ -15,7 +16,7 @@ pub type Desk {
 
 // Starts at the first proposal that's still open.
 pub fn Desk.new(take state: Review) -> Desk {
-  groups = Frozen.of(queue.groups(state))
+  groups = Frozen.of(grouping.groups(state))
   var desk = Desk { statuses: queue.statuses(state), groups, review: state }
   desk.selected = desk.open_from(0) else 0
   desk

@@ -7,10 +7,6 @@ import ./review { Proposal, Review }
 
 pub data EditedCopy { reviewer: Text, text: Text }
 
-// The proposals from `first` up to `end`. If there are several, they're linked by clashes, or lie
-// between two that clash.
-pub data Group { first: Size, end: Size } where first < end
-
 // A proposal is ruled out while it clashes with an accepted one, unless it was rejected anyway.
 pub table Status | label: Str {
   undecided      | "to decide"
@@ -41,27 +37,6 @@ pub fn gather(original: Str, copies: [EditedCopy]) -> Review {
 
   repeats.mark(original, edit proposals)
   Review.new(original, proposals)
-}
-
-pub fn groups(state: Review) -> List<Group> {
-  var found = List<Group>(), furthest: Size = 0
-  for index in 0..state.size() {
-    // A proposal overlaps an earlier one only if it overlaps the one that reaches furthest.
-    overlaps = state.change(furthest).overlaps(state.change(index))
-    var first = if overlaps { furthest } else { index }
-    if not overlaps or state.change(index).end > state.change(furthest).end { furthest = index }
-    for other in state.repeats(index) { first = min(first, other) }
-
-    // It joins every group as far back as its first rival's.
-    while found.last() is some(group) and group.end > first {
-      first = min(first, group.first)
-      _ = found.pop()
-    }
-
-    found.push(Group { first, end: index + 1 })
-  }
-
-  found
 }
 
 pub fn statuses(state: Review) -> List<Status> {

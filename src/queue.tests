@@ -1,4 +1,5 @@
 import random
+import ./grouping { Group, groups }
 
 fn review_of(original: Str, texts: [Text]) -> Review {
   gather(original, List.filled_by(texts.size, i => EditedCopy { reviewer: "r{i}", text: texts[i] }))

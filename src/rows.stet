@@ -2,7 +2,8 @@
 import extra/term_ui as ui
 import extra/tui { Run, Style }
 import ./desk { Desk }
-import ./queue { Group, Status }
+import ./grouping { Group }
+import ./queue { Status }
 import ./wording
 
 pub const removed = Style { color: :red, strike: true }
