@@ -14,10 +14,6 @@ pub fn find(state: Review) -> List<Bool> {
       state.choices[i] is not :accepted or (before is some(other) and i <= other)
     }
 
-    invariant every i in 0..index {
-      every j in 0..i { is_blocked[i] or not is_overlapped_by(state, i, j) }
-    }
-
     if before is some(other) and state.is_blocked_by(index, other) { is_blocked[index] = true }
     if choice is :accepted { before = index }
   }

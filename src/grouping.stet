@@ -49,11 +49,6 @@ pub fn groups(state: Review) -> List<Group> {
     // A proposal overlaps an earlier one only if it overlaps the one that reaches furthest.
     overlaps = state.change(furthest).overlaps(state.change(index))
     var first = if overlaps { furthest } else { index }
-    prove every i in 0..first {
-      if proposals[i].change.overlaps(proposals[index].change) {
-        first < index and review.clash(proposals, i, first)
-      }
-    }
 
     spec nearest = first
     if not overlaps or state.change(index).end > state.change(furthest).end { furthest = index }

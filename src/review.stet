@@ -151,15 +151,51 @@ pub data Step { index: Size, choice: Choice }
 pub fn Review.choose_all(edit self, steps: [Step]) -> Bool {
   require steps.all(step => step.index < @choices.size)
   claim @original == old @original and @proposals == old @proposals
+  claim if result { @choices == after_steps(old @choices, steps) }
   claim if result {
     every i in 0..@choices.size { is_outcome(steps, i, (old @choices)[i], @choices[i]) }
   }
 
-  for step in steps {
+  claim if gives_up_none(old self, steps) { result == not accepts_rivals(old self, steps) }
+
+  for done, step in steps {
+    invariant every i in 0..@choices.size {
+      is_outcome(steps[..done], i, (old @choices)[i], @choices[i])
+    }
+
     if not @choose(step.index, step.choice) { return false }
   }
 
   true
+}
+
+pub spec fn after_steps(choices: [Choice], steps: [Step]) -> [Choice] {
+  claim result.size == choices.size
+
+  last = steps.last() else return choices
+  before = after_steps(choices, steps[..steps.size - 1])
+  if last.index < choices.size { before.with_item_at(last.index, last.choice) } else { before }
+}
+
+// Whether the proposal is accepted at the start, or by one of the steps.
+spec fn is_taken(start: Review, steps: [Step], index: Int) -> Bool {
+  0 <= index < start.choices.size
+    and (start.choices[index] is :accepted
+      or any step in steps { step.index == index and step.choice is :accepted })
+}
+
+spec fn gives_up_none(start: Review, steps: [Step]) -> Bool {
+  every step in steps {
+    step.choice is :accepted or not is_taken(start, steps, step.index)
+  }
+}
+
+spec fn accepts_rivals(start: Review, steps: [Step]) -> Bool {
+  any a in 0..start.choices.size {
+    any b in 0..start.choices.size {
+      is_taken(start, steps, a) and is_taken(start, steps, b) and clash(start.proposals.value, a, b)
+    }
+  }
 }
 
 // A proposal ends with a choice that some step made for it, or as it was if no step names it.
@@ -168,7 +204,31 @@ spec fn is_outcome(steps: [Step], index: Int, before: Choice, after: Choice) -> 
     or (after == before and every step in steps { step.index != index })
 }
 
+// The report depends only on which proposals are accepted, and not on how they came to be.
+pub proof fn only_the_accepted_matter(a: Review, b: Review) {
+  require a.original == b.original and a.proposals == b.proposals
+  require every i in 0..a.choices.size {
+    (a.choices[i] is :accepted) == (b.choices[i] is :accepted)
+  }
+
+  claim a.report() == b.report()
+
+  same_revision(a, b, a.choices.size, a.original.value.size)
+}
+
+proof fn same_revision(a: Review, b: Review, count: Int, end: Int) {
+  require a.original == b.original and a.proposals == b.proposals
+  require every i in 0..a.choices.size {
+    (a.choices[i] is :accepted) == (b.choices[i] is :accepted)
+  }
+
+  claim a.revised(count, end) == b.revised(count, end)
+}
+
 // The same choices, one for each proposal that they name, give the same report in any two orders.
+// If one order is refused then so is the other, unless a step gives up a proposal that was accepted
+// at the start, since that has to come before its rival is accepted.
+//
 // This is here for its claim, and the program doesn't call it.
 pub fn order_is_ignored(start: Review, steps: [Step], reordered: [Step]) -> Bool {
   require steps.all(step => step.index < start.size() and reordered.has(step))
@@ -177,7 +237,13 @@ pub fn order_is_ignored(start: Review, steps: [Step], reordered: [Step]) -> Bool
   claim result
 
   var first = copy start, second = copy start
-  if not first.choose_all(steps) or not second.choose_all(reordered) { return true }
+  (is_first_allowed, is_second_allowed) = (first.choose_all(steps), second.choose_all(reordered))
+  if not is_first_allowed or not is_second_allowed {
+    gives_one_up =
+      steps.any(step => start.choices[step.index] is :accepted and step.choice is not :accepted)
+    return is_first_allowed == is_second_allowed or gives_one_up
+  }
+
   prove first.choices == second.choices
   first.report() == second.report()
 }

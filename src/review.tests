@@ -51,7 +51,6 @@ test "an empty original can be added to" {
   expect review.choose(0, :accepted) and review.report() == "Hello"
 }
 
-// The proof covers two orders that are both allowed. This checks that if one is, so is the other.
 test "whether a set of choices is allowed doesn't depend on its order" (
   choices: [Choice; 6],
   seed: u64,
