@@ -13,9 +13,45 @@ pub type Desk {
   groups: Frozen<List<Group>>,
   history: List<Undo> = [],
 }
+  // The screen never shows a status that's out of date.
+  claim @statuses.size == @review.choices.size
+  claim every i in 0..@statuses.size { queue.is_true_of(@statuses[i], @review, i) }
+  claim grouping.are_partition(@groups.value, @review.choices.size)
+  claim every group in @groups.value {
+    grouping.is_tight(group, @review.proposals.value, @review.choices.size)
+  }
+
+// The choices that undoing again and again would bring back, with the oldest first.
+spec fn rewound(choices: [Choice], history: [Undo]) -> [[Choice]] {
+  claim result.size == history.size
+
+  last = history.last() else return []
+  before = review.after_steps(choices, last.steps)
+  rewound(before, history[..history.size - 1]) + [before]
+}
+
+spec fn Desk.past(self) -> [[Choice]] { rewound(@review.choices, @history) }
+
+// Whether the two have the same original and proposals.
+spec fn Desk.has_queue_of(self, other: Desk) -> Bool {
+  @review.original == other.review.original and @review.proposals == other.review.proposals
+}
+
+// Whether only choices have changed since `before`, and if any has, one undo would go back to it.
+spec fn Desk.follows(self, before: Desk) -> Bool {
+  @has_queue_of(before)
+    and @past()
+      == if @review.choices == before.review.choices {
+        before.past()
+      } else {
+        before.past() + [before.review.choices]
+      }
+}
 
 // Starts at the first proposal that's still open.
 pub fn Desk.new(take state: Review) -> Desk {
+  claim result.review == state and result.past().is_empty()
+
   groups = Frozen.of(grouping.groups(state))
   var desk = Desk { statuses: queue.statuses(state), groups, review: state }
   desk.selected = desk.open_from(0) else 0
@@ -29,11 +65,15 @@ pub fn Desk.count(self, status: Status) -> Size { @statuses.count(each => each =
 pub fn Desk.open_count(self) -> Int { @count(:undecided) + @count(:postponed) }
 
 pub fn Desk.group_of(self, index: Size) -> Group {
+  claim result.first <= index < result.end and @groups.value.has(result)
+
   @groups.value[@groups.value.partition_point(group => group.end <= index)]
 }
 
 // Stops at either end of the queue.
 pub fn Desk.select(edit self, index: Int) {
+  claim self == Desk { ..old self, selected: @selected }
+
   if not @is_empty() { @selected = index.clamp(0, @statuses.size - 1) }
 }
 
@@ -54,6 +94,11 @@ fn Desk.open_from(self, start: Size) -> Size? {
 
 // Returns the accepted proposals that clash with this one.
 pub fn Desk.blockers(self, index: Size) -> List<Size> {
+  claim every other in result { @review.blocks(other, index) }
+  claim every other in 0..@statuses.size {
+    if @review.blocks(other, index) { result.has(other) }
+  }
+
   group = @group_of(index)
   var found = List<Size>()
   for other in group.first..group.end {
@@ -66,6 +111,13 @@ pub fn Desk.blockers(self, index: Size) -> List<Size> {
 // Makes a choice for the selected proposal, and goes on to the next open one. Returns false if it
 // can't be accepted, because a rival has been.
 pub fn Desk.decide(edit self, choice: Choice) -> Bool {
+  claim result == (choice is not :accepted or not (old @review).is_blocked(old @selected))
+  claim @follows(old self)
+  claim every i in 0..@statuses.size {
+    @review.choices[i]
+      == if result and i == old @selected { choice } else { (old @review).choices[i] }
+  }
+
   if choice is :accepted and not @blockers(@selected).is_empty() { return false }
   @perform([Step { index: @selected, choice }])
   true
@@ -73,6 +125,18 @@ pub fn Desk.decide(edit self, choice: Choice) -> Bool {
 
 // Rejects the accepted rivals of the selected proposal, and accepts it.
 pub fn Desk.accept_instead(edit self) {
+  claim @follows(old self)
+  claim every i in 0..@statuses.size {
+    @review.choices[i]
+      == if i == old @selected {
+        :accepted
+      } else if (old @review).blocks(i, old @selected) {
+        :rejected
+      } else {
+        (old @review).choices[i]
+      }
+  }
+
   var steps = @blockers(@selected).map(index => Step { index, choice: :rejected })
   steps.push(Step { index: @selected, choice: :accepted })
   @perform(steps)
@@ -80,14 +144,47 @@ pub fn Desk.accept_instead(edit self) {
 
 // Returns false if there's nothing to undo.
 pub fn Desk.undo(edit self) -> Bool {
+  claim result == not (old self).past().is_empty()
+  claim @has_queue_of(old self)
+  claim if result { (old self).past() == @past() + [@review.choices] } else { self == old self }
+
   last = @history.pop() else return false
   @apply(last.steps)
   @selected = last.selected
   true
 }
 
+// Makes the choices as one step of the history, unless they change nothing.
 fn Desk.perform(edit self, steps: [Step]) {
+  proved require steps.size == 1 or any step in steps {
+    step.index < @review.choices.size and step.choice != @review.choices[step.index]
+  }
+
+  proved require every a in steps {
+    every b in steps { a.index != b.index or a.choice == b.choice }
+  }
+
+  claim @follows(old self)
+  claim every i in 0..@statuses.size {
+    review.is_outcome(steps, i, (old @review).choices[i], @review.choices[i])
+  }
+
   back = steps.reversed().map(step => Step { ..step, choice: @review.choices[step.index] })
+  prove every i, step in steps {
+    back[steps.size - 1 - i] == Step { ..step, choice: @review.choices[step.index] }
+  }
+
+  prove every step in steps {
+    any other in back { other.index == step.index }
+  }
+
+  prove every step in back {
+    step.index < @review.choices.size and step.choice == @review.choices[step.index]
+  }
+
+  prove review.after_steps(review.after_steps(@review.choices, steps), back) == @review.choices
+  prove (back == steps) == (review.after_steps(@review.choices, steps) == @review.choices)
+    or steps.size > 1
   if back != steps {
     @history.push(Undo { selected: @selected, steps: back })
     @apply(steps)

@@ -47,11 +47,13 @@ pub spec fn clash(proposals: [Proposal], a: Int, b: Int) -> Bool {
       or any other in proposals[later].repeats { other == earlier })
 }
 
-// Whether this proposal clashes with an accepted one.
+// Whether `other` is accepted, and clashes with `index`.
+pub spec fn Review.blocks(self, other: Int, index: Int) -> Bool {
+  clash(@proposals.value, index, other) and @choices[other] is :accepted
+}
+
 pub spec fn Review.is_blocked(self, index: Int) -> Bool {
-  any other in 0..@choices.size {
-    @choices[other] is :accepted and clash(@proposals.value, index, other)
-  }
+  any other in 0..@choices.size { @blocks(other, index) }
 }
 
 pub fn Review.new(take original: Text, take proposals: List<Proposal>) -> Review {
@@ -85,7 +87,7 @@ fn Review.are_rivals(self, a: Size, b: Size) -> Bool {
 
 // Returns whether `other` is an accepted proposal that keeps `index` from being accepted.
 pub fn Review.is_blocked_by(self, index: Size, other: Size) -> Bool {
-  claim result == (clash(@proposals.value, index, other) and @choices[other] is :accepted)
+  claim result == @blocks(other, index)
 
   other != index and @choices[other] is :accepted and @are_rivals(index, other)
 }
@@ -171,6 +173,7 @@ pub fn Review.choose_all(edit self, steps: [Step]) -> Bool {
 
 pub spec fn after_steps(choices: [Choice], steps: [Step]) -> [Choice] {
   claim result.size == choices.size
+  claim every i in 0..choices.size { is_outcome(steps, i, choices[i], result[i]) }
 
   last = steps.last() else return choices
   before = after_steps(choices, steps[..steps.size - 1])
@@ -199,7 +202,7 @@ spec fn accepts_rivals(start: Review, steps: [Step]) -> Bool {
 }
 
 // A proposal ends with a choice that some step made for it, or as it was if no step names it.
-spec fn is_outcome(steps: [Step], index: Int, before: Choice, after: Choice) -> Bool {
+pub spec fn is_outcome(steps: [Step], index: Int, before: Choice, after: Choice) -> Bool {
   (any step in steps { step.index == index and step.choice == after })
     or (after == before and every step in steps { step.index != index })
 }
