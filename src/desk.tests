@@ -1,3 +1,8 @@
+import json
+import random
+import ./helpers { Model, generated, review_of, tangled_copies, tangled_original }
+import ./record { Record }
+
 // The proposals are 0 "the", 1 "cat", 2 "fox" and 3 " off", of which 1 and 2 clash.
 fn sample() -> Desk {
   Desk.new(queue.gather("teh big dog ran", [
@@ -53,4 +58,70 @@ test "undoing everything leaves every proposal undecided" (actions: List<Action>
 
   while desk.undo() {}
   expect desk.count(:undecided) == 4
+}
+
+type Key = decide(Choice) | accept | accept_instead | undo | resume
+type Press { place: u8, key: Key }
+type Presses = List<Press> where it.size <= 40
+
+// Presses the keys in a desk and in the model, and then makes the final choices in a new order.
+fn expect_as_modeled(fresh: Review, presses: [Press], seed: u64) {
+  if fresh.size() == 0 { return }
+  var desk = Desk.new(fresh), model = Model.new(fresh), saved = Record { original: "" }
+  for press in presses {
+    index = press.place % fresh.size()
+    desk.select(index)
+    match press.key {
+      :decide(choice) => {
+        _ = desk.decide(choice)
+        model.decide(fresh, index, choice, is_forced: false)
+      }
+      :accept => {
+        expect desk.decide(:accepted) == model.rivals(fresh, index).is_empty()
+        model.decide(fresh, index, :accepted, is_forced: false)
+      }
+      :accept_instead => {
+        desk.accept_instead()
+        model.decide(fresh, index, :accepted, is_forced: true)
+      }
+      :undo => {
+        expect desk.undo() != model.earlier.is_empty()
+        model.undo()
+      }
+      :resume => {
+        var reopened = copy fresh
+        saved.update(desk.review)
+        expect not json.decode_saved<Record>(json.encode(saved)).restore(edit reopened)
+        (desk, model.earlier) = (Desk.new(reopened), [])
+      }
+    }
+
+    expect desk.review.choices == model.choices
+  }
+
+  for index, status in desk.statuses { expect status.label == model.label(fresh, index) }
+  var steps = List.filled_by(fresh.size(), index => Step { index, choice: model.choices[index] })
+  var direct = copy fresh, rng = random.new(seed)
+  rng.shuffle(edit steps)
+  expect direct.choose_all(steps) and direct.report() == model.report(fresh)
+  expect desk.review.report() == model.report(fresh)
+}
+
+test "the report depends on the final choices, and not on A, undo or resuming" (
+  presses: Presses,
+  seed: u64,
+) {
+  fresh = review_of(tangled_original, tangled_copies)
+  expect fresh.proposals.value.count(proposal => not proposal.repeats.is_empty()) >= 2
+  expect_as_modeled(fresh, presses, seed)
+}
+
+type Places = List<helpers.Place> where it.size <= 12
+
+test "any keys on any document do what the model says" (
+  places: Places,
+  presses: Presses,
+  seed: u64,
+) {
+  expect_as_modeled(generated(places), presses, seed)
 }

@@ -1,6 +1,7 @@
 // These tests run the real main on a simulated machine.
 import extra/tui
 import server/scenarios { CommandResult, HostProcess, becomes_true, run_command, start_command }
+import ./helpers { Model, review_of, tangled_copies, tangled_original }
 
 const original = "Title\r\n\r\nSo teh big dog ran."
 const command = "report.txt ann.txt bob.txt"
@@ -265,5 +266,59 @@ test "old choices that accept both versions keep the first, and quitting offers 
     press(again, "", "1 accepted  1 ruled out")
     again.type_text("q")
     expect again.wait_for_exit(1s) == 0
+  })
+}
+
+table Key        | typed: Str {
+  accept         | "a"
+  accept_instead | "A"
+  reject         | "r"
+  postpone       | "p"
+  undo           | "u"
+  quit           | ""
+  kill           | ""
+}
+
+type Press { place: u8, key: Key }
+type Presses = List<Press> where it.size <= 8
+
+test "any keys, across quits and kills, save the report that the model says" (presses: Presses)
+    with scenarios {
+  set_time_limit(120s)
+  var files: List<(Str, [u8])> = [("report.txt", tangled_original)]
+  names = ["r0.txt", "r1.txt", "r2.txt", "r3.txt"]
+  for index, name in names { files.push((name, tangled_copies[index])) }
+  arguments = "report.txt {names.join(" ")}"
+  fresh = review_of(tangled_original, tangled_copies)
+  scenarios.run(main, autostart: false, files: files, () => {
+    var app = start(arguments), model = Model.new(fresh)
+    for Press { place, key } in presses {
+      index = place % fresh.size()
+      app.type_text("\x1b[H" + "j".repeat(index) + key.typed)
+      match key {
+        :accept => model.decide(fresh, index, :accepted, is_forced: false)
+        :accept_instead => model.decide(fresh, index, :accepted, is_forced: true)
+        :reject => model.decide(fresh, index, :rejected, is_forced: false)
+        :postpone => model.decide(fresh, index, :postponed, is_forced: false)
+        :undo => model.undo()
+        :quit | :kill => model.earlier = []
+      }
+
+      if key is :quit | :kill {
+        // The help opens only once the keys before it have been dealt with.
+        press(app, "?", "undo the last choice")
+        if key is :quit { app.type_text("?qq") } else { app.signal(:kill) }
+        _ = app.wait_for_exit(10s)
+        app = start(arguments)
+      }
+    }
+
+    press(app, "s", "Saved")
+    expect report() == model.report(fresh)
+    for status in queue.Status.all {
+      count =
+        List.filled_by(fresh.size(), i => model.label(fresh, i)).count(it => it == status.label)
+      expect screen(app).lines()[0].contains(" {count} {status.label}") == (count > 0)
+    }
   })
 }

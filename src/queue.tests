@@ -1,9 +1,6 @@
 import random
 import ./grouping { Group, groups }
-
-fn review_of(original: Str, texts: [Text]) -> Review {
-  gather(original, List.filled_by(texts.size, i => EditedCopy { reviewer: "r{i}", text: texts[i] }))
-}
+import ./helpers { Place, copy_of, generated, review_of, should_clash }
 
 test "identical proposals appear once, and overlapping ones together" {
   state =
@@ -25,34 +22,6 @@ test "different edits to one number are never combined" {
   expect state.choose(0, :accepted) and not state.choose(1, :accepted)
 }
 
-// A generated document is a list of places. Each has a piece of the original, and what each of
-// three reviewers did to it, so that their edits often agree and often clash.
-table Piece | text: Str {
-  the       | "the "
-  cat       | "cat "
-  dog       | "dog"
-  stop      | ". "
-  paragraph | "\n\n"
-}
-
-type Edit = keep | leave | delete | replace(Piece) | insert(Piece)
-type Place { piece: Piece, edits: [Edit; 3], choice: review.Choice }
-
-fn copy_of(places: [Place], reviewer: Size) -> Text {
-  pieces = places.map(place => match place.edits[reviewer] {
-    :keep | :leave => "{place.piece.text}"
-    :delete => ""
-    :replace(piece) => "{piece.text}"
-    :insert(piece) => piece.text + place.piece.text
-  })
-
-  pieces.join("")
-}
-
-fn generated(places: [Place]) -> Review {
-  review_of(places.map(it => it.piece.text).join(""), List.filled_by(3, i => copy_of(places, i)))
-}
-
 test "accepting all of one colleague's proposals gives that colleague's copy" (
   places: List<Place>,
 ) {
@@ -64,36 +33,6 @@ test "accepting all of one colleague's proposals gives that colleague's copy" (
   }
 
   expect state.report() == copy_of(places, reviewer)
-}
-
-// The words and marks of a text that's made of Pieces, and perhaps its paragraph breaks.
-fn plain_words(text: Str, keeps_breaks: Bool) -> List<Text> {
-  spaced = text.replace(".", " . ").replace("\n", if keeps_breaks { " ¶ " } else { " " })
-  var found = List<Text>()
-  for word in spaced.words() {
-    if word != "¶" or found.last() != "¶" { found.push(word) }
-  }
-
-  found
-}
-
-// A slow model of when two proposals clash. If they meet, `between` is empty.
-fn should_clash(state: Review, earlier: Size, later: Size) -> Bool {
-  (first, second) = (state.proposals.value[earlier], state.proposals.value[later])
-  if first.change.overlaps(second.change) { return true }
-  between = plain_words(state.original.value[first.change.end..second.change.start], true)
-  if not between.is_empty() and first.reviewers.any(it => second.reviewers.has(it)) { return false }
-  ending = plain_words(first.change.text, between.has("¶"))
-  beginning = plain_words(second.change.text, between.has("¶"))
-  for start in 0..ending.size {
-    added = ending[start..]
-    if added.first_items(between.size) == between
-        and added[between.size..] + between == beginning.first_items(added.size) {
-      return true
-    }
-  }
-
-  false
 }
 
 test "accepting one proposal refuses just those that the model says" (places: List<Place>) {
@@ -316,4 +255,18 @@ test "a repeat that one colleague made alone can be accepted" {
   var state = review_of("a very b", ["very very very"])
   expect state.size() == 2 and state.choose(0, :accepted) and state.choose(1, :accepted)
   expect state.report() == "very very very"
+}
+
+test "in any order, a set of choices is refused just if it accepts two that clash" (
+  choices: [review.Choice; 12],
+  seed: u64,
+) {
+  var state = review_of(helpers.tangled_original, helpers.tangled_copies), rng = random.new(seed)
+  model = helpers.Model { choices: copy choices[..state.size()] }
+  var steps = List.filled_by(state.size(), index => review.Step { index, choice: choices[index] })
+  rng.shuffle(edit steps)
+  has_clash =
+    steps.any(step => step.choice is :accepted and not model.rivals(state, step.index).is_empty())
+  expect state.choose_all(steps) != has_clash
+  if not has_clash { expect state.report() == model.report(state) }
 }

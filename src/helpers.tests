@@ -1,0 +1,136 @@
+// Generated documents, and slow models of the rules, for the tests of several modules.
+import ./queue { EditedCopy }
+import ./review { Choice, Review }
+
+pub fn review_of(original: Str, texts: [Text]) -> Review {
+  queue.gather(original, List.filled_by(texts.size, i => EditedCopy {
+    reviewer: "r{i}",
+    text: texts[i],
+  }))
+}
+
+// A generated document is a list of places. Each has a piece of the original, and what each of
+// three reviewers did to it, so that their edits often agree and often clash.
+pub table Piece | text: Str {
+  the           | "the "
+  cat           | "cat "
+  dog           | "dog"
+  stop          | ". "
+  paragraph     | "\n\n"
+}
+
+pub type Edit = keep | leave | delete | replace(Piece) | insert(Piece)
+pub data Place { piece: Piece, edits: [Edit; 3], choice: Choice }
+
+pub fn copy_of(places: [Place], reviewer: Size) -> Text {
+  pieces = places.map(place => match place.edits[reviewer] {
+    :keep | :leave => "{place.piece.text}"
+    :delete => ""
+    :replace(piece) => "{piece.text}"
+    :insert(piece) => piece.text + place.piece.text
+  })
+
+  pieces.join("")
+}
+
+pub fn generated(places: [Place]) -> Review {
+  review_of(places.map(it => it.piece.text).join(""), List.filled_by(3, i => copy_of(places, i)))
+}
+
+// The words and marks of a text that has no marks but stops and commas, and perhaps its paragraph
+// breaks.
+fn plain_words(text: Str, keeps_breaks: Bool) -> List<Text> {
+  marks_apart = text.replace(".", " . ").replace(",", " , ")
+  spaced = marks_apart.replace("\n", if keeps_breaks { " ¶ " } else { " " })
+  var found = List<Text>()
+  for word in spaced.words() {
+    if word != "¶" or found.last() != "¶" { found.push(word) }
+  }
+
+  found
+}
+
+// A slow model of when two proposals clash. If they meet, `between` is empty.
+pub fn should_clash(state: Review, earlier: Size, later: Size) -> Bool {
+  (first, second) = (state.proposals.value[earlier], state.proposals.value[later])
+  if first.change.overlaps(second.change) { return true }
+  between = plain_words(state.original.value[first.change.end..second.change.start], true)
+  if not between.is_empty() and first.reviewers.any(it => second.reviewers.has(it)) { return false }
+  ending = plain_words(first.change.text, between.has("¶"))
+  beginning = plain_words(second.change.text, between.has("¶"))
+  for start in 0..ending.size {
+    added = ending[start..]
+    if added.first_items(between.size) == between
+        and added[between.size..] + between == beginning.first_items(added.size) {
+      return true
+    }
+  }
+
+  false
+}
+
+// A slow model of the author's choices. `earlier` has those that undo would bring back.
+pub data Model { choices: List<Choice>, earlier: List<List<Choice>> = [] }
+
+pub fn Model.new(state: Review) -> Model {
+  Model { choices: List.filled(state.size(), Choice.undecided) }
+}
+
+pub fn Model.rivals(self, state: Review, index: Size) -> List<Size> {
+  List.filled_by(@choices.size, other => Size(other)).filter(other => {
+    other != index
+      and @choices[other] is :accepted
+      and should_clash(state, min(index, other), max(index, other))
+  })
+}
+
+// With `is_forced`, accepted rivals are rejected. Otherwise they keep this from being accepted.
+pub fn Model.decide(edit self, state: Review, index: Size, choice: Choice, is_forced: Bool) {
+  var next = copy @choices
+  if choice is :accepted {
+    for rival in @rivals(state, index) {
+      if not is_forced { return }
+      next[rival] = :rejected
+    }
+  }
+
+  next[index] = choice
+  if next != @choices { @earlier.push(replace(edit @choices, next)) }
+}
+
+pub fn Model.undo(edit self) {
+  if @earlier.pop() is some(choices) { @choices = choices }
+}
+
+pub fn Model.label(self, state: Review, index: Size) -> Str {
+  match @choices[index] {
+    :accepted => "accepted"
+    :rejected => "rejected"
+    _ if not @rivals(state, index).is_empty() => "ruled out"
+    :undecided => "to decide"
+    :postponed => "postponed"
+  }
+}
+
+// Makes the changes from the last to the first, so that no position has to be adjusted.
+pub fn Model.report(self, state: Review) -> Text {
+  var text = copy state.original.value
+  for index, proposal in reverse state.proposals.value {
+    if @choices[index] is :accepted {
+      text = text[..proposal.change.start] + proposal.change.text + text[proposal.change.end..]
+    }
+  }
+
+  text
+}
+
+// Every kind of clash is here: rival wordings, a cut with two fixes inside it, two that repeat with
+// another between them, and one item that's added on either side of a comma.
+pub const tangled_original = "We saw teh libary. Teh dog rna. Buy aples, pears."
+
+pub const tangled_copies: List<Text> = [
+  "We saw the main libary. Buy apples, plums, pears.",
+  "We saw teh old libary. The dog rna. Buy aples, plums, pears.",
+  "We saw teh main library. Teh dog ran. Buy aples, pears.",
+  "We saw a libary. The dog rna. Buy aples, pears.",
+]
