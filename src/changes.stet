@@ -19,6 +19,21 @@ pub fn Change.is_no_later_than(self, other: Change) -> Bool {
   @start < other.start or (@start == other.start and @end <= other.end)
 }
 
+// Whether the changes are in order, with some of the original between any two.
+pub spec fn are_apart(all: [Change]) -> Bool {
+  every i in 0..all.size {
+    every j in 0..i { all[j].end < all[i].start }
+  }
+}
+
+// The original up to `end`, with all these changes made.
+pub spec fn applied(original: [u8], all: [Change], end: Int) -> [u8] {
+  if not 0 <= end <= original.size { return [] }
+  last = all.last() else return original[..end]
+  if last.end > end { return [] }
+  applied(original, all[..all.size - 1], last.start) + last.text.bytes + original[last.end..end]
+}
+
 pub proof fn what_overlaps(a: Change, b: Change, position: Int) {
   claim a.overlaps(b) == b.overlaps(a)
   claim if a.covers(position) and b.covers(position) { a.overlaps(b) }

@@ -1,40 +1,58 @@
 // Turns one edited copy into changes to the original.
-import ./changes { Change }
+import ./changes { Change, applied, are_apart }
 import ./hunks
-import ./words { Word, spacing }
+import ./words { spacing }
 
 const byte_order_mark = "\u{feff}"
 
-// Returns the changes in order. No two of them touch, and making them all gives the copy.
+// Returns the changes that turn the original into the copy.
 pub fn changes(original: Str, edited_copy: Str) -> List<Change> {
+  claim are_apart(result) and every change in result { change.end <= original.size }
+  claim applied(original.bytes, result, original.size) == in_style_of(original, edited_copy).bytes
+
   edited = in_style_of(original, edited_copy)
   old_words = words.split(original)
   new_words = words.split(edited)
-  var found = List<Change>(), pending = Deque<hunks.Hunk>()
-  for hunk in hunks.find(old_words, new_words) { pending.push_back(hunk) }
+  var found = List<Change>(), at: Size = 0, new_at: Size = 0
 
   // Each round compares what lies between one unchanged word and the next, which may be a hunk or
   // only spacing.
-  var next: Size = 0, new_next: Size = 0
-  while next <= old_words.size {
-    var kept = next, new_kept = new_next
-    if pending.first() is some(hunk) and hunk.start == next {
-      (kept, new_kept) = (hunk.end, hunk.new_end)
-      _ = pending.pop_front()
-    }
+  for (index, new_index) in hunks.unchanged(old_words, new_words) {
+    invariant applied(original.bytes, found, at) == edited.bytes[..new_at]
 
-    (start, before) = gap(original, old_words, next, kept)
-    (_, after) = gap(edited, new_words, new_next, new_kept)
-    if before != after { found.push(trimmed(start, before, after)) }
-    (next, new_next) = (kept + 1, new_kept + 1)
+    (word, new_word) = (old_words[index], new_words[new_index])
+
+    // Nothing is proved of the diff. If it paired two different words, they'd just be one change.
+    if word.text != new_word.text { continue }
+    add_change(edit found, original, at, word.start, edited[new_at..new_word.start])
+    (at, new_at) = (word.end(), new_word.end())
   }
 
+  add_change(edit found, original, at, original.size, edited[new_at..])
   found
+}
+
+// Adds the change, if one is needed, that turns the original from `start` up to `end` into `after`.
+fn add_change(edit found: List<Change>, original: Str, start: Size, end: Size, after: Str) {
+  proved require are_apart(found) and every change in found { change.end < start }
+  claim start <= end <= original.size
+  claim are_apart(found) and every change in found { change.end <= end }
+  claim applied(original.bytes, found, end)
+    == applied(original.bytes, old found, start) + after.bytes
+
+  before = original[start..end]
+  if before != after { found.push(trimmed(start, before, after)) }
+}
+
+spec fn is_plain(text: [u8]) -> Bool {
+  not text.has('\r') and not text.starts_with(byte_order_mark.bytes)
 }
 
 // Gives the copy the original's line endings and byte-order mark, which a colleague's editor may
 // have changed unasked. If the original has both kinds of line ending, the copy keeps its own.
-fn in_style_of(original: Str, edited: Str) -> Text {
+pub fn in_style_of(original: Str, edited: Str) -> Text {
+  claim if is_plain(original.bytes) and is_plain(edited.bytes) { result == edited }
+
   mark = if original.starts_with(byte_order_mark) { byte_order_mark } else { "" }
   text = mark + edited.trim_prefix(byte_order_mark)
   crlf_count = original.count("\r\n")
@@ -43,15 +61,14 @@ fn in_style_of(original: Str, edited: Str) -> Text {
   text.replace("\r\n", "\n").replace("\n", "\r\n")
 }
 
-// Returns the position and the text of the words from `first` up to `end`, with the spacing on
-// both sides.
-fn gap(text: Str, all: [Word], first: Size, end: Size) -> (Size, Str) {
-  start = if first == 0 { 0 } else { all[first - 1].end() }
-  (start, text[start..if end == all.size { text.size } else { all[end].start }])
-}
-
 // Leaves out the spacing that both versions start or end with.
 fn trimmed(start: Size, before: Str, after: Str) -> Change {
+  claim start <= result.start and result.end <= start + before.size
+  claim before.bytes[..result.start - start]
+      + result.text.bytes
+      + before.bytes[result.end - start..]
+    == after.bytes
+
   // Where one space could count at either end, deleted words take the one before them. That way
   // the deletion of a sentence's last word doesn't overlap that of the word before it.
   is_end_first = after.is_blank() and not after.has('\n')

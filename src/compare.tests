@@ -126,3 +126,26 @@ test "making every change gives the copy, whatever its characters" (original: Te
 test "a copy that wasn't edited has no changes" (text: Text) {
   expect changes(text, text).is_empty()
 }
+
+table Ending | text: Str {
+  lf         | "\n"
+  crlf       | "\r\n"
+}
+
+data Line { text: Piece, ending: Ending }
+
+fn joined(lines: [Line], ending: Ending?) -> Text {
+  lines.map(it => it.text.text.trim_chars("\n") + (ending else it.ending).text).join("")
+}
+
+// The claim on `changes` ends at `in_style_of`, so this checks it against the rule in NOTES.md.
+test "a copy takes only the original's line endings and byte-order mark" (
+  original: List<Line>,
+  edited: List<Line>,
+) {
+  (mark, copy_mark) = (each("", "\u{feff}"), each("", "\u{feff}"))
+  endings = Set.of(original.map(it => it.ending)).keys()
+  ending: Ending? = if endings.size == 2 { none } else { endings.first() else :lf }
+  expect in_style_of(mark + joined(original, none), copy_mark + joined(edited, none))
+    == mark + joined(edited, ending)
+}

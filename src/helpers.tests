@@ -22,6 +22,8 @@ pub table Piece | text: Str {
 pub type Edit = keep | leave | delete | replace(Piece) | insert(Piece)
 pub data Place { piece: Piece, edits: [Edit; 3], choice: Choice }
 
+pub fn original_of(places: [Place]) -> Text { places.map(it => it.piece.text).join("") }
+
 pub fn copy_of(places: [Place], reviewer: Size) -> Text {
   pieces = places.map(place => match place.edits[reviewer] {
     :keep | :leave => "{place.piece.text}"
@@ -34,7 +36,7 @@ pub fn copy_of(places: [Place], reviewer: Size) -> Text {
 }
 
 pub fn generated(places: [Place]) -> Review {
-  review_of(places.map(it => it.piece.text).join(""), List.filled_by(3, i => copy_of(places, i)))
+  review_of(original_of(places), List.filled_by(3, i => copy_of(places, i)))
 }
 
 // The words and marks of a text that has no marks but stops and commas, and perhaps its paragraph

@@ -7,7 +7,7 @@ import diff
 import ./words { Word }
 
 // The original's words from `start` up to `end` became the copy's from `new_start` up to `new_end`.
-pub data Hunk { start: Size, end: Size, new_start: Size, new_end: Size }
+data Hunk { start: Size, end: Size, new_start: Size, new_end: Size }
 
 // The words of both texts.
 type Texts { original: [Word], edited: [Word] }
@@ -17,8 +17,20 @@ type Texts { original: [Word], edited: [Word] }
 const max_chance_words = 2
 const min_rewrite_words = 3
 
+// Returns, in order, the index in the original and in the copy of each word that's in no hunk.
+pub fn unchanged(original: [Word], edited: [Word]) -> List<(Size, Size)> {
+  var pairs = List<(Size, Size)>(), start: Size = 0, new_start: Size = 0
+  for hunk in find(original, edited) {
+    for offset in 0..hunk.start - start { pairs.push((start + offset, new_start + offset)) }
+    (start, new_start) = (hunk.end, hunk.new_end)
+  }
+
+  for offset in 0..original.size - start { pairs.push((start + offset, new_start + offset)) }
+  pairs
+}
+
 // Returns the hunks in order, with at least one unchanged word between any two.
-pub fn find(original: [Word], edited: [Word]) -> List<Hunk> {
+fn find(original: [Word], edited: [Word]) -> List<Hunk> {
   texts = Texts { original, edited }
   var hunks = texts.split_at_stops(texts.join_scattered(shortest(original, edited)))
   texts.move_to_boundaries(edit hunks)

@@ -12,9 +12,22 @@ pub fn Word.ends_sentence(self) -> Bool { @text is "." | "!" | "?" | "。" }
 
 pub const spacing = ascii_set(" \t\r\n")
 
+// Whether each word is what the text has at its position, and comes after those before it.
+pub spec fn are_in(text: [u8], all: [Word]) -> Bool {
+  every i in 0..all.size {
+    all[i].start < all[i].start + all[i].text.size <= text.size
+      and text[all[i].start..all[i].start + all[i].text.size] == all[i].text.bytes
+      and every j in 0..i { all[j].start + all[j].text.size <= all[i].start }
+  }
+}
+
 pub fn split(text: Str) -> List<Word> {
+  claim are_in(text.bytes, result)
+
   var words = List<Word>(), at: Size = 0
   while at < text.size {
+    invariant every word in words { word.start + word.text.size <= at }
+
     rest = text[at..]
     blank = rest[..rest.skip(0, spacing)]
     if blank.is_empty() {
@@ -43,6 +56,8 @@ fn paragraph_break(blank: Str) -> (Size, Size)? {
 
 // Returns the size of the word or mark that `text` starts with.
 fn word_size(text: Str) -> Size {
+  claim if not text.is_empty() { result > 0 }
+
   var size: Size = 0, previous = ' '
   for grapheme in unicode.graphemes(text) {
     char = first_char(grapheme)
