@@ -1,7 +1,7 @@
 // Combines the copies into one queue of proposals, and says where each proposal stands.
 import ./blocked
-import ./changes { Change }
 import ./compare
+import ./pool { Edits }
 import ./repeats
 import ./review { Proposal, Review }
 
@@ -16,18 +16,13 @@ pub table Status | label: Str {
   ruled_out      | "ruled out"
 }
 
+fn edits_of(original: Str, edited: EditedCopy) -> Edits {
+  Edits { reviewer: edited.reviewer, changes: compare.changes(original, edited.text) }
+}
+
 // Makes one proposal of each different change, with its names in the order of the copies.
 pub fn gather(original: Str, copies: [EditedCopy]) -> Review {
-  var names = Map<Change, List<Text>>()
-  for edited in copies {
-    for change in compare.changes(original, edited.text) {
-      names.get_or_insert(change, []).push(edited.reviewer)
-    }
-  }
-
-  var proposals = names.map((change, reviewers) => Proposal { change, reviewers })
-  proposals.sort_by(it => (it.change.start, it.change.end, it.change.text[..]))
-
+  var proposals = pool.proposals(copies.map(edited => edits_of(original, edited)))
   var line: Size = 1, counted: Size = 0
   for edit proposal in proposals {
     line += original[counted..proposal.change.start].count("\n")
