@@ -30,6 +30,9 @@ pub fn proposals(all: [Edits]) -> List<Proposal> {
   proved require every edits in all { are_apart(edits.changes) }
   claim are_pooled(result, all)
   claim every proposal in result { proposal.repeats.is_empty() }
+  claim every i in 0..result.size {
+    every j in 0..i { result[j].change.is_no_later_than(result[i].change) }
+  }
 
   names = names_by_change(all)
   var pooled = names.map((change, reviewers) => Proposal { change, reviewers })

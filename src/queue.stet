@@ -1,9 +1,11 @@
 // Combines the copies into one queue of proposals, and says where each proposal stands.
 import ./blocked
 import ./compare
+import ./doubling
 import ./pool { Edits }
 import ./repeats
 import ./review { Proposal, Review }
+import ./words
 
 pub data EditedCopy { reviewer: Text, text: Text }
 
@@ -22,6 +24,10 @@ fn edits_of(original: Str, edited: EditedCopy) -> Edits {
 
 // Makes one proposal of each different change, with its names in the order of the copies.
 pub fn gather(original: Str, copies: [EditedCopy]) -> Review {
+  claim result.original.value == original
+    and every choice in result.choices { choice is :undecided }
+  claim doubling.are_all_found(words.split(original), result.proposals.value)
+
   var proposals = pool.proposals(copies.map(edited => edits_of(original, edited)))
   var line: Size = 1, counted: Size = 0
   for edit proposal in proposals {

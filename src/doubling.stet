@@ -1,0 +1,106 @@
+// Says when two proposals repeat one addition, in the words of NOTES.md. It's only for claims, and
+// shares nothing with the search in repeats.stet but `words.split`.
+import ./review { Proposal, Review }
+import ./words { Word }
+
+// Whether each proposal lists just the earlier ones that it repeats.
+pub spec fn are_all_found(old_words: [Word], proposals: [Proposal]) -> Bool {
+  every later in 0..proposals.size {
+    every earlier in 0..later {
+      proposals[later].repeats.has(earlier)
+        == is_repeat(old_words, proposals[earlier], proposals[later])
+    }
+  }
+}
+
+pub spec fn is_repeat(old_words: [Word], first: Proposal, second: Proposal) -> Bool {
+  first.change.end <= second.change.start
+    and not share_a_reviewer(first, second)
+    and words.split(first.change.text) returns _
+    and words.split(second.change.text) returns _
+    and share_an_addition(
+      words.split(first.change.text),
+      lying_between(old_words, first.change.end, second.change.start),
+      words.split(second.change.text),
+    )
+}
+
+pub spec fn share_a_reviewer(first: Proposal, second: Proposal) -> Bool {
+  any name in first.reviewers { second.reviewers.has(name) }
+}
+
+pub spec fn lying_between(all: [Word], start: Int, end: Int) -> [Word] {
+  all.filter(word => start <= word.start < end)
+}
+
+// Paragraph breaks in the new wordings only count if there's one between them.
+pub spec fn share_an_addition(ending: [Word], between: [Word], beginning: [Word]) -> Bool {
+  has_break = any word in between { is_break(word) }
+  any size in 0..=ending.size {
+    share(
+      size,
+      compared(ending, has_break),
+      compared(between, has_break),
+      compared(beginning, has_break),
+    )
+  }
+}
+
+// Whether one wording ends with what's between and then `size` added words, and the other begins
+// with those words and then what's between. If they meet, nothing is between.
+pub spec fn share(size: Int, ending: [[u8]], between: [[u8]], beginning: [[u8]]) -> Bool {
+  whole = between.size + size
+  0 <= size
+    and 0 < whole <= min(ending.size, beginning.size)
+    and ending[ending.size - whole..] == between + beginning[..size]
+    and beginning[size..whole] == between
+}
+
+pub spec fn compared(all: [Word], keeps_breaks: Bool) -> [[u8]] {
+  all
+    .filter(word => keeps_breaks or not is_break(word))
+    .map(word => if is_break(word) { "\n".bytes } else { word.text.bytes })
+}
+
+pub spec fn is_break(word: Word) -> Bool { word.text.bytes.last() == '\n' }
+
+// The harm, put without the rule: where two colleagues' accepted wordings join in the report, the
+// word before the join is never the word after it.
+pub proof fn no_word_is_doubled(state: Review, old_words: [Word], earlier: Size, later: Size) {
+  require are_all_found(old_words, state.proposals.value) and earlier < later < state.choices.size
+  require state.choices[earlier] is :accepted and state.choices[later] is :accepted
+
+  spec first = state.proposals.value[earlier]
+  spec second = state.proposals.value[later]
+
+  require not share_a_reviewer(first, second)
+  require every word in old_words { not first.change.end <= word.start < second.change.start }
+
+  claim if words.split(first.change.text).last() is some(before)
+      and words.split(second.change.text).first() is some(after) {
+    before.text != after.text or is_break(before)
+  }
+
+  between = lying_between(old_words, first.change.end, second.change.start)
+  if words.split(first.change.text) returns _ and words.split(second.change.text) returns _ {
+    same_word_is_shared(words.split(first.change.text), between, words.split(second.change.text))
+  }
+}
+
+proof fn same_word_is_shared(ending: [Word], between: [Word], beginning: [Word]) {
+  require between.is_empty()
+  claim if ending.last() is some(before)
+      and beginning.first() is some(after)
+      and before.text == after.text
+      and not is_break(before) {
+    share_an_addition(ending, between, beginning)
+  } by {
+    has_break = any word in between { is_break(word) }
+    prove share(
+      1,
+      compared(ending, has_break),
+      compared(between, has_break),
+      compared(beginning, has_break),
+    )
+  }
+}

@@ -1,0 +1,48 @@
+part of repeats
+
+// Whether `marked` is `plain`, with the repeats of its first `count` proposals filled in.
+spec fn are_marked(old_words: [Word], marked: [Proposal], plain: [Proposal], count: Int) -> Bool {
+  marked.size == plain.size and every i in 0..marked.size {
+    is_same_edit(marked[i], plain[i]) and every j in 0..i {
+      marked[i].repeats.has(j) == (j < count and doubling.is_repeat(old_words, plain[j], plain[i]))
+    }
+  }
+}
+
+spec fn are_ascending(all: [Word]) -> Bool {
+  every i in 0..all.size {
+    every j in 0..i { all[j].start <= all[i].start }
+  }
+}
+
+spec fn is_count_before(all: [Word], position: Int, count: Int) -> Bool {
+  0 <= count <= all.size and every i in 0..all.size { (all[i].start < position) == (i < count) }
+}
+
+proof fn slice_is_between(all: [Word], start: Int, end: Int, from: Int, size: Int) {
+  require 0 <= size and is_count_before(all, start, from) and is_count_before(all, end, from + size)
+  claim doubling.lying_between(all, start, end) == all[from..from + size]
+}
+
+proof fn more_lies_between(all: [Word], start: Int, near: Int, far: Int) {
+  require near <= far
+  claim doubling.lying_between(all, start, near).size
+    <= doubling.lying_between(all, start, far).size
+}
+
+// Once more words lie before `near` than the first wording has, nothing from there on repeats it.
+proof fn too_far(old_words: [Word], first: Proposal, near: Int, second: Proposal) {
+  require near <= second.change.start and words.split(first.change.text) returns _
+  require doubling.lying_between(old_words, first.change.end, near).size
+    > words.split(first.change.text).size
+  claim not doubling.is_repeat(old_words, first, second)
+
+  more_lies_between(old_words, first.change.end, near, second.change.start)
+}
+
+// The code joins what's between to both wordings, and then compares their ends.
+proof fn joined_ends(added: Int, a: [[u8]], b: [[u8]], c: [[u8]]) {
+  require 0 <= added and 0 < added + b.size <= min(a.size, c.size)
+  claim doubling.share(added, a, b, c)
+    == ((a + b)[a.size - b.size - added..] == (b + c)[..2 * b.size + added])
+}
