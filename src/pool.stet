@@ -20,9 +20,7 @@ pub spec fn are_pooled(proposals: [Proposal], all: [Edits]) -> Bool {
     and (every proposal in proposals {
       proposal.reviewers.size > 0 and proposal.reviewers == makers(all, proposal.change)
     })
-    and every i in 0..proposals.size {
-      every j in 0..i { proposals[j].change != proposals[i].change }
-    }
+    and review.are_distinct(proposals)
 }
 
 // Returns the proposals in the order of the document.

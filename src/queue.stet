@@ -1,5 +1,6 @@
 // Combines the copies into one queue of proposals, and says where each proposal stands.
 import ./blocked
+import ./changes { applied, are_apart }
 import ./compare
 import ./doubling
 import ./pool { Edits }
@@ -18,17 +19,26 @@ pub table Status | label: Str {
   ruled_out      | "ruled out"
 }
 
-fn edits_of(original: Str, edited: EditedCopy) -> Edits {
-  Edits { reviewer: edited.reviewer, changes: compare.changes(original, edited.text) }
+fn all_edits(original: Str, copies: [EditedCopy]) -> List<Edits> {
+  claim result.size == copies.size
+  claim every i in 0..copies.size {
+    result[i].reviewer == copies[i].reviewer
+      and are_apart(result[i].changes)
+      and applied(original.bytes, result[i].changes, original.size)
+        == compare.in_style_of(original, copies[i].text).bytes
+  }
+
+  copies.map(it => Edits { reviewer: it.reviewer, changes: compare.changes(original, it.text) })
 }
 
 // Makes one proposal of each different change, with its names in the order of the copies.
 pub fn gather(original: Str, copies: [EditedCopy]) -> Review {
   claim result.original.value == original
     and every choice in result.choices { choice is :undecided }
+  claim pool.are_pooled(result.proposals.value, all_edits(original, copies))
   claim doubling.are_all_found(words.split(original), result.proposals.value)
 
-  var proposals = pool.proposals(copies.map(edited => edits_of(original, edited)))
+  var proposals = pool.proposals(all_edits(original, copies))
   var line: Size = 1, counted: Size = 0
   for edit proposal in proposals {
     line += original[counted..proposal.change.start].count("\n")
@@ -38,6 +48,42 @@ pub fn gather(original: Str, copies: [EditedCopy]) -> Review {
 
   repeats.mark(original, edit proposals)
   Review.new(original, proposals)
+}
+
+// Accepting all of one colleague's proposals, and none of the rest, is never refused
+// and gives that colleague's copy. This is here for its claim, and the program doesn't call it.
+pub fn no_edit_is_lost(
+  original: Str,
+  copies: [EditedCopy],
+  who: Size,
+  otherwise: review.Choice,
+) -> Bool {
+  require who < copies.size and otherwise is not :accepted
+  require every i in 0..copies.size { i == who or copies[i].reviewer != copies[who].reviewer }
+  claim result
+
+  var state = gather(original, copies)
+  theirs = all_edits(original, copies)[who].changes
+  spec proposals = state.proposals.value
+  name = copies[who].reviewer
+  prove every proposal in proposals { proposal.reviewers.has(name) == theirs.has(proposal.change) }
+
+  prove every a in 0..proposals.size {
+    every b in 0..a {
+      if proposals[a].reviewers.has(name) and proposals[b].reviewers.has(name) {
+        not review.clash(proposals, a, b)
+      }
+    }
+  }
+
+  steps = List.filled_by(state.size(), index => {
+    is_theirs = state.proposals.value[index].reviewers.has(name)
+    review.Step { index, choice: if is_theirs { :accepted } else { otherwise } }
+  })
+
+  if not state.choose_all(steps) { return false }
+  proof review.report_applies(state, theirs)
+  state.report() == compare.in_style_of(original, copies[who].text).bytes
 }
 
 pub fn statuses(state: Review) -> List<Status> {

@@ -1,5 +1,5 @@
 // The author's choices, and the report that they give. Only this module can change a choice.
-import ./changes { Change }
+import ./changes { Change, applied, are_apart }
 
 // A change, with the names of all who made it and the line of the original on which it starts.
 // `repeats` has the index of each earlier proposal that makes the same addition right beside it.
@@ -35,6 +35,12 @@ spec fn fit_in_order(proposals: [Proposal], size: Int) -> Bool {
   every i in 0..proposals.size {
     proposals[i].change.end <= size
       and every j in 0..i { proposals[j].change.is_no_later_than(proposals[i].change) }
+  }
+}
+
+pub spec fn are_distinct(proposals: [Proposal]) -> Bool {
+  every i in 0..proposals.size {
+    every j in 0..i { proposals[j].change != proposals[i].change }
   }
 }
 
@@ -145,6 +151,39 @@ pub fn Review.report(self) -> List<u8> {
 
   report.extend(original[copied..])
   report
+}
+
+// Whether the accepted ones among the first `count` proposals make just these changes.
+pub spec fn Review.accepts_just(self, count: Int, all: [Change]) -> Bool {
+  0 <= count <= @choices.size
+    and (every i in 0..count {
+      (@choices[i] is :accepted) == all.has(@proposals.value[i].change)
+    })
+    and every change in all {
+      any i in 0..count { @proposals.value[i].change == change }
+    }
+}
+
+pub proof fn report_applies(state: Review, all: [Change]) {
+  require are_apart(all) and are_distinct(state.proposals.value)
+  require state.accepts_just(state.choices.size, all)
+  claim state.report() == applied(state.original.value.bytes, all, state.original.value.size)
+
+  revision_applies(state, state.choices.size, all, state.original.value.size)
+}
+
+proof fn revision_applies(state: Review, count: Int, all: [Change], end: Int) {
+  require are_apart(all) and are_distinct(state.proposals.value) and state.accepts_just(count, all)
+  claim state.revised(count, end) == applied(state.original.value.bytes, all, end)
+
+  if count > 0 {
+    change = state.proposals.value[count - 1].change
+    if state.choices[count - 1] is :accepted {
+      revision_applies(state, count - 1, all[..all.size - 1], change.start)
+    } else {
+      revision_applies(state, count - 1, all, end)
+    }
+  }
 }
 
 pub data Step { index: Size, choice: Choice }
