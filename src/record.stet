@@ -21,11 +21,49 @@ pub Record is Json { is_saved = true }
 
 pub fn fingerprint(bytes: [u8]) -> Text { codec.hex(sha256.sha256(bytes)) }
 
+// Whether the entries say just what the review's choices are, as far as its proposals go.
+spec fn are_record_of(entries: [Entry], state: Review) -> Bool {
+  every i in 0..state.choices.size {
+    change = state.proposals.value[i].change
+    (state.choices[i] is :undecided or any entry in entries { entry.change == change })
+      and every entry in entries {
+        if entry.change == change { entry.choice == state.choices[i] and entry.knew_repeats }
+      }
+  }
+}
+
+// Whether `fresh` is what opening the same files as `last` gives, before any choice is made.
+spec fn reopens(fresh: Review, last: Review) -> Bool {
+  fresh.proposals == last.proposals and every choice in fresh.choices { choice is :undecided }
+}
+
 // Takes in the review's choices. Those for a copy that was left out of this run are kept, and
 // come last.
 pub fn Record.update(edit self, state: Review) {
+  claim if review.are_distinct(state.proposals.value) { are_record_of(@entries, state) }
+  claim every entry in old @entries {
+    @entries.has(entry) or any proposal in state.proposals.value { proposal.change == entry.change }
+  }
+
+  claim @original == old @original and @written == old @written and @needs_saving
+
   var entries = List<Entry>(), current = Set<Change>()
   for index, choice in state.choices {
+    invariant every change: Change {
+      current.has(change) == any i in 0..index { state.proposals.value[i].change == change }
+    }
+
+    invariant every i in 0..index {
+      state.choices[i] is :undecided
+        or any entry in entries { entry.change == state.proposals.value[i].change }
+    }
+
+    invariant every entry in entries {
+      entry.knew_repeats and any i in 0..index {
+        entry.change == state.proposals.value[i].change and entry.choice == state.choices[i]
+      }
+    }
+
     current.add(state.change(index))
     if choice is not :undecided {
       entries.push(Entry { change: state.change(index), choice, knew_repeats: true })
@@ -42,9 +80,26 @@ pub fn Record.update(edit self, state: Review) {
 // Returns true if it refused a choice that was allowed when it was made, and so may be in the saved
 // report.
 pub fn Record.restore(self, edit state: Review) -> Bool {
-  var positions = Map<Change, Size>(), unchecked = List<Size>()
-  for index in 0..state.size() { positions[state.change(index)] = index }
-  for entry in @entries {
+  claim state.original == old state.original and state.proposals == old state.proposals
+  claim every last: Review {
+    if reopens(old state, last)
+        and review.are_distinct(last.proposals.value)
+        and are_record_of(@entries, last) {
+      state.choices == last.choices and not result
+    }
+  }
+
+  positions = positions_of(state)
+  var unchecked = List<Size>()
+  for done, entry in @entries {
+    invariant every last: Review {
+      if reopens(old state, last)
+          and review.are_distinct(last.proposals.value)
+          and are_record_of(@entries, last) {
+        unchecked.is_empty() and is_restored_by(@entries[..done], state, last)
+      }
+    }
+
     index = positions.get(entry.change) else continue
     if entry.choice is :accepted and not entry.knew_repeats {
       unchecked.push(index)
@@ -56,10 +111,32 @@ pub fn Record.restore(self, edit state: Review) -> Bool {
   not accept_unchecked(edit state, unchecked)
 }
 
+// Whether `state` has the choices of `last` that these entries name, and no others.
+spec fn is_restored_by(entries: [Entry], state: Review, last: Review) -> Bool {
+  state.choices.size == last.choices.size and every i in 0..state.choices.size {
+    is_named = any entry in entries { entry.change == last.proposals.value[i].change }
+    state.choices[i] == if is_named { last.choices[i] } else { :undecided }
+  }
+}
+
+fn positions_of(state: Review) -> Map<Change, Size> {
+  claim every proposal in state.proposals.value { result.has(proposal.change) }
+  claim every change, i in result {
+    i < state.choices.size and state.proposals.value[i].change == change
+  }
+
+  var positions = Map<Change, Size>()
+  for index in 0..state.size() { positions[state.change(index)] = index }
+  positions
+}
+
 // Accepts those that were never checked for repeats, which are given newest first. Of two that
 // overlap the newer wins, but of two that repeat, the one that's earlier in the queue. Returns
 // false if any lost for being a repeat.
 fn accept_unchecked(edit state: Review, indexes: [Size]) -> Bool {
+  claim state.original == old state.original and state.proposals == old state.proposals
+  claim if indexes.is_empty() { result and state.choices == old state.choices }
+
   statuses = queue.statuses(state)
   var kept = List<Size>(), has_all = true
   for index in indexes {
@@ -72,4 +149,17 @@ fn accept_unchecked(edit state: Review, indexes: [Size]) -> Bool {
   }
 
   has_all
+}
+
+// Whatever the record held before, keeping the choices and opening the same files again gives the
+// same choices and the same report. This is here for its claim, and the program doesn't call it.
+pub fn resuming_changes_nothing(before: Record, last: Review, fresh: Review) -> Bool {
+  proved require reopens(fresh, last) and fresh.original == last.original
+  proved require review.are_distinct(last.proposals.value)
+  claim succeeds and result
+
+  var saved = copy before, resumed = copy fresh
+  saved.update(last)
+  is_changed = json.decode_saved<Record>(json.encode(saved)).restore(edit resumed)
+  not is_changed and resumed.choices == last.choices and resumed.report() == last.report()
 }
