@@ -18,3 +18,13 @@ test "the words that are called unchanged are the same in both texts, and in ord
   expect_true_pairs(original_of(places), copy_of(places, 0))
   expect_true_pairs(original_of(places), original_of(others))
 }
+
+// No short text is known to make the diff match the later stop, so the hunk is made by hand.
+test "a hunk that ends at the wrong full stop is parted at the right one" {
+  (long, short) = (words.split("A wrod. It ran. End"), words.split("A word. End"))
+  first = Hunk { start: 1, end: 2, new_start: 1, new_end: 2 }
+  expect Texts { original: long, edited: short }.split_at_stops([Hunk { ..first, end: 5 }])
+    == [first, Hunk { start: 3, end: 6, new_start: 3, new_end: 3 }]
+  expect Texts { original: short, edited: long }.split_at_stops([Hunk { ..first, new_end: 5 }])
+    == [first, Hunk { start: 3, end: 3, new_start: 3, new_end: 6 }]
+}
