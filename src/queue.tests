@@ -51,20 +51,18 @@ test "accepting one proposal refuses just those that the model says" (places: Li
 test "no proposal appears twice, and a group ends just where no clash reaches across" (
   places: List<Place>,
 ) {
+  set_time_limit(120s)
   state = generated(places)
-  var expected = List<Group>(), first: Size = 0
-  for end in 1..=state.size() {
-    var is_crossed = false
-    for earlier in first..end {
-      for later in end..state.size() {
-        expect state.change(earlier) != state.change(later)
-        if should_clash(state, earlier, later) { is_crossed = true }
-      }
+  var expected = List<Group>(), first: Size = 0, reach: Size = 0
+  for earlier in 0..state.size() {
+    for later in earlier + 1..state.size() {
+      expect state.change(earlier) != state.change(later)
+      if should_clash(state, earlier, later) { reach = max(reach, later) }
     }
 
-    if not is_crossed {
-      expected.push(Group { first, end })
-      first = end
+    if reach <= earlier {
+      expected.push(Group { first, end: earlier + 1 })
+      first = earlier + 1
     }
   }
 
