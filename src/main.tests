@@ -315,6 +315,16 @@ test "any keys, across quits and kills, save the report that the model says" (pr
 
     press(app, "s", "Saved")
     expect report() == model.report(fresh)
+    for (name, contents) in files { expect scenarios.read_file_bytes(name) == contents }
+    for reviewer in ["r0", "r1", "r2", "r3"] {
+      used = List.filled_by(fresh.size(), i => {
+        model.choices[i] is :accepted and fresh.proposals.value[i].reviewers.has(reviewer)
+      })
+
+      expect note(reviewer).starts_with("Dear {reviewer},")
+      expect note(reviewer).contains("I used {used.count(it => it)}.")
+    }
+
     for status in queue.Status.all {
       count =
         List.filled_by(fresh.size(), i => model.label(fresh, i)).count(it => it == status.label)

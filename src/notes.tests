@@ -1,3 +1,5 @@
+import ./helpers { Model, Place, generated }
+
 fn sample() -> Review {
   queue.gather("Title\n\nSo teh big dog ran.\nIt was very fast.", [
     queue.EditedCopy { reviewer: "ann", text: "News\n\nSo the big cat ran off.\nIt was fast." },
@@ -46,4 +48,41 @@ test "a note sorts all of a colleague's suggestions by what became of them" {
 test "a colleague who changed nothing is thanked too" {
   expect write(sample(), "report.txt", "cy")
     == "Dear cy,\n\nThank you for reading report.txt. Your copy had no changes.\n"
+}
+
+table heading_for(label: Str) -> Str {
+  "accepted"  => "Used:"
+  "rejected"  => "Not used:"
+  "ruled out" => "Not used, since I took another suggestion for the same words:"
+  else        => "Not decided yet:"
+}
+
+type Places = List<Place> where it.size <= 40
+
+// The proof stops at `outcomes`, so this reads the note itself.
+test "a note lists each of a colleague's suggestions once, under the heading that's true" (
+  places: Places,
+) {
+  var state = generated(places)
+  for index in 0..state.size() { _ = state.choose(index, places[index % places.size].choice) }
+  (reviewer, model) = ("r{each(0..3)}", Model { choices: state.choices })
+  var expected = List<Text>()
+  for index, proposal in state.proposals.value {
+    if not proposal.reviewers.has(reviewer) { continue }
+    line = state.original.value[..proposal.change.start].count("\n") + 1
+    action = describe(state.original.value, proposal.change)
+    expected.push("{heading_for(model.label(state, index))} - Line {line}: {action}")
+  }
+
+  note = write(state, "report.txt", reviewer)
+  var listed = List<Text>(), heading = ""
+  for line in note.lines() {
+    if line.starts_with("- ") { listed.push("{heading} {line}") } else { heading = line }
+  }
+
+  expect listed.sorted() == expected.sorted()
+  used = expected.count(line => line.starts_with("Used:"))
+  expect note.contains("You made {expected.size} suggestion") != expected.is_empty()
+  expect note.contains(", and I used {used}.") != expected.is_empty()
+  expect ["r0", "r1", "r2"].all(name => note.contains(name) == (name == reviewer))
 }
