@@ -14,6 +14,11 @@ const note_prefix = "note-for-"
 
 // Refuses a folder that holds one of the inputs, so that none of them can be overwritten.
 pub fn Folder.new(path: Path, inputs: [Path], title: Str, reviewers: [Text]) -> Folder {
+  claim if succeeds {
+    io.is_within.calls.size == inputs.size
+      and every io.is_within returned is_inside { not is_inside }
+  }
+
   for input in inputs {
     if io.is_within(input, path) {
       fail Problem {
@@ -81,6 +86,10 @@ pub fn Folder.report_path(self) -> Path { "{@path}/{@report_name()}" }
 // Saves the report and the notes. A file that the author has edited since it was saved is renamed
 // and not replaced, and its new name is returned.
 pub fn Folder.save_results(self, state: Review) -> List<Text> {
+  claim if succeeds {
+    io.save never failed and any io.save(_, bytes, _) returned _ { bytes == state.report() }
+  }
+
   report = state.report()
   texts = @reviewers.map(reviewer => notes.write(state, @title, reviewer))
   var saved = @read_record(state)

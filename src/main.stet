@@ -16,6 +16,11 @@ import ./review { Choice }
 import ./view { App }
 import ./wording
 
+// Files are written only by these three, in a folder that this run has locked.
+claim never uses files except [files.read, Folder.lock, Folder.keep_choices, Folder.save_results]
+claim before Folder.keep_choices(_, _) { Folder.lock returned _ }
+claim before Folder.save_results(_, _) { Folder.lock returned _ }
+
 // Compares each edited copy with the original, and lets you settle the proposed changes.
 data Options {
   original: cli.File,  // the text that you sent out
