@@ -77,7 +77,11 @@ pub fn Desk.select(edit self, index: Int) {
   if not @is_empty() { @selected = index.clamp(0, @statuses.size - 1) }
 }
 
-pub fn Desk.select_next_open(edit self) { @selected = @open_from(@selected + 1) else @selected }
+pub fn Desk.select_next_open(edit self) {
+  claim self == Desk { ..old self, selected: @selected }
+
+  @selected = @open_from(@selected + 1) else @selected
+}
 
 // Looks on from `start`, and round from the top. Postponed proposals come back once there are no
 // undecided ones.

@@ -16,6 +16,9 @@ import ./review { Choice }
 import ./view { App }
 import ./wording
 
+// What's proved of the proposals is proved of `gather`, so a review comes from nowhere else.
+claim never uses review.Review.new except [queue.gather]
+
 // Files are written only by these three, in a folder that this run has locked.
 claim never uses files except [files.read, Folder.lock, Folder.keep_choices, Folder.save_results]
 claim before Folder.keep_choices(_, _) { Folder.lock returned _ }
