@@ -1,6 +1,7 @@
 # Notes
 
 ## Open questions about the spec
+- **Is an edit still "identical" if one colleague made another right beside it?** Rule 5 combines equal changes, and a copy shows only its text, not its edits. If both cut "It rained." from "We won easily. It rained. We left." and one also cuts "easily", then that one's is a single longer cut, and the two are alternatives. Common words or a reused word near an edit can also, rarely, line it up differently in two copies, and so can a copy with more than 500 changed words. Nothing is lost, but she sees the edit twice. Finding proposals another way would leave behind the choices that are kept for reviews under way, so it's unchanged.
 - **Should two proposals that don't meet ever clash over one addition?** They do where rule 8 needs it. If both colleagues add "plums" to "aples, pears" and one corrects "aples", their proposals fall on either side of the comma. Taking both would give "apples, plums, plums, pears", so they're alternatives.
 - **How far does rule 8 go?** Only as far as the repeats that are defined below. A word that two colleagues add can still be doubled if it isn't at the end of one's new wording and the start of the other's. Adding "big red" before "dgo", and changing "dgo" to "big dog", give "big red big dog". They meet without a repeat, and such proposals are to stay free to accept.
 

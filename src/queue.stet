@@ -50,8 +50,8 @@ pub fn gather(original: Str, copies: [EditedCopy]) -> Review {
   Review.new(original, proposals)
 }
 
-// Accepting all of one colleague's proposals, and none of the rest, is never refused
-// and gives that colleague's copy. This is here for its claim, and the program doesn't call it.
+// Accepting all of one colleague's proposals, and none of the rest, is never refused and gives that
+// colleague's copy. This is here for its claim, and the program doesn't call it.
 pub fn no_edit_is_lost(
   original: Str,
   copies: [EditedCopy],
