@@ -268,3 +268,14 @@ test "in any order, a set of choices is refused just if it accepts two that clas
   expect state.choose_all(steps) != has_clash
   if not has_clash { expect state.report() == model.report(state) }
 }
+
+test "one cut of doubled words is two alternatives, if a colleague also edits beside it" {
+  (original, ann, bob) = each(
+    ("We wnet to to the library.", "We wnet to the library.", "We went to the library."),
+    ("We do not not agree.", "We do not agree.", "We did not agree."),
+    ("Buy aples, pears, pears, figs.", "Buy aples, pears, figs.", "Buy apples, pears, figs."),
+    ("We went to to town.", "We went to town.", "We went off to town."),
+  )
+
+  expect both_accepted(original, ann, bob) is none
+}
