@@ -279,3 +279,24 @@ test "one cut of doubled words is two alternatives, if a colleague also edits be
 
   expect both_accepted(original, ann, bob) is none
 }
+
+// The original has a passage twice over. Three colleagues cut it down to one, and each may also
+// edit the word on either side, or a word inside it.
+test "what colleagues all cut down to one is in the report once, whatever is accepted" (
+  passage: Addition,
+  joint: Joint?,
+  besides: [(Beside, Beside, Bool); 3],
+  seed: u64,
+) {
+  glue = joint?.text else " "
+  kept = passage.map(it => "{it.text}").join(" ") + " kept"
+  copies = List.filled_by(3, i => {
+    (left, right, edits_inside) = besides[i]
+    middle = if edits_inside { kept.replace("the", "a{i}") } else { kept }
+    items = ["We all {left.applied_to("saw", i)}", middle, right.applied_to("it", i)]
+    "{items.join(glue)} here today."
+  })
+
+  original = ["We all saw", kept, kept, "it here today."].join(glue)
+  expect accepted_in_any_order(original, copies, seed).count(it => it.starts_with("kept")) == 1
+}
