@@ -2,6 +2,7 @@
 
 ## Open questions about the spec
 - **Is an edit still "identical" if one colleague made another right beside it?** Rule 5 combines equal changes, and a copy shows only its text, not its edits. If both cut "It rained." from "We won easily. It rained. We left." and one also cuts "easily", then that one's is a single longer cut, and the two are alternatives. Common words or a reused word near an edit can also, rarely, line it up differently in two copies, and so can a copy with more than 500 changed words. Nothing is lost, but she sees the edit twice. Finding proposals another way would leave behind the choices that are kept for reviews under way, so it's unchanged.
+- **Should two cuts of one doubled word clash?** They do, though other proposals that meet without a repeat are free. If both mend "We do not not agree" and one also changes "do" to "did", each proposal takes a different "not", and taking both would give "We did agree". It can still happen if each puts a word of their own on a different side of the pair, since that looks just like correcting one word each.
 - **Should two proposals that don't meet ever clash over one addition?** They do where rule 8 needs it. If both colleagues add "plums" to "aples, pears" and one corrects "aples", their proposals fall on either side of the comma. Taking both would give "apples, plums, plums, pears", so they're alternatives.
 - **How far does rule 8 go?** Only as far as the repeats that are defined below. A word that two colleagues add can still be doubled if it isn't at the end of one's new wording and the start of the other's. Adding "big red" before "dgo", and changing "dgo" to "big dog", give "big red big dog". They meet without a repeat, and such proposals are to stay free to accept.
 
@@ -26,6 +27,7 @@
 - Two different insertions at one place clash, and so does an insertion inside words that another proposal changes.
 - Two proposals meet if the original has nothing between them, or only spacing that isn't a paragraph break. They then clash if the earlier one's new wording ends with the same one or more words or marks that the later one's begins with. Whole words and marks are compared exactly, and spacing in the new wording is ignored, even a paragraph break. Others that meet don't clash, so a spelling and a comma after it can both be used.
 - Two that don't meet clash if they're one addition made on either side of what lies between them. That is, the earlier one's new wording ends with what's between and then the added words, and the later one's begins with the added words and then what's between. They don't clash if one colleague made both.
+- Two also clash if they're one cut of something that the original has twice in a row. That is, their old wordings share words in either of those two ways, with paragraph breaks counted as words. They don't clash if one colleague made both, or if both replace the same wording and neither just cuts it, as in "teh teh".
 - Alternatives that don't clash with each other can both be accepted, such as two fixes inside a sentence that a third colleague cut. A proposal that lies between two that clash is listed among their alternatives.
 - Pressing a on a proposal that clashes with an accepted one is refused. It shows as "ruled out", and is open again if the other is given up.
 - Postponed proposals come back when no undecided ones are left. Undo goes back to the start of this run.

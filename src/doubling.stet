@@ -1,5 +1,6 @@
-// Says when two proposals repeat one addition, in the words of NOTES.md. It's only for claims, and
-// shares nothing with the search in repeats.stet but `words.split`.
+// Says when two proposals repeat one addition or one cut, in the words of NOTES.md. It's only for
+// claims, and shares nothing with the search in repeats.stet but `words.split`.
+import ./changes { Change }
 import ./review { Proposal, Review }
 import ./words { Word }
 
@@ -18,11 +19,11 @@ pub spec fn is_repeat(old_words: [Word], first: Proposal, second: Proposal) -> B
     and not share_a_reviewer(first, second)
     and words.split(first.change.text) returns _
     and words.split(second.change.text) returns _
-    and share_an_addition(
+    and (share_an_addition(
       words.split(first.change.text),
       lying_between(old_words, first.change.end, second.change.start),
       words.split(second.change.text),
-    )
+    ) or share_a_cut(old_words, first.change, second.change))
 }
 
 pub spec fn share_a_reviewer(first: Proposal, second: Proposal) -> Bool {
@@ -35,18 +36,37 @@ pub spec fn lying_between(all: [Word], start: Int, end: Int) -> [Word] {
 
 // Paragraph breaks in the new wordings only count if there's one between them.
 pub spec fn share_an_addition(ending: [Word], between: [Word], beginning: [Word]) -> Bool {
-  has_break = any word in between { is_break(word) }
+  share_words(ending, between, beginning, any word in between { is_break(word) })
+}
+
+// The old wordings share words as the new ones do in an addition, so the original has those words
+// twice and each proposal takes away one. That's unless both just replace the same wording.
+pub spec fn share_a_cut(old_words: [Word], first: Change, second: Change) -> Bool {
+  ending = lying_between(old_words, first.start, first.end)
+  beginning = lying_between(old_words, second.start, second.end)
+  share_words(ending, lying_between(old_words, first.end, second.start), beginning, true)
+    and (first.text.is_blank()
+      or second.text.is_blank()
+      or compared(ending, true) != compared(beginning, true))
+}
+
+pub spec fn share_words(
+  ending: [Word],
+  between: [Word],
+  beginning: [Word],
+  keeps_breaks: Bool,
+) -> Bool {
   any size in 0..=ending.size {
     share(
       size,
-      compared(ending, has_break),
-      compared(between, has_break),
-      compared(beginning, has_break),
+      compared(ending, keeps_breaks),
+      compared(between, keeps_breaks),
+      compared(beginning, keeps_breaks),
     )
   }
 }
 
-// Whether one wording ends with what's between and then `size` added words, and the other begins
+// Whether one wording ends with what's between and then `size` more words, and the other begins
 // with those words and then what's between. If they meet, nothing is between.
 pub spec fn share(size: Int, ending: [[u8]], between: [[u8]], beginning: [[u8]]) -> Bool {
   whole = between.size + size

@@ -56,14 +56,25 @@ fn plain_words(text: Str, keeps_breaks: Bool) -> List<Text> {
 pub fn should_clash(state: Review, earlier: Size, later: Size) -> Bool {
   (first, second) = (state.proposals.value[earlier], state.proposals.value[later])
   if first.change.overlaps(second.change) { return true }
-  between = plain_words(state.original.value[first.change.end..second.change.start], true)
+  original = state.original.value[..]
+  between = plain_words(original[first.change.end..second.change.start], true)
   if not between.is_empty() and first.reviewers.any(it => second.reviewers.has(it)) { return false }
   ending = plain_words(first.change.text, between.has("¶"))
   beginning = plain_words(second.change.text, between.has("¶"))
+  old_ending = plain_words(original[first.change.start..first.change.end], true)
+  old_beginning = plain_words(original[second.change.start..second.change.end], true)
+  are_corrections = old_ending == old_beginning
+    and not first.change.text.is_blank()
+    and not second.change.text.is_blank()
+  have_shared_words(ending, between, beginning)
+    or (have_shared_words(old_ending, between, old_beginning) and not are_corrections)
+}
+
+fn have_shared_words(ending: [Text], between: [Text], beginning: [Text]) -> Bool {
   for start in 0..ending.size {
-    added = ending[start..]
-    if added.first_items(between.size) == between
-        and added[between.size..] + between == beginning.first_items(added.size) {
+    shared = ending[start..]
+    if shared.first_items(between.size) == between
+        and shared[between.size..] + between == beginning.first_items(shared.size) {
       return true
     }
   }

@@ -300,3 +300,12 @@ test "what colleagues all cut down to one is in the report once, whatever is acc
   original = ["We all saw", kept, kept, "it here today."].join(glue)
   expect accepted_in_any_order(original, copies, seed).count(it => it.starts_with("kept")) == 1
 }
+
+test "equal words that aren't cut as a double can both be changed" {
+  (original, ann, bob, both) = each(
+    ("Score: 0 0 today", "Score: 1 0 today", "Score: 0 2 today", "Score: 1 2 today"),
+    ("Costs\n\nCosts rose.", "Costs rose.", "Costs\n\nThey rose.", "They rose."),
+  )
+
+  expect both_accepted(original, ann, bob) == both
+}

@@ -1,7 +1,9 @@
-// Finds the proposals that don't overlap, but would double something if both were accepted. That
-// happens when two colleagues make one addition, and one of them also edits right beside it.
+// Finds the proposals that don't overlap, but would make one edit twice if both were accepted. That
+// happens when two colleagues make one addition, or cut one of two equal words, and one of them
+// also edits right beside it.
 part proofs/repeats
 
+import ./changes { Change }
 import ./doubling
 import ./review { Proposal }
 import ./words { Word }
@@ -51,7 +53,7 @@ fn repeating(old_words: [Word], proposals: [Proposal], index: Size) -> List<Size
 
   first = proposals[index]
   wording = words.split(first.change.text)
-  end = count_before(old_words, first.change.end)
+  old_wording = words_in(old_words, first.change.start, first.change.end)
   var found = List<Size>()
   for later in index + 1..proposals.size {
     invariant every other in found { other < later }
@@ -61,9 +63,8 @@ fn repeating(old_words: [Word], proposals: [Proposal], index: Size) -> List<Size
 
     second = proposals[later]
     if second.change.start < first.change.end { continue }
-    between = old_words[end..count_before(old_words, second.change.start)]
-    proof slice_is_between(old_words, first.change.end, second.change.start, end, between.size)
-    if between.size > wording.size {
+    between = words_in(old_words, first.change.end, second.change.start)
+    if between.size > max(wording.size, old_wording.size) {
       prove every other in proposals[later..] {
         not doubling.is_repeat(old_words, first, other)
       } by {
@@ -75,10 +76,22 @@ fn repeating(old_words: [Word], proposals: [Proposal], index: Size) -> List<Size
 
     // If one colleague made both, then the repeat is in their copy, and was meant.
     if first.reviewers.any(name => second.reviewers.has(name)) { continue }
-    if is_repeat(wording, between, words.split(second.change.text)) { found.push(later) }
+    if is_one_addition(wording, between, words.split(second.change.text))
+        or is_one_cut(old_words, first.change, second.change) {
+      found.push(later)
+    }
   }
 
   found
+}
+
+fn words_in(all: [Word], start: Size, end: Size) -> [Word] {
+  proved require are_ascending(all) and start <= end
+  claim result == doubling.lying_between(all, start, end)
+
+  (first, last) = (count_before(all, start), count_before(all, end))
+  proof slice_is_between(all, start, end, first, last - first)
+  all[first..last]
 }
 
 fn count_before(all: [Word], position: Size) -> Size {
@@ -88,16 +101,39 @@ fn count_before(all: [Word], position: Size) -> Size {
   all.partition_point(word => word.start < position)
 }
 
-// Returns whether the first new wording ends with words or marks that the second begins with.
-//
-// `between` is what the original has between the two, which is nothing if they meet. Otherwise they
-// only repeat if both wordings have it too, because then the diff could have put the addition on
-// either side of it. Adding "b" to "a, c" is ", b" before the comma, or "b," after it.
-fn is_repeat(first: [Word], between: [Word], second: [Word]) -> Bool {
+// `first` and `second` are the new wordings.
+fn is_one_addition(first: [Word], between: [Word], second: [Word]) -> Bool {
   claim result == doubling.share_an_addition(first, between, second)
 
-  if between.size > second.size { return false }
-  keeps_breaks = between.any(word => word.is_paragraph_break())
+  between.size <= second.size
+    and share_words(first, between, second, between.any(word => word.is_paragraph_break()))
+}
+
+// Cutting one "to" from "to to" can come out as a change to either of them.
+fn is_one_cut(old_words: [Word], first: Change, second: Change) -> Bool {
+  proved require are_ascending(old_words) and first.end <= second.start
+  claim result == doubling.share_a_cut(old_words, first, second)
+
+  ending = words_in(old_words, first.start, first.end)
+  between = words_in(old_words, first.end, second.start)
+  beginning = words_in(old_words, second.start, second.end)
+  if between.size > beginning.size or not share_words(ending, between, beginning, true) {
+    return false
+  }
+
+  // If each colleague corrects one word of "teh teh", then nothing is cut.
+  first.text.is_blank() or second.text.is_blank() or texts(ending, true) != texts(beginning, true)
+}
+
+// Returns whether the first wording ends with words or marks that the second begins with.
+//
+// `between` is what the original has between the two, which is nothing if they meet. Otherwise they
+// only repeat if both wordings have it too, because then the diff could have put the edit on
+// either side of it. Adding "b" to "a, c" is ", b" before the comma, or "b," after it.
+fn share_words(first: [Word], between: [Word], second: [Word], keeps_breaks: Bool) -> Bool {
+  proved require keeps_breaks or not between.any(word => word.is_paragraph_break())
+  claim result == doubling.share_words(first, between, second, keeps_breaks)
+
   ending = texts(first + between, keeps_breaks)
   beginning = texts(between + second, keeps_breaks)
   spec a = doubling.compared(first, keeps_breaks)

@@ -2,7 +2,7 @@
 import ./changes { Change, applied, are_apart }
 
 // A change, with the names of all who made it and the line of the original on which it starts.
-// `repeats` has the index of each earlier proposal that makes the same addition right beside it.
+// `repeats` has the index of each earlier proposal that makes the same addition or cut beside it.
 pub data Proposal {
   change: Change,
   reviewers: List<Text>,

@@ -30,11 +30,14 @@ proof fn more_lies_between(all: [Word], start: Int, near: Int, far: Int) {
     <= doubling.lying_between(all, start, far).size
 }
 
-// Once more words lie before `near` than the first wording has, nothing from there on repeats it.
+// Once more words lie before `near` than either of the first's wordings has, nothing from there on
+// repeats it.
 proof fn too_far(old_words: [Word], first: Proposal, near: Int, second: Proposal) {
   require near <= second.change.start and words.split(first.change.text) returns _
-  require doubling.lying_between(old_words, first.change.end, near).size
-    > words.split(first.change.text).size
+  require doubling.lying_between(old_words, first.change.end, near).size > max(
+    words.split(first.change.text).size,
+    doubling.lying_between(old_words, first.change.start, first.change.end).size,
+  )
   claim not doubling.is_repeat(old_words, first, second)
 
   more_lies_between(old_words, first.change.end, near, second.change.start)
