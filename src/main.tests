@@ -209,6 +209,35 @@ test "a later run still offers to save the choices that an earlier one didn't" w
   })
 }
 
+test "quitting offers to save if the last save left out a copy" with scenarios {
+  with_documents(() => {
+    for (arguments, keys) in [(command, "ajasq"), ("report.txt ann.txt", "sq")] {
+      earlier = start(arguments)
+      earlier.type_text(keys)
+      expect earlier.wait_for_exit(1s) == 0
+    }
+
+    app = start()
+    press(app, "q", "Save before you quit?")
+    app.type_text("s")
+    expect app.wait_for_exit(1s) == 0
+    expect report() == "Title\r\n\r\nSo the big fox ran." and note("bob").contains("I used 2.")
+  })
+}
+
+test "quitting offers to save after a save that failed, even if she undoes her choice"
+    with scenarios {
+  with_documents(() => {
+    app = start()
+    press(app, "s", "Saved")
+    press(app, "a", "1 accepted")
+    scenarios.set_disk_fault(:error_after(each(0..20)), optional: true, checks_next_run: false)
+    press(app, "s", "aved")  // It says "Saved" or "Not saved".
+    scenarios.set_disk_fault(:ok)
+    press(app, "uq", "Save before you quit?")
+  })
+}
+
 // Both add "the", and ann also corrects the word after it.
 fn with_shared_addition(scene: fn()) {
   files: List<(Str, [u8])> = [
