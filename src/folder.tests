@@ -1,6 +1,7 @@
 import file_details
 import system { FakeDisk }
-import ./helpers { review_of }
+import ./helpers { review_of, tangled_copies, tangled_original }
+import ./queue
 
 with Fs, Disk, FileInfo, FileControl = FakeDisk.new()
 
@@ -59,4 +60,50 @@ test "a folder is refused if any input is in it, even by way of a link" {
   expect Folder.new("out", ["report.txt"], "report.txt", []) succeeds
   expect Folder.new("out", ["report.txt", "ann.txt"], "report.txt", []) fails Problem { .. }
   expect Folder.new("shortcut", ["out/note-for-ann.txt"], "report.txt", []) fails Problem { .. }
+}
+
+// One run of the program. She may make a choice, and then she may save.
+type Visit { has_copy: [Bool; 4], is_reversed: Bool, step: (u8, review.Choice)?, saves: Bool }
+type Visits = List<Visit> where it.size <= 8
+
+fn Visit.open(self) -> (Folder, Review) {
+  var copies = List<queue.EditedCopy>()
+  for index, text in tangled_copies {
+    if @has_copy[index] { copies.push(queue.EditedCopy { reviewer: "r{index}", text }) }
+  }
+
+  if @is_reversed { copies.reverse() }
+  out = Folder.new("out", [], "report.txt", copies.map(it => it.reviewer))
+  (out, queue.gather(tangled_original, copies))
+}
+
+fn results() -> List<(Text, Text)> {
+  io.list_names("out").filter(name => name != "choices.json").map(name => (name, text_in(name)))
+}
+
+test "whichever copies each run lists, it offers to save if that would change any file" (
+  visits: Visits,
+) {
+  io.make_folders("out")
+  for visit in visits {
+    (out, gathered) = visit.open()
+    var state = gathered
+    if not out.restore_choices(edit state) and io.exists("out/choices.json") {
+      before = results()
+      _ = out.save_results(state)
+      expect results() == before
+    }
+
+    if visit.step is some((place, choice)) and state.size() > 0 {
+      _ = state.choose(place % state.size(), choice)
+      out.keep_choices(state)
+    }
+
+    if visit.saves {
+      _ = out.save_results(state)
+      (again, regathered) = Visit { ..visit, is_reversed: not visit.is_reversed }.open()
+      var reopened = regathered
+      expect not again.restore_choices(edit reopened)
+    }
+  }
 }
