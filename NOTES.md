@@ -33,6 +33,7 @@
 - Postponed proposals come back when no undecided ones are left. Undo goes back to the start of this run.
 - A note names no other colleague, and quotes none of their suggestions.
 - Saving replaces the earlier report and notes, and removes the note of a colleague whose copy is no longer listed. A file that she has edited since is renamed, as in edited-1-final-report.txt, and never replaced.
+- Quitting offers to save if the report or the notes would differ from the last save's, as when a copy has been added, changed or left out since, or if the last save failed.
 - Choices about a copy that's left out of a run are kept for when it's back. If two accepted proposals then clash, the one from the later run wins.
-- If choices that were kept before repeats clashed have two such proposals accepted, the one that's earlier in the queue stays accepted and the other is ruled out. Quitting then offers to save, since the saved report may have both.
+- If choices that were kept before repeats clashed have two such proposals accepted, the one that's earlier in the queue stays accepted and the other is ruled out.
 - The program won't start if two copies have the same reviewer's name, or if its folder holds an input, is in use by another run, or has choices that are damaged or for another original. It then exits with 1. A wrong command line gives 2, and Ctrl-C gives 130.

@@ -91,7 +91,7 @@ fn expect_as_modeled(fresh: Review, presses: [Press], seed: u64) {
       :resume => {
         var reopened = copy fresh
         saved.update(desk.review)
-        expect not json.decode_saved<Record>(json.encode(saved)).restore(edit reopened)
+        json.decode_saved<Record>(json.encode(saved)).restore(edit reopened)
         (desk, model.earlier) = (Desk.new(reopened), [])
       }
     }

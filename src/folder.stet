@@ -66,11 +66,14 @@ fn Folder.write_record(self, saved: Record) {
   io.save(@record_path(), json.encode(saved))
 }
 
-// Returns true if some of the choices aren't those that the report was last saved with.
+// Returns true if the review is under way, and the last save doesn't have its report and notes.
+// They depend on which copies are listed, as well as on the choices.
 pub fn Folder.restore_choices(self, edit state: Review) -> Bool {
   saved = @read_record(state)
-  has_changed = saved.restore(edit state)
-  saved.needs_saving or has_changed
+  saved.restore(edit state)
+  is_under_way = not saved.entries.is_empty() or not saved.written.is_empty()
+  saved.needs_saving
+    or (is_under_way and saved.last_saved != fingerprints(state.report(), @note_texts(state)))
 }
 
 pub fn Folder.keep_choices(self, state: Review) {
@@ -83,6 +86,17 @@ fn Folder.report_name(self) -> Text { "final-{@title}" }
 
 pub fn Folder.report_path(self) -> Path { "{@path}/{@report_name()}" }
 
+fn Folder.note_texts(self, state: Review) -> List<Text> {
+  @reviewers.map(reviewer => notes.write(state, @title, reviewer))
+}
+
+// They're sorted, so that the order of the copies doesn't matter.
+fn fingerprints(report: [u8], note_texts: [Text]) -> List<Text> {
+  var all = note_texts.map(text => record.fingerprint(text))
+  all.push(record.fingerprint(report))
+  all.sorted()
+}
+
 // Saves the report and the notes. A file that the author has edited since it was saved is renamed
 // and not replaced, and its new name is returned.
 pub fn Folder.save_results(self, state: Review) -> List<Text> {
@@ -91,11 +105,11 @@ pub fn Folder.save_results(self, state: Review) -> List<Text> {
   }
 
   report = state.report()
-  texts = @reviewers.map(reviewer => notes.write(state, @title, reviewer))
+  texts = @note_texts(state)
+  last_saved = fingerprints(report, texts)
   var saved = @read_record(state)
   saved.update(state)
-  saved.written.push_unique(record.fingerprint(report))
-  for text in texts { saved.written.push_unique(record.fingerprint(text)) }
+  for fingerprint in last_saved { saved.written.push_unique(fingerprint) }
   @write_record(saved)
 
   // The old notes go first and the new ones come last. So wherever this is stopped, each note
@@ -113,7 +127,7 @@ pub fn Folder.save_results(self, state: Review) -> List<Text> {
 
   io.save(@report_path(), report)
   for index, reviewer in @reviewers { io.save("{@path}/{note_prefix}{reviewer}.txt", texts[index]) }
-  @write_record(Record { ..saved, needs_saving: false })
+  @write_record(Record { ..saved, needs_saving: false, last_saved })
   renamed
 }
 

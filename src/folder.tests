@@ -107,3 +107,25 @@ test "whichever copies each run lists, it offers to save if that would change an
     }
   }
 }
+
+test "a save by an older version isn't taken to be up to date, and its choices are kept" {
+  out = Folder.new("out", [], "report.txt", ["r0", "r1"])
+  original = "We do not not agree."
+  io.make_folders("out")
+
+  // Both cuts could be accepted then, and the record didn't say what the last save held.
+  io.save(
+    "out/choices.json",
+    [
+      `{"original":"`,
+      "{record.fingerprint(original)}",
+      `","entries":[`,
+      `{"change":{"start":3,"end":9,"text":"did"},"choice":"accepted","knew_repeats":true},`,
+      `{"change":{"start":9,"end":13,"text":""},"choice":"accepted","knew_repeats":true}],`,
+      `"written":["00"],"needs_saving":false}`,
+    ].join(""),
+  )
+
+  var state = review_of(original, ["We do not agree.", "We did not agree."])
+  expect out.restore_choices(edit state) and state.report() == "We did not agree."
+}

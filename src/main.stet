@@ -52,6 +52,7 @@ fn explained<T: Owned>(work: fn() -> T fails Problem | io.Error) -> T {
 
 // Returns false if it couldn't. Either way, the screen says what happened.
 fn save(edit app: App, out: Folder) -> Bool {
+  app.saved_choices = none  // A save that fails may still have replaced or removed some files.
   renamed = explained(() => out.save_results(app.desk.review)) catch e {
     app.message = :problem("Not saved: {e.message}")
     return false

@@ -13,8 +13,9 @@ pub data Entry { change: Change, choice: Choice, knew_repeats: Bool = false }
 pub data Record {
   original: Text,  // The fingerprint of the text that the changes apply to.
   entries: List<Entry> = [],
-  written: List<Text> = [],    // The fingerprint of each report and note that has been saved.
-  needs_saving: Bool = false,  // Whether a choice has been made since the last complete save.
+  written: List<Text> = [],     // The fingerprint of each report and note that has been saved.
+  needs_saving: Bool = false,   // Whether a choice has been made since the last complete save.
+  last_saved: List<Text> = [],  // The fingerprints of that save's report and notes, sorted.
 }
 
 pub Record is Json { is_saved = true }
@@ -76,16 +77,13 @@ pub fn Record.update(edit self, state: Review) {
 
 // Makes the recorded choices again. Two accepted ones can clash if their copies were never loaded
 // together. The later entry, which is the older choice, is then refused and shows as ruled out.
-//
-// Returns true if it refused a choice that was allowed when it was made, and so may be in the saved
-// report.
-pub fn Record.restore(self, edit state: Review) -> Bool {
+pub fn Record.restore(self, edit state: Review) {
   claim state.original == old state.original and state.proposals == old state.proposals
   claim every last: Review {
     if reopens(old state, last)
         and review.are_distinct(last.proposals.value)
         and are_record_of(@entries, last) {
-      state.choices == last.choices and not result
+      state.choices == last.choices
     }
   }
 
@@ -108,7 +106,7 @@ pub fn Record.restore(self, edit state: Review) -> Bool {
     }
   }
 
-  not accept_unchecked(edit state, unchecked)
+  accept_unchecked(edit state, unchecked)
 }
 
 // Whether `state` has the choices of `last` that these entries name, and no others.
@@ -131,24 +129,19 @@ fn positions_of(state: Review) -> Map<Change, Size> {
 }
 
 // Accepts those that were never checked for repeats, which are given newest first. Of two that
-// overlap the newer wins, but of two that repeat, the one that's earlier in the queue. Returns
-// false if any lost for being a repeat.
-fn accept_unchecked(edit state: Review, indexes: [Size]) -> Bool {
+// overlap the newer wins, but of two that repeat, the one that's earlier in the queue.
+fn accept_unchecked(edit state: Review, indexes: [Size]) {
   claim state.original == old state.original and state.proposals == old state.proposals
-  claim if indexes.is_empty() { result and state.choices == old state.choices }
+  claim if indexes.is_empty() { state.choices == old state.choices }
 
   statuses = queue.statuses(state)
-  var kept = List<Size>(), has_all = true
+  var kept = List<Size>()
   for index in indexes {
     is_overlapped = kept.any(other => state.change(other).overlaps(state.change(index)))
     if not is_overlapped and statuses[index] is not :ruled_out { kept.push(index) }
   }
 
-  for index in kept.sorted() {
-    if not state.choose(index, :accepted) { has_all = false }
-  }
-
-  has_all
+  for index in kept.sorted() { _ = state.choose(index, :accepted) }
 }
 
 // Whatever the record held before, keeping the choices and opening the same files again gives the
@@ -160,6 +153,6 @@ pub fn resuming_changes_nothing(before: Record, last: Review, fresh: Review) -> 
 
   var saved = copy before, resumed = copy fresh
   saved.update(last)
-  is_changed = json.decode_saved<Record>(json.encode(saved)).restore(edit resumed)
-  not is_changed and resumed.choices == last.choices and resumed.report() == last.report()
+  json.decode_saved<Record>(json.encode(saved)).restore(edit resumed)
+  resumed.choices == last.choices and resumed.report() == last.report()
 }

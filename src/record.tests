@@ -5,7 +5,7 @@ const bob = "teh big fox ran off"
 
 fn resumed(saved: Record, texts: [Str]) -> Review {
   var state = queue.gather("teh big dog ran", texts.map(text => EditedCopy { reviewer: "r", text }))
-  _ = json.decode_saved<Record>(json.encode(saved)).restore(edit state)
+  json.decode_saved<Record>(json.encode(saved)).restore(edit state)
   state
 }
 
@@ -44,7 +44,7 @@ fn repeating() -> Review {
 fn still_accepted(indexes: [Size], knew_repeats: Bool) -> List<Size> {
   var state = repeating()
   entries = indexes.map(i => Entry { change: state.change(i), choice: :accepted, knew_repeats })
-  _ = Record { original: "", entries }.restore(edit state)
+  Record { original: "", entries }.restore(edit state)
   List.filled_by(4, i => Size(i)).filter(i => state.choices[i] is :accepted)
 }
 
@@ -63,5 +63,6 @@ test "a choice that's made today outranks an old one that it repeats" {
   expect state.choose(1, :accepted)
   saved.update(state)
   saved.entries.push(Entry { change: state.change(0), choice: :accepted })
-  expect not saved.restore(edit reopened) and reopened.choices == state.choices
+  saved.restore(edit reopened)
+  expect reopened.choices == state.choices
 }

@@ -10,7 +10,7 @@ import ./wording
 
 // `scroll` is how many rows the paragraph has been moved from where it shows the change.
 // `saved_choices` are those of the last save, or else those that this run began with. It's none
-// if an earlier run left choices that were never saved in a report.
+// if the files may be out of date whatever the choices are.
 pub data App {
   title: Text,
   desk: Desk,
@@ -114,7 +114,7 @@ fn help_dialog(edit app: App) {
 fn quit_dialog(edit app: App) -> Bool {
   var wants_save = false
   ui.dialog("quit", "Save before you quit?", width: :fixed(60), gap: 1, () => {
-    ui.text("Your latest choices aren't in the saved report yet.")
+    ui.text("The saved report and notes aren't up to date.")
     if ui.is_pressed(:char('s'), help: "save and quit") { (wants_save, app.dialog) = (true, none) }
     if ui.is_pressed(:char('q'), help: "just quit") { ui.quit() }
     if ui.is_pressed(:escape, help: "go back") { app.dialog = none }
