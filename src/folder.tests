@@ -129,3 +129,13 @@ test "a save by an older version isn't taken to be up to date, and its choices a
   var state = review_of(original, ["We do not agree.", "We did not agree."])
   expect out.restore_choices(edit state) and state.report() == "We did not agree."
 }
+
+test "a copy that she kept of a note outlasts the next save" {
+  out = Folder.new("out", [], "report.txt", ["r0", "r1"])
+  var state = fresh()
+  _ = out.save_results(state)
+  sent = text_in("note-for-r0.txt")
+  io.save("out/note-for-r0 (as sent).txt", sent)
+  expect state.choose(0, :accepted)
+  expect out.save_results(state).is_empty() and text_in("note-for-r0 (as sent).txt") == sent
+}
