@@ -139,3 +139,47 @@ test "a copy that she kept of a note outlasts the next save" {
   expect state.choose(0, :accepted)
   expect out.save_results(state).is_empty() and text_in("note-for-r0 (as sent).txt") == sent
 }
+
+table Stem | text: Str {
+  note     | "note-for-r0"
+  stranger | "note-for-the plumber"
+  report   | "final-report"
+  renamed  | "edited-1-note-for-r0"
+  other    | "minutes"
+}
+
+table Suffix | text: Str {
+  second     | " (2).txt"
+  backup     | ".txt~"
+  word       | ".docx"
+  bare       | ""
+}
+
+type Contents = old_note | old_report | letter | binary | folder
+type HerFiles = List<(Stem, Suffix, Contents)> where it.size <= 6
+
+test "a save changes nothing else in the folder, however like its own files" (files: HerFiles) {
+  var state = fresh()
+  _ = Folder.new("out", [], "report.txt", ["r0", "r1"]).save_results(state)
+  var hers = Map<Text, List<u8>>()
+  for (stem, suffix, contents) in files {
+    name = stem.text + suffix.text
+    if io.exists("out/{name}") { continue }
+    if contents is :folder { io.make_folders("out/{name}") }
+    path = if contents is :folder { "{name}/inside" } else { name }
+    hers[path] = match contents {
+      :old_note => io.read("out/note-for-r0.txt")
+      :old_report => io.read("out/final-report.txt")
+      :letter | :folder => copy "Dear the plumber,\n\nIt leaks.".bytes
+      :binary => [0xff, 0]
+    }
+
+    io.Folder.open_to_edit("out").save(path, hers[path])
+  }
+
+  names = io.list_names("out")
+  expect state.choose(0, :accepted)
+  expect Folder.new("out", [], "report.txt", ["r0"]).save_results(state).is_empty()
+  expect io.list_names("out") == names.filter(name => name != "note-for-r1.txt")
+  for path, bytes in hers { expect io.Folder.open_to_read("out").read(path) == bytes }
+}
