@@ -32,7 +32,7 @@
 - Pressing a on a proposal that clashes with an accepted one is refused. It shows as "ruled out", and is open again if the other is given up.
 - Postponed proposals come back when no undecided ones are left. Undo goes back to the start of this run.
 - A note names no other colleague, and quotes none of their suggestions.
-- Saving replaces the earlier report and notes, and removes the note of a colleague whose copy is no longer listed. A file that she has edited since is renamed, as in edited-1-final-report.txt, and never replaced.
+- Saving replaces the earlier report and notes, and removes the note of a colleague whose copy is no longer listed. A file that she has edited since is renamed, as in edited-1-final-report.txt, and never replaced. Every other file in the folder is left alone. So is an unlisted colleague's note, if she has rewritten its opening words.
 - Quitting offers to save if the report or the notes would differ from the last save's, as when a copy has been added, changed or left out since, or if the last save failed.
 - Choices about a copy that's left out of a run are kept for when it's back. If two accepted proposals then clash, the one from the later run wins.
 - If choices that were kept before repeats clashed have two such proposals accepted, the one that's earlier in the queue stays accepted and the other is ruled out.

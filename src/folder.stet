@@ -11,6 +11,7 @@ import ./review { Review }
 pub type Folder { pub readonly path: Path, title: Text, reviewers: List<Text> }
 
 const note_prefix = "note-for-"
+const note_suffix = ".txt"
 
 // Refuses a folder that holds one of the inputs, so that none of them can be overwritten.
 pub fn Folder.new(path: Path, inputs: [Path], title: Str, reviewers: [Text]) -> Folder {
@@ -115,20 +116,35 @@ pub fn Folder.save_results(self, state: Review) -> List<Text> {
   // The old notes go first and the new ones come last. So wherever this is stopped, each note
   // that's there is true of the report that's there.
   var renamed = List<Text>()
-  for name in io.list_names(@path) {
-    is_note = name.starts_with(note_prefix)
-    if not is_note and name != @report_name() { continue }
+  note_names = @reviewers.map(reviewer => note_prefix + reviewer + note_suffix)
+  for name in [@report_name()] + note_names + @former_notes() {
+    if not io.exists("{@path}/{name}") { continue }
     if not saved.written.has(record.fingerprint(io.read("{@path}/{name}"))) {
       renamed.push(@set_aside(name))
-    } else if is_note {
+    } else if name != @report_name() {
       io.remove("{@path}/{name}")
     }
   }
 
   io.save(@report_path(), report)
-  for index, reviewer in @reviewers { io.save("{@path}/{note_prefix}{reviewer}.txt", texts[index]) }
+  for index, name in note_names { io.save("{@path}/{name}", texts[index]) }
   @write_record(Record { ..saved, needs_saving: false, last_saved })
   renamed
+}
+
+// Returns the names of the notes to colleagues whose copies are no longer listed. Such a note opens
+// with the name that its file has, which tells it from her own files and her copies of notes.
+fn Folder.former_notes(self) -> List<Text> {
+  var found = List<Text>()
+  for entry in io.list(@path) {
+    reviewer = entry.name.strip_prefix(note_prefix)?.strip_suffix(note_suffix) else continue
+    if entry.stat.kind is not :file or @reviewers.has(reviewer) { continue }
+    if io.read("{@path}/{entry.name}").starts_with(notes.opening(reviewer)) {
+      found.push(entry.name)
+    }
+  }
+
+  found
 }
 
 fn Folder.set_aside(self, name: Str) -> Text {

@@ -51,6 +51,13 @@ test "the note of a colleague whose copy is no longer listed is removed" {
   expect io.list_names("out") == ["choices.json", "final-report.txt", "note-for-r0.txt"]
 }
 
+test "a note that she has edited is renamed, even if that colleague's copy is no longer listed" {
+  _ = Folder.new("out", [], "report.txt", ["r0", "r1"]).save_results(fresh())
+  io.save("out/note-for-r1.txt", text_in("note-for-r1.txt") + "See you soon.")
+  expect Folder.new("out", [], "report.txt", ["r0"]).save_results(fresh())
+    == ["edited-1-note-for-r1.txt"]
+}
+
 test "a folder is refused if any input is in it, even by way of a link" {
   io.make_folders("out")
   io.save("report.txt", "Hi")

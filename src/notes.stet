@@ -48,10 +48,13 @@ fn outcomes(state: Review, reviewer: Text) -> List<Outcome?> {
   })
 }
 
+// How every note to this reviewer begins.
+pub fn opening(reviewer: Str) -> Text { "Dear {reviewer},\n\nThank you for reading " }
+
 pub fn write(state: Review, title: Str, reviewer: Text) -> Text {
   told = outcomes(state, reviewer)
   total = told.count(outcome => outcome is not none)
-  var note = "Dear {reviewer},\n\nThank you for reading {title}. "
+  var note = "{opening(reviewer)}{title}. "
   if total == 0 { return note + "Your copy had no changes.\n" }
 
   used = told.count(outcome => outcome == :used)
