@@ -1,5 +1,6 @@
 // The proof says that equal changes are pooled. These tests are about what comes before that: the
 // same edit has to be found as the same change in each copy, whatever else was edited there.
+import random
 import ./compare
 import ./helpers { Place, copy_of, original_of, review_of }
 import ./review { Review }
@@ -103,4 +104,26 @@ test "the order of the copies changes only the order of the names" (places: List
 
   expect proposals(all.reversed())
     == proposals(all).map(it => Proposal { ..it, reviewers: it.reviewers.reversed() })
+}
+
+// Sentences in which a few words are common and most are rare, as in prose, five to a paragraph.
+// In Chinese each word is one character, and nothing comes between them.
+fn prose(count: Size, is_chinese: Bool, edit rng: random.Rng) -> List<Text> {
+  List.filled_by(count, index => {
+    ranks = List.filled_by(8 + rng.below(8), _ => rng.below(1 + rng.below(1 + rng.below(2000))))
+    end = if index % 5 == 4 { "\n\n" } else if is_chinese { "" } else { " " }
+    if is_chinese {
+      ranks.map(rank => "{Char.of(u32(0x4e00 + rank)) else '?'}").join("") + "。" + end
+    } else {
+      ranks.map(rank => "w{rank}").join(" ") + "." + end
+    }
+  })
+}
+
+test "a section of more than 500 words that's cut is one proposal" {
+  var rng = random.new(each(0..5))
+  sentences = prose(200, each(false, true), edit rng)
+  shortened = sentences[..50].join("") + sentences[130..].join("")
+  state = review_of("Title\n\n{sentences.join("")}End", ["News\n\n{shortened}Bye"])
+  expect state.proposals.value.map(it => it.change.text) == ["News", "", "Bye"]
 }
