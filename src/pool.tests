@@ -127,3 +127,33 @@ test "a section of more than 500 words that's cut is one proposal" {
   state = review_of("Title\n\n{sentences.join("")}End", ["News\n\n{shortened}Bye"])
   expect state.proposals.value.map(it => it.change.text) == ["News", "", "Bye"]
 }
+
+type ParagraphCount = Int where 1 <= it <= 40
+
+// Each colleague also changes every sixth sentence elsewhere, so the copies have any number of
+// changed words.
+test "a passage of any length that two colleagues cut or add is one proposal with both names" (
+  count: ParagraphCount,
+  is_cut: Bool,
+  is_chinese: Bool,
+  seed: u64,
+) {
+  var rng = random.new(seed)
+  above = prose(30, is_chinese, edit rng)
+  passage = prose(5 * count, is_chinese, edit rng).join("")
+  below = prose(30, is_chinese, edit rng)
+  (before, after) = if is_cut { (passage[..], "") } else { ("", passage[..]) }
+  copies = List.filled_by(2, i => with_asides(above, i) + after + with_asides(below, i))
+  state = review_of(above.join("") + before + below.join(""), copies)
+  expect state.proposals.value.map(it => it.reviewers.size).sorted() == List.filled(20, 1) + [2]
+  expect shared_report(state) == above.join("") + after + below.join("")
+}
+
+fn with_asides(sentences: [Text], colleague: Size) -> Text {
+  List
+    .filled_by(
+      sentences.size,
+      i => (if i % 6 == 2 + colleague { "Aside " } else { "" }) + sentences[i],
+    )
+    .join("")
+}
