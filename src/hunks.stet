@@ -3,7 +3,7 @@
 // Where words repeat, one edit has several equally short diffs, and which of them comes out depends
 // on the copy's other edits. So the diff is tidied, to give the same edit the same hunk in each
 // copy.
-import diff
+import ./pairing
 import ./words { Word }
 
 // The original's words from `start` up to `end` became the copy's from `new_start` up to `new_end`.
@@ -39,8 +39,7 @@ fn find(original: [Word], edited: [Word]) -> List<Hunk> {
 
 fn shortest(original: [Word], edited: [Word]) -> List<Hunk> {
   var hunks = List<Hunk>(), start: Size = 0, new_start: Size = 0
-  for item in diff.items(original.map(word => word.text), edited.map(word => word.text)) {
-    :same(end, new_end) = item else continue
+  for (end, new_end) in pairing.equal_words(original, edited) {
     if start < end or new_start < new_end { hunks.push(Hunk { start, end, new_start, new_end }) }
     (start, new_start) = (end + 1, new_end + 1)
   }
