@@ -1,4 +1,4 @@
-import ./helpers { Model, Place, generated }
+import ./helpers { Model, Place, generated, review_of }
 
 fn sample() -> Review {
   queue.gather("Title\n\nSo teh big dog ran.\nIt was very fast.", [
@@ -85,4 +85,10 @@ test "a note lists each of a colleague's suggestions once, under the heading tha
   expect note.contains("You made {expected.size} suggestion") != expected.is_empty()
   expect note.contains(", and I used {used}.") != expected.is_empty()
   expect ["r0", "r1", "r2"].all(name => note.contains(name) == (name == reviewer))
+}
+
+test "a note is the same whether or not the original has a byte-order mark" {
+  edited = each("Oh teh dog.", "So the dog.", "And So teh dog.", "So teh dog ran.")
+  (plain, marked) = (review_of("So teh dog.", [edited]), review_of("\u{feff}So teh dog.", [edited]))
+  expect write(marked, "report.txt", "r0") == write(plain, "report.txt", "r0")
 }
