@@ -3,7 +3,7 @@ import ./changes { Change, applied, are_apart }
 import ./hunks
 import ./words { spacing }
 
-const byte_order_mark = "\u{feff}"
+pub const byte_order_mark = "\u{feff}"
 
 // Returns the changes that turn the original into the copy.
 pub fn changes(original: Str, edited_copy: Str) -> List<Change> {

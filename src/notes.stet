@@ -1,5 +1,6 @@
 // Writes the note that tells one colleague what became of each of their suggestions.
 import ./changes { Change }
+import ./compare { byte_order_mark }
 import ./queue { Status }
 import ./review { Review }
 import ./wording
@@ -82,7 +83,7 @@ fn describe(original: Str, change: Change) -> Text {
     else => "change “{before}” to “{after}”"
   }
 
-  lead = lead_in(original[..change.start])
+  lead = lead_in(original[..change.start].trim_prefix(byte_order_mark))
   if lead.is_empty() { action } else { "{action} after “{lead}”" }
 }
 
