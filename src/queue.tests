@@ -222,6 +222,19 @@ test "one new item of a list is two alternatives, if a colleague also edits besi
   expect both_accepted(original, ann, bob) is none
 }
 
+test "one new item is two alternatives, if colleagues lead into it with different words" {
+  (original, ann, bob) = each(
+    (
+      "We thank the staff.",
+      "We thank the board and the staff.",
+      "We thank our board and the staff.",
+    ),
+    ("We met in May.", "We met in April and in May.", "We met during April and in May."),
+  )
+
+  expect both_accepted(original, ann, bob) is none
+}
+
 table Joint | text: Str {
   comma     | ", "
   word      | " and "
