@@ -262,6 +262,25 @@ test "a new item is in the report once, though what joins it to the others is al
   expect report.count(word => word.starts_with("new")) == 1
 }
 
+test "a new item is in the report once, though colleagues join it on with words of their own" (
+  addition: Addition,
+  joint: Joint,
+  has_own_joint: [Bool; 3],
+  is_before: Bool,
+  seed: u64,
+) {
+  added =
+    (addition.filter(it => it is not :comma | :cry).map(it => "{it.text}") + ["new"]).join(" ")
+  copies = List.filled_by(3, i => {
+    own: Text = if has_own_joint[i] { " with{i} " } else { joint.text }
+    middle = if is_before { own + added + joint.text } else { joint.text + added + own }
+    "We all saw{middle}it here today."
+  })
+
+  report = accepted_in_any_order("We all saw{joint.text}it here today.", copies, seed)
+  expect report.count(word => word.starts_with("new")) == 1
+}
+
 test "a repeat that one colleague made alone can be accepted" {
   var state = review_of("a very b", ["very very very"])
   expect state.size() == 2 and state.choose(0, :accepted) and state.choose(1, :accepted)
