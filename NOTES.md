@@ -26,7 +26,7 @@
 - A copy's line endings and byte-order mark are made to match the original's, and aren't proposals. That goes for rule 4 too. If the original mixes line endings, each copy keeps its own.
 - Two different insertions at one place clash, and so does an insertion inside words that another proposal changes.
 - Two proposals meet if the original has nothing between them, or only spacing that isn't a paragraph break. They then clash if the earlier one's new wording ends with the same one or more words or marks that the later one's begins with. Whole words and marks are compared exactly, and spacing in the new wording is ignored, even a paragraph break. Others that meet don't clash, so a spelling and a comma after it can both be used.
-- Two that don't meet clash if they're one addition made on either side of what lies between them. That is, the earlier one's new wording ends with what's between and then the added words, and the later one's begins with the added words and then what's between. They don't clash if one colleague made both.
+- Two that don't meet clash if they're one addition made on either side of what lies between them. That is, the earlier one's new wording ends with what's between and then the added words, and the later one's begins with the added words and then what's between. One of the two may have just the added words, if there are some and neither wording is shorter than what's between. They don't clash if one colleague made both.
 - Two also clash if they're one cut of something that the original has twice in a row. That is, their old wordings share words in either of those two ways, with paragraph breaks counted as words. They don't clash if one colleague made both, or if both replace the same wording and neither just cuts it, as in "teh teh".
 - Alternatives that don't clash with each other can both be accepted, such as two fixes inside a sentence that a third colleague cut. A proposal that lies between two that clash is listed among their alternatives.
 - Pressing a on a proposal that clashes with an accepted one is refused. It shows as "ruled out", and is open again if the other is given up.

@@ -66,14 +66,16 @@ pub spec fn share_words(
   }
 }
 
-// Whether one wording ends with what's between and then `size` more words, and the other begins
-// with those words and then what's between. If they meet, nothing is between.
+// Whether one wording ends with the `size` words that the other begins with, and either has what's
+// between just beyond those words. With no such words, both must. If they meet, nothing is between.
 pub spec fn share(size: Int, ending: [[u8]], between: [[u8]], beginning: [[u8]]) -> Bool {
+  shorter = min(ending.size, beginning.size)
   whole = between.size + size
-  0 <= size
-    and 0 < whole <= min(ending.size, beginning.size)
-    and ending[ending.size - whole..] == between + beginning[..size]
-    and beginning[size..whole] == between
+  if not 0 <= size <= shorter or between.size > shorter or whole == 0 { return false }
+  is_before = whole <= ending.size and ending[ending.size - whole..ending.size - size] == between
+  is_after = whole <= beginning.size and beginning[size..whole] == between
+  ending[ending.size - size..] == beginning[..size]
+    and if size == 0 { is_before and is_after } else { is_before or is_after }
 }
 
 pub spec fn compared(all: [Word], keeps_breaks: Bool) -> [[u8]] {

@@ -71,16 +71,19 @@ pub fn should_clash(state: Review, earlier: Size, later: Size) -> Bool {
 }
 
 fn have_shared_words(ending: [Text], between: [Text], beginning: [Text]) -> Bool {
+  if between.size > min(ending.size, beginning.size) { return false }
+  (left, middle, right) = (spaced(ending), spaced(between), spaced(beginning))
+  if middle != "" and " {left}".ends_with(" {middle}") and right.starts_with(middle) { return true }
   for start in 0..ending.size {
-    shared = ending[start..]
-    if shared.first_items(between.size) == between
-        and shared[between.size..] + between == beginning.first_items(shared.size) {
-      return true
-    }
+    shared = spaced(ending[start..])
+    if right.starts_with(shared + middle) { return true }
+    if right.starts_with(shared) and " {left}".ends_with(" {middle}{shared}") { return true }
   }
 
   false
 }
+
+fn spaced(all: [Text]) -> Text { all.map(word => "{word} ").join("") }
 
 // A slow model of the author's choices. `earlier` has those that undo would bring back.
 pub data Model { choices: List<Choice>, earlier: List<List<Choice>> = [] }

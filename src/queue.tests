@@ -123,6 +123,12 @@ test "proposals that meet without a repeat, or that don't meet, can both be acce
     ),
     ("See libary.", "See The library.", "See the libary.", "See the The library."),
     ("See libary.", "See the library.", "See a libary.", "See a the library."),
+    (
+      "- figs\n- ham",
+      "- figs\n- nuts\n- ham",
+      "- figs or nuts\n- ham",
+      "- figs or nuts\n- nuts\n- ham",
+    ),
     ("Teh big dgo", "dog big dgo", "Teh big dog", "dog big dog"),
     (
       "Reslts\n\nReslts are good.",
@@ -269,6 +275,8 @@ test "a new item is in the report once, though colleagues join it on with words 
   is_before: Bool,
   seed: u64,
 ) {
+  // Words at the end of a line meet a new bullet below it, and NOTES.md leaves such a pair free.
+  if joint is :bullet and is_before { return }
   added =
     (addition.filter(it => it is not :comma | :cry).map(it => "{it.text}") + ["new"]).join(" ")
   copies = List.filled_by(3, i => {

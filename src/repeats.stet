@@ -128,36 +128,35 @@ fn is_one_cut(old_words: [Word], first: Change, second: Change) -> Bool {
 // Returns whether the first wording ends with words or marks that the second begins with.
 //
 // `between` is what the original has between the two, which is nothing if they meet. Otherwise they
-// only repeat if both wordings have it too, because then the diff could have put the edit on
-// either side of it. Adding "b" to "a, c" is ", b" before the comma, or "b," after it.
+// only repeat if a wording has it too, because then the diff could have put that edit on the other
+// side of it. Adding "b" to "a, c" is ", b" before the comma, or "b," after it.
 fn share_words(first: [Word], between: [Word], second: [Word], keeps_breaks: Bool) -> Bool {
   proved require keeps_breaks or not between.any(word => word.is_paragraph_break())
   claim result == doubling.share_words(first, between, second, keeps_breaks)
 
-  ending = texts(first + between, keeps_breaks)
-  beginning = texts(between + second, keeps_breaks)
-  spec a = doubling.compared(first, keeps_breaks)
-  spec b = doubling.compared(between, keeps_breaks)
-  spec c = doubling.compared(second, keeps_breaks)
-  prove b.size == between.size
-  prove ending.map(it => it.bytes) == a + b
-  prove beginning.map(it => it.bytes) == b + c
-  for size in max(2 * between.size, 1)..=min(ending.size, beginning.size) {
-    invariant every added in 0..size - 2 * between.size { not doubling.share(added, a, b, c) }
+  if between.size > min(first.size, second.size) { return false }
+  ending = texts(first, keeps_breaks)
+  middle = texts(between, keeps_breaks)
+  beginning = texts(second, keeps_breaks)
+  shorter = min(ending.size, beginning.size)
+  if middle.size > shorter { return false }
+  for size in 0..shorter + 1 {
+    invariant every smaller in 0..size { not doubling.share(smaller, ending, middle, beginning) }
 
-    proof joined_ends(size - 2 * between.size, a, b, c)
-    prove (ending.last_items(size) == beginning.first_items(size))
-      == ((a + b)[a.size + b.size - size..] == (b + c)[..size])
-    if ending.last_items(size) == beginning.first_items(size) { return true }
+    if ending.last_items(size) != beginning.first_items(size) { continue }
+    is_before = ending[..ending.size - size].last_items(middle.size) == middle
+    is_after = beginning[size..].first_items(middle.size) == middle
+    if size > 0 and (is_before or is_after) { return true }
+    if is_before and is_after and not middle.is_empty() { return true }
   }
 
   false
 }
 
 // Paragraph breaks are all alike, however many blank lines they have.
-fn texts(all: [Word], keeps_breaks: Bool) -> List<Text> {
-  claim result.map(it => it.bytes) == doubling.compared(all, keeps_breaks)
+fn texts(all: [Word], keeps_breaks: Bool) -> List<[u8]> {
+  claim result == doubling.compared(all, keeps_breaks)
 
   kept = all.filter(word => keeps_breaks or not word.is_paragraph_break())
-  kept.map(word => if word.is_paragraph_break() { "\n" } else { "{word.text}" })
+  kept.map(word => if word.is_paragraph_break() { "\n".bytes } else { word.text.bytes })
 }

@@ -42,10 +42,3 @@ proof fn too_far(old_words: [Word], first: Proposal, near: Int, second: Proposal
 
   more_lies_between(old_words, first.change.end, near, second.change.start)
 }
-
-// The code joins what's between to both wordings, and then compares their ends.
-proof fn joined_ends(added: Int, a: [[u8]], b: [[u8]], c: [[u8]]) {
-  require 0 <= added and 0 < added + b.size <= min(a.size, c.size)
-  claim doubling.share(added, a, b, c)
-    == ((a + b)[a.size - b.size - added..] == (b + c)[..2 * b.size + added])
-}
