@@ -1,10 +1,12 @@
 # Notes
 
 ## Open questions about the spec
-- **Is an edit still "identical" if one colleague made another right beside it?** Rule 5 combines equal changes, and a copy shows only its text, not its edits. If both cut "It rained." from "We won easily. It rained. We left." and one also cuts "easily", then that one's is a single longer cut, and the two are alternatives. Common words or a reused word near an edit can also, rarely, line it up differently in two copies, and so can a copy with more than 500 changed words. Nothing is lost, but she sees the edit twice. Finding proposals another way would leave behind the choices that are kept for reviews under way, so it's unchanged.
-- **Should two cuts of one doubled word clash?** They do, though other proposals that meet without a repeat are free. If both mend "We do not not agree" and one also changes "do" to "did", each proposal takes a different "not", and taking both would give "We did agree". It can still happen if each puts a word of their own on a different side of the pair, since that looks just like correcting one word each.
+- **How far does rule 8 go?** Only as far as the repeats that are defined below, so it isn't absolute. Words that two colleagues add can still be doubled if they aren't at the end of one's new wording and the start of the other's. Adding "big red" before "dgo", and changing "dgo" to "big dog", give "big red big dog". Adding "or nuts" to one bullet, and "nuts" as the next, gives both. Proposals that meet without a repeat are to stay free to accept. The alternative is to make neighbors clash whenever their wordings share a word, which would also part many that go well together.
+- **Should two proposals clash if together they run words into one?** They don't, since they meet without a repeat. If one colleague makes "10 – 20" into "10–20" and another into "10 to 20", accepting everything gives "10to20". The paragraph shows it, but nothing warns her.
+- **Should two cuts of one doubled word clash?** They do, though they meet without a repeated addition. If both mend "We do not not agree" and one also changes "do" to "did", each proposal takes a different "not", and taking both would give "We did agree". The word can still be lost if each puts a word of their own on a different side of the pair, since that looks just like correcting one word each.
 - **Should two proposals that don't meet ever clash over one addition?** They do where rule 8 needs it. If both colleagues add "plums" to "aples, pears" and one corrects "aples", their proposals fall on either side of the comma. Taking both would give "apples, plums, plums, pears", so they're alternatives.
-- **How far does rule 8 go?** Only as far as the repeats that are defined below. A word that two colleagues add can still be doubled if it isn't at the end of one's new wording and the start of the other's. Adding "big red" before "dgo", and changing "dgo" to "big dog", give "big red big dog". They meet without a repeat, and such proposals are to stay free to accept.
+- **Should two proposals clash over only a space?** They do. If one colleague cuts a paragraph's first sentence and another its second, both cuts take the space between them, so she can't accept both, and a note says that she took another suggestion "for the same words". To allow both, the report would have to drop a space that neither proposal names.
+- **Is an edit still "identical" if one colleague made another right beside it?** Rule 5 combines equal changes, and a copy shows only its text, not its edits. If both cut "It rained." from "We won easily. It rained. We left." and one also cuts "easily", then that one's is a single longer cut, and the two are alternatives. Common words or a reused word near an edit can also line it up differently in two copies, and so can more than 500 changed words with no unchanged sentence among them. She then sees the edit twice or in pieces, and not always as alternatives.
 
 ## Rules that must always hold
 1. If I reject everything, I get my original back, byte for byte.

@@ -40,6 +40,6 @@ pub proof fn what_overlaps(a: Change, b: Change, position: Int) {
   claim if a.is_insertion() and b.is_insertion() { a.overlaps(b) == (a.start == b.start) }
   claim if a.is_insertion() and b.start < a.start < b.end { a.overlaps(b) }
 
-  // Changes to different words never overlap.
+  // Changes that share no text never overlap. Two that share only a space do.
   claim if a.end <= b.start and a.start < b.end { not a.overlaps(b) }
 }
