@@ -90,7 +90,6 @@ fn words_in(all: [Word], start: Size, end: Size) -> [Word] {
   claim result == doubling.lying_between(all, start, end)
 
   (first, last) = (count_before(all, start), count_before(all, end))
-  proof slice_is_between(all, start, end, first, last - first)
   all[first..last]
 }
 

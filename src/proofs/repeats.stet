@@ -19,11 +19,6 @@ spec fn is_count_before(all: [Word], position: Int, count: Int) -> Bool {
   0 <= count <= all.size and every i in 0..all.size { (all[i].start < position) == (i < count) }
 }
 
-proof fn slice_is_between(all: [Word], start: Int, end: Int, from: Int, size: Int) {
-  require 0 <= size and is_count_before(all, start, from) and is_count_before(all, end, from + size)
-  claim doubling.lying_between(all, start, end) == all[from..from + size]
-}
-
 proof fn more_lies_between(all: [Word], start: Int, near: Int, far: Int) {
   require near <= far
   claim doubling.lying_between(all, start, near).size
