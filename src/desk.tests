@@ -112,7 +112,11 @@ test "the report depends on the final choices, and not on A, undo or resuming" (
   seed: u64,
 ) {
   fresh = review_of(tangled_original, tangled_copies)
-  expect fresh.proposals.value.count(proposal => not proposal.repeats.is_empty()) >= 2
+  repeating = fresh.proposals.value.count(proposal => {
+    proposal.rivals.any(other => not fresh.change(other).overlaps(proposal.change))
+  })
+
+  expect repeating >= 2
   expect_as_modeled(fresh, presses, seed)
 }
 

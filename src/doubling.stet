@@ -1,18 +1,9 @@
 // Says when two proposals repeat one addition or one cut, in the words of NOTES.md. It's only for
-// claims, and shares nothing with the search in repeats.stet but `words.split`.
+// claims, and shares nothing with the code in repeats.stet but `words.split`.
 import ./changes { Change }
 import ./review { Proposal, Review }
+import ./rivals
 import ./words { Word }
-
-// Whether each proposal lists just the earlier ones that it repeats.
-pub spec fn are_all_found(old_words: [Word], proposals: [Proposal]) -> Bool {
-  every later in 0..proposals.size {
-    every earlier in 0..later {
-      proposals[later].repeats.has(earlier)
-        == is_repeat(old_words, proposals[earlier], proposals[later])
-    }
-  }
-}
 
 pub spec fn is_repeat(old_words: [Word], first: Proposal, second: Proposal) -> Bool {
   first.change.end <= second.change.start
@@ -89,7 +80,8 @@ pub spec fn is_break(word: Word) -> Bool { word.text.bytes.last() == '\n' }
 // The harm, put without the rule: where two colleagues' accepted wordings join in the report, the
 // word before the join is never the word after it.
 pub proof fn no_word_is_doubled(state: Review, old_words: [Word], earlier: Size, later: Size) {
-  require are_all_found(old_words, state.proposals.value) and earlier < later < state.choices.size
+  require rivals.are_all_found(old_words, state.proposals.value)
+    and earlier < later < state.choices.size
   require state.choices[earlier] is :accepted and state.choices[later] is :accepted
 
   spec first = state.proposals.value[earlier]

@@ -36,25 +36,15 @@ pub fn groups(state: Review) -> List<Group> {
   claim every group in result { is_tight(group, state.proposals.value, state.size()) }
 
   spec proposals = state.proposals.value
-  var found = List<Group>(), furthest: Size = 0
+  var found = List<Group>()
   for index in 0..state.size() {
     invariant are_partition(found, index)
     invariant every group in found { is_tight(group, proposals, index) }
-    invariant furthest < index or furthest == 0
-    invariant every i in 0..index { proposals[i].change.end <= proposals[furthest].change.end }
-    invariant every i in furthest + 1..index {
-      proposals[i].change.overlaps(proposals[furthest].change)
-    }
 
-    // A proposal overlaps an earlier one only if it overlaps the one that reaches furthest.
-    overlaps = state.change(furthest).overlaps(state.change(index))
-    var first = if overlaps { furthest } else { index }
-
-    spec nearest = first
-    if not overlaps or state.change(index).end > state.change(furthest).end { furthest = index }
-    for done, other in state.repeats(index) {
-      invariant first <= nearest and (first == index or review.clash(proposals, first, index))
-      invariant every k in 0..done { first <= proposals[index].repeats[k] }
+    var first = index
+    for done, other in state.rivals(index) {
+      invariant first <= index and (first == index or review.clash(proposals, first, index))
+      invariant every k in 0..done { first <= proposals[index].rivals[k] }
 
       first = min(first, other)
     }

@@ -27,7 +27,7 @@ pub spec fn are_pooled(proposals: [Proposal], all: [Edits]) -> Bool {
 pub fn proposals(all: [Edits]) -> List<Proposal> {
   proved require every edits in all { are_apart(edits.changes) }
   claim are_pooled(result, all)
-  claim every proposal in result { proposal.repeats.is_empty() }
+  claim every proposal in result { proposal.rivals.is_empty() }
   claim every i in 0..result.size {
     every j in 0..i { result[j].change.is_no_later_than(result[i].change) }
   }

@@ -2,10 +2,9 @@
 import ./blocked
 import ./changes { applied, are_apart }
 import ./compare
-import ./doubling
 import ./pool { Edits }
-import ./repeats
 import ./review { Proposal, Review }
+import ./rivals
 import ./words
 
 pub data EditedCopy { reviewer: Text, text: Text }
@@ -36,7 +35,7 @@ pub fn gather(original: Str, copies: [EditedCopy]) -> Review {
   claim result.original.value == original
     and every choice in result.choices { choice is :undecided }
   claim pool.are_pooled(result.proposals.value, all_edits(original, copies))
-  claim doubling.are_all_found(words.split(original), result.proposals.value)
+  claim rivals.are_all_found(words.split(original), result.proposals.value)
 
   var proposals = pool.proposals(all_edits(original, copies))
   var line: Size = 1, counted: Size = 0
@@ -46,7 +45,7 @@ pub fn gather(original: Str, copies: [EditedCopy]) -> Review {
     proposal.line = line
   }
 
-  repeats.mark(original, edit proposals)
+  rivals.mark(original, edit proposals)
   Review.new(original, proposals)
 }
 

@@ -1,91 +1,21 @@
-// Finds the proposals that don't overlap, but would make one edit twice if both were accepted. That
-// happens when two colleagues make one addition, or cut one of two equal words, and one of them
-// also edits right beside it.
-part proofs/repeats
-
+// Tells whether two proposals would make one edit twice if both were accepted. That happens when
+// two colleagues make one addition, or cut one of two equal words, and one of them also edits right
+// beside it.
 import ./changes { Change }
 import ./doubling
-import ./review { Proposal }
 import ./words { Word }
 
-// Fills in each proposal's `repeats`. The proposals have to be in the order of the document.
-pub fn mark(original: Str, edit proposals: [Proposal]) {
-  proved require are_in_order(proposals)
-    and every proposal in proposals { proposal.repeats.is_empty() }
-  claim every i in 0..proposals.size { is_same_edit(proposals[i], (old proposals)[i]) }
-  claim doubling.are_all_found(words.split(original), proposals)
-
-  old_words = words.split(original)
-  for earlier in 0..proposals.size {
-    invariant are_marked(old_words, proposals, old proposals, earlier)
-
-    spec before = proposals
-    found = repeating(old_words, proposals, earlier)
-    for done, later in found {
-      invariant every i in 0..proposals.size {
-        every j in 0..i {
-          proposals[i].repeats.has(j)
-            == (before[i].repeats.has(j) or (j == earlier and found[..done].has(i)))
-        }
-      }
-
-      proposals[later].repeats.push(earlier)
-    }
+pub spec fn are_ascending(all: [Word]) -> Bool {
+  every i in 0..all.size {
+    every j in 0..i { all[j].start <= all[i].start }
   }
 }
 
-pub spec fn are_in_order(proposals: [Proposal]) -> Bool {
-  every i in 0..proposals.size {
-    every j in 0..i { proposals[j].change.start <= proposals[i].change.start }
-  }
+spec fn is_count_before(all: [Word], position: Int, count: Int) -> Bool {
+  0 <= count <= all.size and every i in 0..all.size { (all[i].start < position) == (i < count) }
 }
 
-pub spec fn is_same_edit(a: Proposal, b: Proposal) -> Bool {
-  a.change == b.change and a.reviewers == b.reviewers
-}
-
-// Returns the later proposals that repeat this one.
-fn repeating(old_words: [Word], proposals: [Proposal], index: Size) -> List<Size> {
-  proved require are_in_order(proposals) and are_ascending(old_words)
-  claim every later in index + 1..proposals.size {
-    result.has(later) == doubling.is_repeat(old_words, proposals[index], proposals[later])
-  }
-
-  first = proposals[index]
-  wording = words.split(first.change.text)
-  old_wording = words_in(old_words, first.change.start, first.change.end)
-  var found = List<Size>()
-  for later in index + 1..proposals.size {
-    invariant every other in found { other < later }
-    invariant every other in index + 1..later {
-      found.has(other) == doubling.is_repeat(old_words, first, proposals[other])
-    }
-
-    second = proposals[later]
-    if second.change.start < first.change.end { continue }
-    between = words_in(old_words, first.change.end, second.change.start)
-    if between.size > max(wording.size, old_wording.size) {
-      prove every other in proposals[later..] {
-        not doubling.is_repeat(old_words, first, other)
-      } by {
-        too_far(old_words, first, second.change.start, other)
-      }
-
-      break
-    }
-
-    // If one colleague made both, then the repeat is in their copy, and was meant.
-    if first.reviewers.any(name => second.reviewers.has(name)) { continue }
-    if is_one_addition(wording, between, words.split(second.change.text))
-        or is_one_cut(old_words, first.change, second.change) {
-      found.push(later)
-    }
-  }
-
-  found
-}
-
-fn words_in(all: [Word], start: Size, end: Size) -> [Word] {
+pub fn words_in(all: [Word], start: Size, end: Size) -> [Word] {
   proved require are_ascending(all) and start <= end
   claim result == doubling.lying_between(all, start, end)
 
@@ -101,7 +31,7 @@ fn count_before(all: [Word], position: Size) -> Size {
 }
 
 // `first` and `second` are the new wordings.
-fn is_one_addition(first: [Word], between: [Word], second: [Word]) -> Bool {
+pub fn is_one_addition(first: [Word], between: [Word], second: [Word]) -> Bool {
   claim result == doubling.share_an_addition(first, between, second)
 
   between.size <= second.size
@@ -109,7 +39,7 @@ fn is_one_addition(first: [Word], between: [Word], second: [Word]) -> Bool {
 }
 
 // Cutting one "to" from "to to" can come out as a change to either of them.
-fn is_one_cut(old_words: [Word], first: Change, second: Change) -> Bool {
+pub fn is_one_cut(old_words: [Word], first: Change, second: Change) -> Bool {
   proved require are_ascending(old_words) and first.end <= second.start
   claim result == doubling.share_a_cut(old_words, first, second)
 

@@ -2,13 +2,8 @@
 import ./changes { Change, applied, are_apart }
 
 // A change, with the names of all who made it and the line of the original on which it starts.
-// `repeats` has the index of each earlier proposal that makes the same addition or cut beside it.
-pub data Proposal {
-  change: Change,
-  reviewers: List<Text>,
-  line: Size = 1,
-  repeats: List<Size> = [],
-}
+// `rivals` has the index of each earlier proposal that it clashes with.
+pub data Proposal { change: Change, reviewers: List<Text>, line: Size = 1, rivals: List<Size> = [] }
 
 pub type Choice = undecided | accepted | rejected | postponed
 
@@ -21,12 +16,13 @@ pub type Review {
 }
   claim @choices.size == @proposals.value.size
   claim fit_in_order(@proposals.value, @original.value.size)
-  // No two accepted proposals clash: they don't overlap, and neither repeats the other.
+  claim overlaps_are_listed(@proposals.value)
+  // No two accepted proposals clash: they don't overlap, and they aren't rivals for another reason.
   claim every i in 0..@choices.size {
     every j in 0..i {
       if @choices[i] is :accepted and @choices[j] is :accepted {
         not @proposals.value[i].change.overlaps(@proposals.value[j].change)
-          and not @proposals.value[i].repeats.has(j)
+          and not @proposals.value[i].rivals.has(j)
       }
     }
   }
@@ -38,19 +34,31 @@ spec fn fit_in_order(proposals: [Proposal], size: Int) -> Bool {
   }
 }
 
+pub spec fn are_in_order(proposals: [Proposal]) -> Bool {
+  every i in 0..proposals.size {
+    every j in 0..i { proposals[j].change.is_no_later_than(proposals[i].change) }
+  }
+}
+
+pub spec fn overlaps_are_listed(proposals: [Proposal]) -> Bool {
+  every i in 0..proposals.size {
+    every j in 0..i {
+      if proposals[j].change.overlaps(proposals[i].change) { proposals[i].rivals.has(j) }
+    }
+  }
+}
+
 pub spec fn are_distinct(proposals: [Proposal]) -> Bool {
   every i in 0..proposals.size {
     every j in 0..i { proposals[j].change != proposals[i].change }
   }
 }
 
-// Whether these are two different proposals that overlap, or of which the later repeats the
-// earlier.
+// Whether the later of these two proposals lists the earlier as a rival.
 pub spec fn clash(proposals: [Proposal], a: Int, b: Int) -> Bool {
   (earlier, later) = if a < b { (a, b) } else { (b, a) }
   0 <= earlier < later < proposals.size
-    and (proposals[earlier].change.overlaps(proposals[later].change)
-      or any other in proposals[later].repeats { other == earlier })
+    and any other in proposals[later].rivals { other == earlier }
 }
 
 // Whether `other` is accepted, and clashes with `index`.
@@ -68,6 +76,7 @@ pub fn Review.new(take original: Text, take proposals: List<Proposal>) -> Review
     proposals[i - 1].change.is_no_later_than(proposals[i].change)
   }
 
+  proved require overlaps_are_listed(proposals)
   claim result.original.value == original and result.proposals.value == proposals
   claim every choice in result.choices { choice is :undecided }
 
@@ -84,12 +93,10 @@ pub fn Review.size(self) -> Size { @choices.size }
 
 pub fn Review.change(self, index: Size) -> read Change { @proposals.value[index].change }
 
-pub fn Review.repeats(self, index: Size) -> [Size] { @proposals.value[index].repeats }
+pub fn Review.rivals(self, index: Size) -> [Size] { @proposals.value[index].rivals }
 
 // Returns whether two different proposals can't both be accepted.
-fn Review.are_rivals(self, a: Size, b: Size) -> Bool {
-  @change(a).overlaps(@change(b)) or @repeats(max(a, b)).has(min(a, b))
-}
+fn Review.are_rivals(self, a: Size, b: Size) -> Bool { @rivals(max(a, b)).has(min(a, b)) }
 
 // Returns whether `other` is an accepted proposal that keeps `index` from being accepted.
 pub fn Review.is_blocked_by(self, index: Size, other: Size) -> Bool {

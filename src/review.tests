@@ -1,4 +1,5 @@
 import random
+import ./rivals
 
 fn proposal(start: Size, end: Size, text: Str) -> Proposal {
   Proposal { change: Change { start, end, text }, reviewers: ["ann"] }
@@ -7,14 +8,17 @@ fn proposal(start: Size, end: Size, text: Str) -> Proposal {
 // 0 and 1 insert at one place. 3 rewrites the words that 2 and 4 change one each of,
 // and 5 adds a comma after them.
 fn sample() -> Review {
-  Review.new("a big dog ran", [
+  var proposals: List<Proposal> = [
     proposal(2, 2, "very "),
     proposal(2, 2, "fairly "),
     proposal(2, 5, "large"),
     proposal(2, 9, "wolf"),
     proposal(6, 9, "cat"),
     proposal(9, 9, ","),
-  ])
+  ]
+
+  rivals.mark("a big dog ran", edit proposals)
+  Review.new("a big dog ran", proposals)
 }
 
 fn accepting(indexes: [Size]) -> Review {

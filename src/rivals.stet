@@ -1,0 +1,93 @@
+// Finds the pairs of proposals that can't both be accepted.
+part proofs/rivals
+
+import ./doubling
+import ./repeats
+import ./review { Proposal }
+import ./words { Word }
+
+// Whether each proposal lists just the earlier ones that it clashes with.
+pub spec fn are_all_found(old_words: [Word], proposals: [Proposal]) -> Bool {
+  every later in 0..proposals.size {
+    every earlier in 0..later {
+      proposals[later].rivals.has(earlier)
+        == must_clash(old_words, proposals[earlier], proposals[later])
+    }
+  }
+}
+
+pub spec fn must_clash(old_words: [Word], first: Proposal, second: Proposal) -> Bool {
+  first.change.overlaps(second.change) or doubling.is_repeat(old_words, first, second)
+}
+
+// Fills in each proposal's `rivals`. The proposals have to be in the order of the document.
+pub fn mark(original: Str, edit proposals: [Proposal]) {
+  proved require review.are_in_order(proposals)
+    and every proposal in proposals { proposal.rivals.is_empty() }
+  claim every i in 0..proposals.size { is_same_edit(proposals[i], (old proposals)[i]) }
+  claim are_all_found(words.split(original), proposals)
+
+  old_words = words.split(original)
+  for earlier in 0..proposals.size {
+    invariant are_marked(old_words, proposals, old proposals, earlier)
+
+    spec before = proposals
+    found = later_rivals(old_words, proposals, earlier)
+    for done, later in found {
+      invariant every i in 0..proposals.size {
+        every j in 0..i {
+          proposals[i].rivals.has(j)
+            == (before[i].rivals.has(j) or (j == earlier and found[..done].has(i)))
+        }
+      }
+
+      proposals[later].rivals.push(earlier)
+    }
+  }
+}
+
+pub spec fn is_same_edit(a: Proposal, b: Proposal) -> Bool {
+  a.change == b.change and a.reviewers == b.reviewers
+}
+
+fn later_rivals(old_words: [Word], proposals: [Proposal], index: Size) -> List<Size> {
+  proved require review.are_in_order(proposals) and repeats.are_ascending(old_words)
+  claim every later in index + 1..proposals.size {
+    result.has(later) == must_clash(old_words, proposals[index], proposals[later])
+  }
+
+  first = proposals[index]
+  wording = words.split(first.change.text)
+  old_wording = repeats.words_in(old_words, first.change.start, first.change.end)
+  var found = List<Size>()
+  for later in index + 1..proposals.size {
+    invariant every other in found { other < later }
+    invariant every other in index + 1..later {
+      found.has(other) == must_clash(old_words, first, proposals[other])
+    }
+
+    second = proposals[later]
+    if first.change.overlaps(second.change) {
+      found.push(later)
+      continue
+    }
+
+    between = repeats.words_in(old_words, first.change.end, second.change.start)
+    if between.size > max(wording.size, old_wording.size) {
+      prove every other in proposals[later..] { not must_clash(old_words, first, other) } by {
+        too_far(old_words, first, second.change.start, other)
+      }
+
+      break
+    }
+
+    // If one colleague made both, then the repeat is in their copy, and was meant.
+    if first.reviewers.any(name => second.reviewers.has(name)) { continue }
+    if repeats.is_one_addition(wording, between, words.split(second.change.text))
+        or repeats.is_one_cut(old_words, first.change, second.change) {
+      found.push(later)
+    }
+  }
+
+  found
+}
