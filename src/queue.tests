@@ -349,3 +349,42 @@ test "equal words that aren't cut as a double can both be changed" {
 
   expect both_accepted(original, ann, bob) == both
 }
+
+test "two proposals that would run words together are alternatives" {
+  (original, ann, bob) = each(
+    ("It grew 10 % a year.", "It grew 10% a year.", "It grew 10 percent a year."),
+    ("In 2020 , 15 came.", "In 2020, 15 came.", "In 2020 ,15 came."),
+    ("We fund R &D here.", "We fund R&D here.", "We fund R and D here."),
+    ("See (a) and b.", "See a) and b.", "See(a) and b."),
+    ("We met , then left.", "We met, then left.", "We met Ann , then left."),
+  )
+
+  expect both_accepted(original, ann, bob) is none
+}
+
+test "marks that don't join words leave two proposals free" {
+  (original, ann, bob, both) = each(
+    ("See 10 – 20.", "See 10– 20.", "See 10 –20.", "See 10–20."),
+    ("In May , 15 came.", "In May, 15 came.", "In May ,15 came.", "In May,15 came."),
+    ("我们很好", "我不很好", "我们太好", "我不太好"),
+  )
+
+  expect both_accepted(original, ann, bob) == both
+}
+
+// Ann's first proposal gives "rained.We" whatever Bob's does, and her second parts them again.
+test "words that one proposal runs together by itself don't make it clash" {
+  (bob, all) = each(
+    ("It rained .They left.", "It rained. They left."),
+    ("It poured .We left.", "It poured. We left."),
+  )
+
+  var state = review_of("It rained .We left.", ["It rained. We left.", bob])
+  for index in 0..3 { expect state.choose(index, :accepted) }
+  expect state.report() == all
+}
+
+test "a proposal that runs words together by itself still clashes over other words" {
+  var state = review_of("It rained .We left.", ["It rained. We left.", "It rained and We left."])
+  expect state.choose(0, :accepted) and not state.choose(1, :accepted)
+}
