@@ -2,7 +2,6 @@
 
 ## Open questions about the spec
 - **How far does rule 8 go?** Only as far as the repeats that are defined below, so it isn't absolute. Words that two colleagues add can still be doubled if they aren't at the end of one's new wording and the start of the other's. Adding "big red" before "dgo", and changing "dgo" to "big dog", give "big red big dog". Adding "or nuts" to one bullet, and "nuts" as the next, gives both. Proposals that meet without a repeat are to stay free to accept. The alternative is to make neighbors clash whenever their wordings share a word, which would also part many that go well together.
-- **Should two proposals clash if together they run words into one?** They don't, since they meet without a repeat. If one colleague makes "10 – 20" into "10–20" and another into "10 to 20", accepting everything gives "10to20". The paragraph shows it, but nothing warns her.
 - **Should two cuts of one doubled word clash?** They do, though they meet without a repeated addition. If both mend "We do not not agree" and one also changes "do" to "did", each proposal takes a different "not", and taking both would give "We did agree". The word can still be lost if each puts a word of their own on a different side of the pair, since that looks just like correcting one word each.
 - **Should two proposals that don't meet ever clash over one addition?** They do where rule 8 needs it. If both colleagues add "plums" to "aples, pears" and one corrects "aples", their proposals fall on either side of the comma. Taking both would give "apples, plums, plums, pears", so they're alternatives.
 - **Should two proposals clash over only a space?** They do. If one colleague cuts a paragraph's first sentence and another its second, both cuts take the space between them, so she can't accept both, and a note says that she took another suggestion "for the same words". To allow both, the report would have to drop a space that neither proposal names.
@@ -17,6 +16,7 @@
 6. A note tells a colleague that a suggestion was used only if it's in the report, and leaves none of theirs out.
 7. I never lose work: my original and the copies are never written to, and my choices outlast the program.
 8. Words or marks that two colleagues both put at one spot are never doubled by my accepting both of their proposals.
+9. Two proposals that together would run two words into one are never both in my report.
 
 ## Other rules that a user would notice
 - A file that isn't UTF-8 text, such as a .docx, is refused.
@@ -30,6 +30,7 @@
 - Two proposals meet if the original has nothing between them, or only spacing that isn't a paragraph break. They then clash if the earlier one's new wording ends with the same one or more words or marks that the later one's begins with. Whole words and marks are compared exactly, and spacing in the new wording is ignored, even a paragraph break. Others that meet don't clash, so a spelling and a comma after it can both be used.
 - Two that don't meet clash if they're one addition made on either side of what lies between them. That is, the earlier one's new wording ends with what's between and then the added words, and the later one's begins with the added words and then what's between. One of the two may have just the added words, if there are some and neither wording is shorter than what's between. They don't clash if one colleague made both.
 - Two also clash if they're one cut of something that the original has twice in a row. That is, their old wordings share words in either of those two ways, with paragraph breaks counted as words. They don't clash if one colleague made both, or if both replace the same wording and neither just cuts it, as in "teh teh".
+- Two clash if making just those two would run together words that stay separate when either is made alone, as in "10percent" or "2020,15". They don't clash in this way if one colleague made both.
 - Alternatives that don't clash with each other can both be accepted, such as two fixes inside a sentence that a third colleague cut. A proposal that lies between two that clash is listed among their alternatives.
 - Pressing a on a proposal that clashes with an accepted one is refused. It shows as "ruled out", and is open again if the other is given up.
 - Postponed proposals come back when no undecided ones are left. Undo goes back to the start of this run.

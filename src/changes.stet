@@ -34,6 +34,25 @@ pub spec fn applied(original: [u8], all: [Change], end: Int) -> [u8] {
   applied(original, all[..all.size - 1], last.start) + last.text.bytes + original[last.end..end]
 }
 
+// The changes have to be in order, and none may overlap another.
+pub fn apply(original: [u8], all: [Change]) -> List<u8> {
+  claim result == applied(original, all, original.size)
+
+  var text = List<u8>(), copied: Size = 0
+  for index, change in all {
+    invariant every end in copied..=original.size {
+      applied(original, all[..index], end) == text + original[copied..end]
+    }
+
+    text.extend(original[copied..change.start])
+    text.extend(change.text)
+    copied = change.end
+  }
+
+  text.extend(original[copied..])
+  text
+}
+
 pub proof fn what_overlaps(a: Change, b: Change, position: Int) {
   claim a.overlaps(b) == b.overlaps(a)
   claim if a.covers(position) and b.covers(position) { a.overlaps(b) }

@@ -80,7 +80,7 @@ pub spec fn is_break(word: Word) -> Bool { word.text.bytes.last() == '\n' }
 // The harm, put without the rule: where two colleagues' accepted wordings join in the report, the
 // word before the join is never the word after it.
 pub proof fn no_word_is_doubled(state: Review, old_words: [Word], earlier: Size, later: Size) {
-  require rivals.are_all_found(old_words, state.proposals.value)
+  require rivals.are_all_found(state.original.value, old_words, state.proposals.value)
     and earlier < later < state.choices.size
   require state.choices[earlier] is :accepted and state.choices[later] is :accepted
 

@@ -1,6 +1,7 @@
 // Generated documents, and slow models of the rules, for the tests of several modules.
 import ./queue { EditedCopy }
 import ./review { Choice, Review }
+import ./words
 
 pub fn review_of(original: Str, texts: [Text]) -> Review {
   queue.gather(original, List.filled_by(texts.size, i => EditedCopy {
@@ -59,6 +60,10 @@ pub fn should_clash(state: Review, earlier: Size, later: Size) -> Bool {
   original = state.original.value[..]
   between = plain_words(original[first.change.end..second.change.start], true)
   if not between.is_empty() and first.reviewers.any(it => second.reviewers.has(it)) { return false }
+  if not first.reviewers.any(it => second.reviewers.has(it)) and are_joined(state, earlier, later) {
+    return true
+  }
+
   ending = plain_words(first.change.text, between.has("¶"))
   beginning = plain_words(second.change.text, between.has("¶"))
   old_ending = plain_words(original[first.change.start..first.change.end], true)
@@ -68,6 +73,22 @@ pub fn should_clash(state: Review, earlier: Size, later: Size) -> Bool {
     and not second.change.text.is_blank()
   have_shared_words(ending, between, beginning)
     or (have_shared_words(old_ending, between, old_beginning) and not are_corrections)
+}
+
+// Whether making both gives fewer words than making each would lead one to expect.
+fn are_joined(state: Review, earlier: Size, later: Size) -> Bool {
+  (first, second) = (state.change(earlier), state.change(later))
+  if first.end < second.start and state.original.value[first.end..second.start].has(' ') {
+    return false
+  }
+
+  word_count(state, [earlier, later]) + word_count(state, [])
+    < word_count(state, [earlier]) + word_count(state, [later])
+}
+
+fn word_count(state: Review, accepted: [Size]) -> Size {
+  report = Model.accepting(state, accepted).report(state)
+  words.split(report).count(word => not word.is_paragraph_break())
 }
 
 fn have_shared_words(ending: [Text], between: [Text], beginning: [Text]) -> Bool {
@@ -90,6 +111,12 @@ pub data Model { choices: List<Choice>, earlier: List<List<Choice>> = [] }
 
 pub fn Model.new(state: Review) -> Model {
   Model { choices: List.filled(state.size(), Choice.undecided) }
+}
+
+pub fn Model.accepting(state: Review, indexes: [Size]) -> Model {
+  Model {
+    choices: List.filled_by(state.size(), i => if indexes.has(i) { :accepted } else { :undecided }),
+  }
 }
 
 pub fn Model.rivals(self, state: Review, index: Size) -> List<Size> {

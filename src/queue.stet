@@ -35,7 +35,7 @@ pub fn gather(original: Str, copies: [EditedCopy]) -> Review {
   claim result.original.value == original
     and every choice in result.choices { choice is :undecided }
   claim pool.are_pooled(result.proposals.value, all_edits(original, copies))
-  claim rivals.are_all_found(words.split(original), result.proposals.value)
+  claim rivals.are_all_found(original, words.split(original), result.proposals.value)
 
   var proposals = pool.proposals(all_edits(original, copies))
   var line: Size = 1, counted: Size = 0

@@ -1,7 +1,7 @@
 import ./helpers { Model, review_of }
-import ./review { Choice, Review }
+import ./review { Review }
 
-// Each # is a tag, so that no word is in two places.
+// Each # is a tag, which tells the words apart.
 table Unit | text: Str {
   word     | "w#"
   number   | "1#"
@@ -39,42 +39,48 @@ fn words_of(text: Str) -> List<Text> {
   words.split(text).filter(word => not word.is_paragraph_break()).map(word => "{word.text}")
 }
 
-// Returns the words that nobody wrote, of the model's report with just these proposals accepted.
-fn new_words(state: Review, written: [Text], indexes: [Size]) -> List<Text> {
-  choices =
-    List.filled_by(state.size(), i => if indexes.has(i) { Choice.accepted } else { :rejected })
-  words_of(Model { choices }.report(state)).filter(word => not written.has(word))
+// Whether the model's report, with just these proposals accepted, has other words than the
+// original's that they leave and those that they bring.
+fn makes_a_word(state: Review, indexes: [Size]) -> Bool {
+  original = state.original.value[..]
+  made = indexes.map(index => state.change(index))
+  removed = made.flat_map(it => words_of(original[it.start..it.end]))
+  brought = made.flat_map(it => words_of(it.text))
+  report = Model.accepting(state, indexes).report(state)
+  (words_of(report) + removed).sorted() != (words_of(original) + brought).sorted()
 }
 
-// Only marks can repeat here, since no word is in two places.
+// Whether the two new wordings, or the two old ones, have a word, mark or paragraph break in
+// common.
 fn may_repeat(state: Review, earlier: Size, later: Size) -> Bool {
   (first, second) = (state.change(earlier), state.change(later))
   original = state.original.value[..]
-  [Unit.comma, :stop, :dash, :han].any(mark => {
-    [first, second].all(it => it.text.contains(mark.text))
-      or [first, second].all(it => original[it.start..it.end].contains(mark.text))
-  })
+  have_in_common(first.text, second.text)
+    or have_in_common(original[first.start..first.end], original[second.start..second.end])
+}
+
+fn have_in_common(a: Str, b: Str) -> Bool {
+  words.split(a).any(word => words.split(b).any(other => {
+    other.text == word.text or (other.is_paragraph_break() and word.is_paragraph_break())
+  }))
 }
 
 test "two colleagues' proposals are rivals just if they'd make a word that nobody wrote" (
   spots: Spots,
 ) {
-  (original, copies) = (text_of(spots, none), List.filled_by(2, i => text_of(spots, i)))
-  state = review_of(original, copies)
-  written = words_of(original) + copies.flat_map(text => words_of(text))
+  state = review_of(text_of(spots, none), List.filled_by(2, i => text_of(spots, i)))
   for later, second in state.proposals.value {
     for earlier, first in state.proposals.value[..later] {
       if first.reviewers.any(name => second.reviewers.has(name)) { continue }
       if first.change.overlaps(second.change) { continue }
 
       // What one proposal does by itself is no pair's doing.
-      if [earlier, later].any(it => not new_words(state, written, [it]).is_empty()) { continue }
+      if makes_a_word(state, [earlier]) or makes_a_word(state, [later]) { continue }
       var trial = copy state
-      made = new_words(state, written, [earlier, later])
       if trial.choose(earlier, :accepted) and trial.choose(later, :accepted) {
-        expect made == []
+        expect not makes_a_word(state, [earlier, later])
       } else {
-        expect made != [] or may_repeat(state, earlier, later)
+        expect makes_a_word(state, [earlier, later]) or may_repeat(state, earlier, later)
       }
     }
   }
