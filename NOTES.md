@@ -38,5 +38,5 @@
 - Saving replaces the earlier report and notes, and removes the note of a colleague whose copy is no longer listed. A file that she has edited since is renamed, as in edited-1-final-report.txt, and never replaced. Every other file in the folder is left alone. So is an unlisted colleague's note, if she has rewritten its opening words.
 - Quitting offers to save if the report or the notes would differ from the last save's, as when a copy has been added, changed or left out since, or if the last save failed.
 - Choices about a copy that's left out of a run are kept for when it's back. If two accepted proposals then clash, the one from the later run wins.
-- If choices that were kept before repeats clashed have two such proposals accepted, the one that's earlier in the queue stays accepted and the other is ruled out.
+- If choices that were kept before repeats clashed, or before proposals that run words together did, have two such proposals accepted, the one that's earlier in the queue stays accepted and the other is ruled out.
 - The program won't start if two copies have the same reviewer's name, or if its folder holds an input, is in use by another run, or has choices that are damaged or for another original. It then exits with 1. A wrong command line gives 2, and Ctrl-C gives 130.

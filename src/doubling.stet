@@ -6,15 +6,18 @@ import ./rivals
 import ./words { Word }
 
 pub spec fn is_repeat(old_words: [Word], first: Proposal, second: Proposal) -> Bool {
-  first.change.end <= second.change.start
-    and not share_a_reviewer(first, second)
-    and words.split(first.change.text) returns _
-    and words.split(second.change.text) returns _
-    and (share_an_addition(
-      words.split(first.change.text),
-      lying_between(old_words, first.change.end, second.change.start),
-      words.split(second.change.text),
-    ) or share_a_cut(old_words, first.change, second.change))
+  not share_a_reviewer(first, second) and share_an_edit(old_words, first.change, second.change)
+}
+
+pub spec fn share_an_edit(old_words: [Word], first: Change, second: Change) -> Bool {
+  is_addition = words.split(first.text) returns _
+    and words.split(second.text) returns _
+    and share_an_addition(
+      words.split(first.text),
+      lying_between(old_words, first.end, second.start),
+      words.split(second.text),
+    )
+  first.end <= second.start and (is_addition or share_a_cut(old_words, first, second))
 }
 
 pub spec fn share_a_reviewer(first: Proposal, second: Proposal) -> Bool {

@@ -298,6 +298,37 @@ test "old choices that accept both versions keep the first, and quitting offers 
   })
 }
 
+test "old choices that run two words together keep the first, whichever run made it"
+    with scenarios {
+  files: List<(Str, [u8])> = [
+    ("report.txt", "In 2020 , 15 came.\n"),
+    ("ann.txt", "In 2020, 15 came.\n"),
+    ("bob.txt", "In 2020 ,15 came.\n"),
+  ]
+
+  scenarios.run(main, autostart: false, files: files, () => {
+    // These are what was written before the two clashed. The later run's choice comes first.
+    ann = `{"change":{"start":7,"end":8,"text":""},"choice":"accepted","knew_repeats":true}`
+    bob = `{"change":{"start":9,"end":10,"text":""},"choice":"accepted","knew_repeats":true}`
+    scenarios.write_file(
+      "settled/choices.json",
+      [
+        `{"original":"10f60e3d350555be80791c12fe73fb22bd833c188bdf992988daee5dd23c24a6","entries":[`,
+        each("{ann},{bob}", "{bob},{ann}"),
+        `],"written":[],"needs_saving":false,"last_saved":[]}`,
+      ].join(""),
+    )
+
+    app = start()
+    press(app, "", "accepted  ┌")
+    press(app, "", "ruled out └")
+    press(app, "q", "Save before you quit?")
+    app.type_text("s")
+    expect app.wait_for_exit(1s) == 0 and report() == "In 2020, 15 came.\n"
+    expect note("bob").contains("Not used, since I took another suggestion")
+  })
+}
+
 table Key        | typed: Str {
   accept         | "a"
   accept_instead | "A"

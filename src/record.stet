@@ -5,10 +5,18 @@ import json { Json }
 import sha256
 import ./changes { Change }
 import ./queue
+import ./repeats
 import ./review { Choice, Review }
+import ./words
 
-// `knew_repeats` is false if the choice was kept by a version in which only overlaps clashed.
-pub data Entry { change: Change, choice: Choice, knew_repeats: Bool = false }
+// `knew_repeats` is false if the choice was kept by a version in which only overlaps clashed, and
+// `knew_joins` if by one that let two proposals run words together.
+pub data Entry {
+  change: Change,
+  choice: Choice,
+  knew_repeats: Bool = false,
+  knew_joins: Bool = false,
+}
 
 pub data Record {
   original: Text,  // The fingerprint of the text that the changes apply to.
@@ -28,7 +36,7 @@ spec fn are_record_of(entries: [Entry], state: Review) -> Bool {
     change = state.proposals.value[i].change
     (state.choices[i] is :undecided or any entry in entries { entry.change == change })
       and every entry in entries {
-        if entry.change == change { entry.choice == state.choices[i] and entry.knew_repeats }
+        if entry.change == change { entry.choice == state.choices[i] and entry.knew_joins }
       }
   }
 }
@@ -60,14 +68,19 @@ pub fn Record.update(edit self, state: Review) {
     }
 
     invariant every entry in entries {
-      entry.knew_repeats and any i in 0..index {
+      entry.knew_joins and any i in 0..index {
         entry.change == state.proposals.value[i].change and entry.choice == state.choices[i]
       }
     }
 
     current.add(state.change(index))
     if choice is not :undecided {
-      entries.push(Entry { change: state.change(index), choice, knew_repeats: true })
+      entries.push(Entry {
+        change: state.change(index),
+        choice,
+        knew_repeats: true,
+        knew_joins: true,
+      })
     }
   }
 
@@ -88,7 +101,7 @@ pub fn Record.restore(self, edit state: Review) {
   }
 
   positions = positions_of(state)
-  var unchecked = List<Size>()
+  var unchecked = List<Unchecked>()
   for done, entry in @entries {
     invariant every last: Review {
       if reopens(old state, last)
@@ -99,8 +112,8 @@ pub fn Record.restore(self, edit state: Review) {
     }
 
     index = positions.get(entry.change) else continue
-    if entry.choice is :accepted and not entry.knew_repeats {
-      unchecked.push(index)
+    if entry.choice is :accepted and not entry.knew_joins {
+      unchecked.push(Unchecked { index, knew_repeats: entry.knew_repeats })
     } else {
       _ = state.choose(index, entry.choice)
     }
@@ -128,20 +141,34 @@ fn positions_of(state: Review) -> Map<Change, Size> {
   positions
 }
 
-// Accepts those that were never checked for repeats, which are given newest first. Of two that
-// overlap the newer wins, but of two that repeat, the one that's earlier in the queue.
-fn accept_unchecked(edit state: Review, indexes: [Size]) {
-  claim state.original == old state.original and state.proposals == old state.proposals
-  claim if indexes.is_empty() { state.choices == old state.choices }
+// A proposal that was accepted in a version that knew fewer kinds of clash.
+data Unchecked { index: Size, knew_repeats: Bool }
 
+// They're given newest first. Of two that clash, the newer wins if its version knew of that kind of
+// clash, and otherwise the one that's earlier in the queue.
+fn accept_unchecked(edit state: Review, all: [Unchecked]) {
+  claim state.original == old state.original and state.proposals == old state.proposals
+  claim if all.is_empty() { state.choices == old state.choices }
+
+  if all.is_empty() { return }
   statuses = queue.statuses(state)
-  var kept = List<Size>()
-  for index in indexes {
-    is_overlapped = kept.any(other => state.change(other).overlaps(state.change(index)))
-    if not is_overlapped and statuses[index] is not :ruled_out { kept.push(index) }
+  old_words = words.split(state.original.value)
+  var kept = List<Unchecked>()
+  for older in all {
+    is_outranked = kept.any(newer => outranks(state, old_words, newer, older.index))
+    if not is_outranked and statuses[older.index] is not :ruled_out { kept.push(older) }
   }
 
-  for index in kept.sorted() { _ = state.choose(index, :accepted) }
+  for index in kept.map(it => it.index).sorted() { _ = state.choose(index, :accepted) }
+}
+
+fn outranks(state: Review, old_words: [words.Word], newer: Unchecked, older: Size) -> Bool {
+  proved require repeats.are_ascending(old_words)
+
+  if not state.are_rivals(newer.index, older) { return false }
+  first = state.change(min(newer.index, older))
+  second = state.change(max(newer.index, older))
+  first.overlaps(second) or (newer.knew_repeats and repeats.is_repeat(old_words, first, second))
 }
 
 // Whatever the record held before, keeping the choices and opening the same files again gives the

@@ -57,6 +57,33 @@ test still_accepted {
   [1, 0], true        => [1]
 }
 
+// Proposal 1 would run words together with 0, and with 2.
+fn joining() -> Review {
+  queue.gather("10 – 20", ["10–20", "10 to 20"].map(text => EditedCopy { reviewer: text, text }))
+}
+
+// As `still_accepted`, for a version that knew of repeats.
+fn still_joined(indexes: [Size], knew_joins: Bool) -> List<Size> {
+  var state = joining()
+  entries = indexes.map(i => Entry {
+    change: state.change(i),
+    choice: :accepted,
+    knew_repeats: true,
+    knew_joins,
+  })
+
+  Record { original: "", entries }.restore(edit state)
+  List.filled_by(3, i => Size(i)).filter(i => state.choices[i] is :accepted)
+}
+
+test still_joined {
+  [0, 1, 2], false => [0, 2]
+  [1, 0, 2], false => [0, 2]
+  [2, 1], false    => [1]
+  [1, 0, 2], true  => [1]
+  [2, 1], true     => [2]
+}
+
 test "a choice that's made today outranks an old one that it repeats" {
   var state = repeating(), reopened = repeating()
   var saved = Record { original: "" }

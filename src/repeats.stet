@@ -15,6 +15,16 @@ spec fn is_count_before(all: [Word], position: Int, count: Int) -> Bool {
   0 <= count <= all.size and every i in 0..all.size { (all[i].start < position) == (i < count) }
 }
 
+// `first` is the earlier in the queue.
+pub fn is_repeat(old_words: [Word], first: Change, second: Change) -> Bool {
+  proved require are_ascending(old_words) and first.end <= second.start
+  claim result == doubling.share_an_edit(old_words, first, second)
+
+  between = words_in(old_words, first.end, second.start)
+  is_one_addition(first.text, between, words.split(second.text))
+    or is_one_cut(old_words, first, second)
+}
+
 pub fn words_in(all: [Word], start: Size, end: Size) -> [Word] {
   proved require are_ascending(all) and start <= end
   claim result == doubling.lying_between(all, start, end)
@@ -30,16 +40,19 @@ fn count_before(all: [Word], position: Size) -> Size {
   all.partition_point(word => word.start < position)
 }
 
-// `first` and `second` are the new wordings.
-pub fn is_one_addition(first: [Word], between: [Word], second: [Word]) -> Bool {
-  claim result == doubling.share_an_addition(first, between, second)
+// `first` and `second` are the new wordings. A long one is tried against many proposals after it,
+// so it's only split if the second is near enough.
+fn is_one_addition(first: Str, between: [Word], second: [Word]) -> Bool {
+  claim result
+    == (words.split(first) returns _
+      and doubling.share_an_addition(words.split(first), between, second))
 
-  between.size <= second.size
-    and share_words(first, between, second, between.any(word => word.is_paragraph_break()))
+  has_break = between.any(word => word.is_paragraph_break())
+  between.size <= second.size and share_words(words.split(first), between, second, has_break)
 }
 
 // Cutting one "to" from "to to" can come out as a change to either of them.
-pub fn is_one_cut(old_words: [Word], first: Change, second: Change) -> Bool {
+fn is_one_cut(old_words: [Word], first: Change, second: Change) -> Bool {
   proved require are_ascending(old_words) and first.end <= second.start
   claim result == doubling.share_a_cut(old_words, first, second)
 

@@ -96,7 +96,7 @@ pub fn Review.change(self, index: Size) -> read Change { @proposals.value[index]
 pub fn Review.rivals(self, index: Size) -> [Size] { @proposals.value[index].rivals }
 
 // Returns whether two different proposals can't both be accepted.
-fn Review.are_rivals(self, a: Size, b: Size) -> Bool { @rivals(max(a, b)).has(min(a, b)) }
+pub fn Review.are_rivals(self, a: Size, b: Size) -> Bool { @rivals(max(a, b)).has(min(a, b)) }
 
 // Returns whether `other` is an accepted proposal that keeps `index` from being accepted.
 pub fn Review.is_blocked_by(self, index: Size, other: Size) -> Bool {

@@ -107,8 +107,7 @@ fn later_rivals(
 
     // If one colleague made both, then what they give is in that copy, and was meant.
     if first.reviewers.any(name => second.reviewers.has(name)) { continue }
-    if repeats.is_one_addition(wording, between, words.split(second.change.text))
-        or repeats.is_one_cut(old_words, first.change, second.change)
+    if repeats.is_repeat(old_words, first.change, second.change)
         or (may_join
           and joins.run_words_together(original, old_words, first.change, second.change)) {
       found.push(later)
