@@ -92,3 +92,13 @@ test "a note is the same whether or not the original has a byte-order mark" {
   (plain, marked) = (review_of("So teh dog.", [edited]), review_of("\u{feff}So teh dog.", [edited]))
   expect write(marked, "report.txt", "r0") == write(plain, "report.txt", "r0")
 }
+
+test "two cuts that share a space are each used, alone or together" {
+  (ann, bob) = ("We waited. They left.\n", "It rained. They left.\n")
+  var state = review_of("It rained. We waited. They left.\n", [ann, bob])
+  first = each(0, 1)
+  expect state.choose(first, :accepted) and state.report() == [ann, bob][first]
+  expect state.choose(1 - first, :accepted) and state.report() == "They left.\n"
+  expect write(state, "report.txt", "r0").contains("Used:\n- Line 1: cut “It rained.”")
+  expect write(state, "report.txt", "r1").contains("Used:\n- Line 1: cut “We waited.”")
+}

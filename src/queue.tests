@@ -388,3 +388,93 @@ test "a proposal that runs words together by itself still clashes over other wor
   var state = review_of("It rained .We left.", ["It rained. We left.", "It rained and We left."])
   expect state.choose(0, :accepted) and not state.choose(1, :accepted)
 }
+
+test "two cuts that share only spacing can both be accepted" {
+  (original, ann, bob, both) = each(
+    (
+      "It rained. We waited. They left.",
+      "We waited. They left.",
+      "It rained. They left.",
+      "They left.",
+    ),
+    (
+      "It rained.¶We waited.¶They left.",
+      "It rained.¶They left.",
+      "It rained.¶We waited.",
+      "It rained.",
+    ),
+    (
+      "Title¶It rained. We waited.¶They left.",
+      "Title¶We waited.¶They left.",
+      "Title¶It rained.¶They left.",
+      "Title¶They left.",
+    ),
+    (
+      "\u{feff}It rained. We waited.¶They left.",
+      "We waited.¶They left.",
+      "It rained.¶They left.",
+      "\u{feff}They left.",
+    ),
+    ("He (sadly just) left.", "He (just) left.", "He (sadly) left.", "He () left."),
+    ("Hi.¶'Go.'¶'No.'", "Hi.¶'No.'", "Hi.¶'Go.'", "Hi."),
+    ("Hi.¶Costs¶Costs rose.", "Hi.¶Costs rose.", "Hi.¶Costs", "Hi."),
+  )
+
+  expect both_accepted(unmarked(original), unmarked(ann), unmarked(bob)) == unmarked(both)
+}
+
+fn unmarked(text: Str) -> Text { text.replace("¶", "\n\n") }
+
+test "a cut goes with an addition between its words and its spacing" {
+  (original, ann, bob, both) = each(
+    (
+      "It rained. We waited. They left.",
+      "It rained. They left.",
+      "It rained. Ann came. We waited. They left.",
+      "It rained. Ann came. They left.",
+    ),
+    ("We won easily.", "We won.", "We won twice easily.", "We won twice."),
+    ("It rained.¶We left.", "It rained.", "It rained.¶Ann came.¶We left.", "It rained.¶Ann came."),
+    (
+      "Hi.¶It rained.¶We left.",
+      "Hi.¶We left.",
+      "Hi.¶It rained. Ann came.¶We left.",
+      "Hi.¶Ann came.¶We left.",
+    ),
+    (
+      "Hi. It rained.\nWe left.",
+      "Hi.\nWe left.",
+      "Hi. Ann came. It rained.\nWe left.",
+      "Hi. Ann came.\nWe left.",
+    ),
+  )
+
+  expect both_accepted(unmarked(original), unmarked(ann), unmarked(bob)) == unmarked(both)
+}
+
+test "a run of cuts leaves one spacing" {
+  sentences = ["It rained. ", "We waited. ", "Ann came. "]
+  original = "Title\n\n{sentences.join("")}They left.\n"
+  var state = review_of(original, sentences.map(it => original.replace(it, "")))
+  for index in 0..3 { expect state.choose(index, :accepted) }
+  expect state.report() == "Title\n\nThey left.\n"
+}
+
+test "other overlaps still clash, as do those that another rule covers" {
+  (original, ann, bob) = each(
+    ("It is very big.", "It is big.", "It is (very big."),
+    ("So the the plan failed.", "the plan failed.", "So the plan failed."),
+    ("Hi.¶Thanks all.¶Thanks all.", "Thanks all.", "Hi.¶Thanks all."),
+    ("Yes, (we won", "Yes(we won", "Yes,we won"),
+    ("Won easily , we left.", "easily , we left.", "Won, we left."),
+    ("It rained. We left.", "We left.", "It rained.¶We left."),
+    ("It rained.¶We left.", "It rained.", "It rained.¶  We left."),
+  )
+
+  expect both_accepted(unmarked(original), unmarked(ann), unmarked(bob)) is none
+}
+
+test "a bracket has no spacing of its own, so it clashes with the cut of the word after it" {
+  state = review_of("It is very big.\n", ["It is big.\n", "It is (very big).\n"])
+  expect groups(state) == [Group { first: 0, end: 2 }, Group { first: 2, end: 3 }]
+}
