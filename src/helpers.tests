@@ -40,6 +40,49 @@ pub fn generated(places: [Place]) -> Review {
   review_of(original_of(places), List.filled_by(3, i => copy_of(places, i)))
 }
 
+// A generated passage is a list of sentences, each with the spacing after it. A colleague may cut
+// one, with the spacing on either side, and another may add a sentence at either end of its
+// spacing.
+pub table Gap | text: Str {
+  space       | " "
+  spaces      | "  "
+  line        | "\n"
+  paragraph   | "\n\n"
+  indented    | "\n\n  "
+}
+
+pub type End = front | back
+pub data Sentence { gap: Gap, cut: End?, addition: (End, Gap)? }
+pub type Passage = List<Sentence> where 2 <= it.size <= 6
+
+// Each edit is made by a colleague of its own.
+pub fn review_of_passage(passage: Passage) -> Review {
+  var parts = List<Text>(), copies = List<Text>()
+  for index, sentence in passage { parts.extend(["Old{index} one{index}.", sentence.gap.text]) }
+  parts[parts.size - 1] = "\n"
+  for index, sentence in passage {
+    at = 2 * index
+    is_last = index == passage.size - 1
+    if sentence.cut is some(side) {
+      start = if is_last or (side is :front and index > 0) { at - 1 } else { at }
+      copies.push(parts[..start].join("") + parts[start + 2..].join(""))
+    }
+
+    if sentence.addition is some((side, gap)) {
+      new = "New{index} two{index}."
+      (place, text) = if is_last or side is :front {
+        (at + 1, gap.text + new)
+      } else {
+        (at + 2, new + gap.text)
+      }
+
+      copies.push(parts[..place].join("") + text + parts[place..].join(""))
+    }
+  }
+
+  review_of(parts.join(""), copies)
+}
+
 // The words and marks of a text that has no marks but stops and commas, and perhaps its paragraph
 // breaks.
 fn plain_words(text: Str, keeps_breaks: Bool) -> List<Text> {

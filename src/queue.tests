@@ -478,3 +478,24 @@ test "a bracket has no spacing of its own, so it clashes with the cut of the wor
   state = review_of("It is very big.\n", ["It is big.\n", "It is (very big).\n"])
   expect groups(state) == [Group { first: 0, end: 2 }, Group { first: 2, end: 3 }]
 }
+
+test "cuts and additions of different sentences all go in, with one spacing between any two" (
+  passage: helpers.Passage,
+) {
+  var state = helpers.review_of_passage(passage), expected = List<Text>()
+  for index in 0..state.size() { expect state.choose(index, :accepted) }
+  for index, sentence in passage {
+    if sentence.cut is none { expected.push("Old{index} one{index}.") }
+    if sentence.addition is not none { expected.push("New{index} two{index}.") }
+  }
+
+  report = state.report().utf8_lossy()
+  var rest = report[..]
+  for index, sentence in expected {
+    (spacing, after) = rest.cut_text(sentence)
+    expect if index == 0 { spacing == "" } else { helpers.Gap.all.any(gap => gap.text == spacing) }
+    rest = after else panic("{sentence} is lost")
+  }
+
+  expect rest == "\n" or (expected.is_empty() and rest == "")
+}
