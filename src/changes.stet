@@ -1,4 +1,5 @@
 // A change to the original, and what it means for two of them to overlap.
+import ./words { spacing }
 
 // Replaces the original's bytes from `start` up to `end` with `text`. An insertion has
 // `start == end`, and a deletion has no text.
@@ -12,6 +13,35 @@ pub spec fn Change.covers(self, position: Int) -> Bool { @start <= position < @e
 // touch don't overlap, so one colleague's spelling can go with another's comma after it.
 pub fn Change.overlaps(self, other: Change) -> Bool {
   (@start < other.end and other.start < @end) or (@start == other.start and @end == other.end)
+}
+
+// Returns whether the two can both be made although they overlap. `first` is a cut, and `second` is
+// a cut that takes the same spacing, or an addition between the first's words and its spacing.
+pub fn share_only_spacing(original: [u8], first: Change, second: Change) -> Bool {
+  if not is_cut(original, first) or not first.start < second.start < first.end { return false }
+  (before, after) = (original[first.start..second.start], original[second.start..first.end])
+  if not second.is_insertion() { return is_cut(original, second) and is_spacing(after) }
+  added = second.text.bytes
+  if is_spacing(added) { return false }
+
+  // The addition needs spacing of its own on the side toward the cut's words.
+  (is_spacing(before) and not spacing.has(after[0]) and spacing.has(added[added.size - 1]))
+    or (is_spacing(after) and not spacing.has(before[before.size - 1]) and spacing.has(added[0]))
+}
+
+// Returns whether it removes words with the spacing on one side of them, and puts nothing there.
+fn is_cut(original: [u8], change: Change) -> Bool {
+  change.text.is_empty()
+    and change.start < change.end <= original.size
+    and spacing.has(original[change.start]) != spacing.has(original[change.end - 1])
+}
+
+fn is_spacing(text: [u8]) -> Bool { text.all(byte => spacing.has(byte)) }
+
+// Whether the two can't both be made, since they overlap in more than spacing. `first` is the
+// earlier in the queue.
+pub fn collide(original: [u8], first: Change, second: Change) -> Bool {
+  first.overlaps(second) and not share_only_spacing(original, first, second)
 }
 
 // The order of the document. An insertion comes before a change to the word that it precedes.

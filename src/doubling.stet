@@ -17,7 +17,7 @@ pub spec fn share_an_edit(old_words: [Word], first: Change, second: Change) -> B
       lying_between(old_words, first.end, second.start),
       words.split(second.text),
     )
-  first.end <= second.start and (is_addition or share_a_cut(old_words, first, second))
+  first.end <= second.end and (is_addition or share_a_cut(old_words, first, second))
 }
 
 pub spec fn share_a_reviewer(first: Proposal, second: Proposal) -> Bool {
@@ -34,10 +34,12 @@ pub spec fn share_an_addition(ending: [Word], between: [Word], beginning: [Word]
 }
 
 // The old wordings share words as the new ones do in an addition, so the original has those words
-// twice and each proposal takes away one. That's unless both just replace the same wording.
+// twice and each proposal takes away one. That's unless both just replace the same wording. A
+// paragraph break that both take counts as the end of each.
 pub spec fn share_a_cut(old_words: [Word], first: Change, second: Change) -> Bool {
   ending = lying_between(old_words, first.start, first.end)
-  beginning = lying_between(old_words, second.start, second.end)
+  beginning = lying_between(old_words, max(first.end, second.start), second.end)
+    + lying_between(old_words, second.start, first.end)
   share_words(ending, lying_between(old_words, first.end, second.start), beginning, true)
     and (first.text.is_blank()
       or second.text.is_blank()

@@ -1,4 +1,5 @@
 // Generated documents, and slow models of the rules, for the tests of several modules.
+import ./changes { Change }
 import ./queue { EditedCopy }
 import ./review { Choice, Review }
 import ./words
@@ -48,7 +49,6 @@ pub table Gap | text: Str {
   spaces      | "  "
   line        | "\n"
   paragraph   | "\n\n"
-  indented    | "\n\n  "
 }
 
 pub type End = front | back
@@ -56,7 +56,7 @@ pub data Sentence { gap: Gap, cut: End?, addition: (End, Gap)? }
 pub type Passage = List<Sentence> where 2 <= it.size <= 6
 
 // Each edit is made by a colleague of its own.
-pub fn review_of_passage(passage: Passage) -> Review {
+pub fn review_of_passage(passage: Passage, is_indented: Bool) -> Review {
   var parts = List<Text>(), copies = List<Text>()
   for index, sentence in passage { parts.extend(["Old{index} one{index}.", sentence.gap.text]) }
   parts[parts.size - 1] = "\n"
@@ -80,7 +80,15 @@ pub fn review_of_passage(passage: Passage) -> Review {
     }
   }
 
-  review_of(parts.join(""), copies)
+  break_text = paragraph_break(is_indented)
+  review_of(
+    parts.join("").replace("\n\n", break_text),
+    copies.map(it => it.replace("\n\n", break_text)),
+  )
+}
+
+pub fn paragraph_break(is_indented: Bool) -> Str {
+  if is_indented { "\n\n\t" } else { "\n\n" }
 }
 
 // The words and marks of a text that has no marks but stops and commas, and perhaps its paragraph
@@ -99,8 +107,14 @@ fn plain_words(text: Str, keeps_breaks: Bool) -> List<Text> {
 // A slow model of when two proposals clash. If they meet, `between` is empty.
 pub fn should_clash(state: Review, earlier: Size, later: Size) -> Bool {
   (first, second) = (state.proposals.value[earlier], state.proposals.value[later])
-  if first.change.overlaps(second.change) { return true }
   original = state.original.value[..]
+  if first.change.overlaps(second.change) {
+    return (not are_two_cuts(original, first.change, second.change)
+        and not is_added_inside(original, first.change, second.change))
+      or are_joined(state, earlier, later)
+      or cut_one_double(original, first.change, second.change)
+  }
+
   between = plain_words(original[first.change.end..second.change.start], true)
   if not between.is_empty() and first.reviewers.any(it => second.reviewers.has(it)) { return false }
   if not first.reviewers.any(it => second.reviewers.has(it)) and are_joined(state, earlier, later) {
@@ -116,6 +130,39 @@ pub fn should_clash(state: Review, earlier: Size, later: Size) -> Bool {
     and not second.change.text.is_blank()
   have_shared_words(ending, between, beginning)
     or (have_shared_words(old_ending, between, old_beginning) and not are_corrections)
+}
+
+// Where a cut's words start and end, or none if this isn't a cut.
+fn cut_words(original: Str, change: Change) -> (Int, Int)? {
+  removed = original[change.start..change.end]
+  (start, end) = (change.end - removed.trim_start().size, change.start + removed.trim_end().size)
+  sides = [start > change.start, end < change.end].count(it => it)
+  if change.text == "" and sides == 1 { (start, end) } else { none }
+}
+
+// Whether they're two cuts that have spacing in common, and nothing else.
+fn are_two_cuts(original: Str, first: Change, second: Change) -> Bool {
+  (_, end) = cut_words(original, first) else return false
+  (start, _) = cut_words(original, second) else return false
+  end <= second.start < first.end <= start
+}
+
+// Whether it adds words between a cut's words and its spacing, with spacing toward those words.
+fn is_added_inside(original: Str, cut: Change, addition: Change) -> Bool {
+  (start, end) = cut_words(original, cut) else return false
+  (at, text) = (addition.start, addition.text)
+  addition.end == at
+    and text.trim() != ""
+    and ((cut.start < at == start and text != text.trim_end())
+      or (end == at < cut.end and text != text.trim_start()))
+}
+
+fn cut_one_double(original: Str, first: Change, second: Change) -> Bool {
+  if second.end < first.end { return false }
+  ending = plain_words(original[first.start..first.end], true)
+  beginning = plain_words(original[first.end..second.end], true)
+  shared = if original[second.start..first.end].count("\n") > 1 { "¶" } else { "" }
+  have_shared_words(ending, [], beginning + plain_words(shared, true))
 }
 
 // Whether making both gives fewer words than making each would lead one to expect.
@@ -198,16 +245,56 @@ pub fn Model.label(self, state: Review, index: Size) -> Str {
   }
 }
 
-// Makes the changes from the last to the first, so that no position has to be adjusted.
+// Makes the changes a byte at a time, and marks where spacings come together. Then it keeps one.
 pub fn Model.report(self, state: Review) -> Text {
-  var text = copy state.original.value
-  for index, proposal in reverse state.proposals.value {
-    if @choices[index] is :accepted {
-      text = text[..proposal.change.start] + proposal.change.text + text[proposal.change.end..]
-    }
+  original = state.original.value[..]
+  var all = List<Change>()
+  for index, choice in @choices {
+    if choice is :accepted { all.push(state.change(index)) }
   }
 
-  text
+  var is_kept = List.filled(original.size, true), marks = Set<Int>()
+  for change in all {
+    var (start, end) = (Int(change.start), Int(change.end))
+    if has_addition(original, all, change) and cut_words(original, change) is some(range) {
+      (start, end) = range
+      marks.add(start)
+    } else if all.any(
+      it => are_two_cuts(original, it, change) and not has_addition(original, all, it)
+    ) {
+      marks.add(start)
+    }
+
+    for position in start..end { is_kept[position] = false }
+  }
+
+  var text = List<u8>()
+  for position in 0..=original.size {
+    for change in all {
+      if change.start == position { text.extend(change.text) }
+    }
+
+    if marks.has(position) { text.push('|') }
+    if is_kept.get(position) == true { text.push(original[position]) }
+  }
+
+  with_one_spacing(text.utf8_lossy())
+}
+
+fn has_addition(original: Str, all: [Change], cut: Change) -> Bool {
+  all.any(other => is_added_inside(original, cut, other))
+}
+
+fn with_one_spacing(marked: Str) -> Text {
+  (left, some(rest)) = marked.cut('|') else return marked
+  (before, after) = (left.trim_end(), rest.trim_start())
+  (earlier, later) = (left[before.size..], rest[..rest.size - after.size])
+  keeps_later = before != "" and (after == "" or strength(later) > strength(earlier))
+  with_one_spacing(before + (if keeps_later { later } else { earlier }) + after)
+}
+
+fn strength(spacing: Str) -> Int {
+  if spacing.count("\n") > 1 { 3 } else if spacing == "" { 2 } else { spacing.count("\n") }
 }
 
 // Every kind of clash is here: rival wordings, a cut with two fixes inside it, two that repeat with

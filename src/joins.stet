@@ -1,5 +1,6 @@
 // Tells whether two proposals would run words together, as closing up "10 %" and spelling out the
 // "%" would.
+import ./assembly
 import ./changes { Change }
 import ./words { Word }
 
@@ -8,7 +9,7 @@ pub const max_words_between = 1
 
 // `first` is the earlier in the queue.
 pub fn run_words_together(original: Str, old_words: [Word], first: Change, second: Change) -> Bool {
-  (start, end) = surroundings(original, old_words, first.start, second.end)
+  (start, end) = surroundings(original, old_words, first.start, max(first.end, second.end))
   text = original[start..end]
   moved = [first, second].map(it => Change { ..it, start: it.start - start, end: it.end - start })
   together = lost_words(text, moved)
@@ -31,7 +32,8 @@ fn surroundings(original: Str, old_words: [Word], start: Size, end: Size) -> (Si
 // Returns how many fewer words the changed text has than the pieces that it's made of.
 fn lost_words(text: Str, all: [Change]) -> Int {
   gained = all.sum(it => word_count(it.text) - word_count(text[it.start..it.end]))
-  changed = changes.apply(text.bytes, all).into_text() else panic("no change splits a character")
+  changed =
+    assembly.assemble(text.bytes, all).text.into_text() else panic("no change splits a character")
   word_count(text) + gained - word_count(changed)
 }
 

@@ -416,7 +416,7 @@ test "two cuts that share only spacing can both be accepted" {
       "\u{feff}They left.",
     ),
     ("He (sadly just) left.", "He (just) left.", "He (sadly) left.", "He () left."),
-    ("Hi.¶'Go.'¶'No.'", "Hi.¶'No.'", "Hi.¶'Go.'", "Hi."),
+    ("Hi.¶'Go'¶'No'", "Hi.¶'No'", "Hi.¶'Go'", "Hi."),
     ("Hi.¶Costs¶Costs rose.", "Hi.¶Costs rose.", "Hi.¶Costs", "Hi."),
   )
 
@@ -481,15 +481,16 @@ test "a bracket has no spacing of its own, so it clashes with the cut of the wor
 
 test "cuts and additions of different sentences all go in, with one spacing between any two" (
   passage: helpers.Passage,
+  is_indented: Bool,
 ) {
-  var state = helpers.review_of_passage(passage), expected = List<Text>()
+  var state = helpers.review_of_passage(passage, is_indented), expected = List<Text>()
   for index in 0..state.size() { expect state.choose(index, :accepted) }
   for index, sentence in passage {
     if sentence.cut is none { expected.push("Old{index} one{index}.") }
     if sentence.addition is not none { expected.push("New{index} two{index}.") }
   }
 
-  report = state.report().utf8_lossy()
+  report = state.report().utf8_lossy().replace(helpers.paragraph_break(is_indented), "\n\n")
   var rest = report[..]
   for index, sentence in expected {
     (spacing, after) = rest.cut_text(sentence)
@@ -497,5 +498,10 @@ test "cuts and additions of different sentences all go in, with one spacing betw
     rest = after else panic("{sentence} is lost")
   }
 
-  expect rest == "\n" or (expected.is_empty() and rest == "")
+  // A last line is cut with its own line ending, which no other proposal shares.
+  if passage[passage.size - 1].cut is not none and passage[passage.size - 2].gap is :line {
+    expect rest == "" or helpers.Gap.all.any(gap => gap.text == rest)
+  } else {
+    expect rest == "\n" or (expected.is_empty() and rest == "")
+  }
 }

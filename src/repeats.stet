@@ -17,20 +17,22 @@ spec fn is_count_before(all: [Word], position: Int, count: Int) -> Bool {
 
 // `first` is the earlier in the queue.
 pub fn is_repeat(old_words: [Word], first: Change, second: Change) -> Bool {
-  proved require are_ascending(old_words) and first.end <= second.start
+  proved require are_ascending(old_words)
   claim result == doubling.share_an_edit(old_words, first, second)
 
+  if second.end < first.end { return false }
   between = words_in(old_words, first.end, second.start)
   is_one_addition(first.text, between, words.split(second.text))
     or is_one_cut(old_words, first, second)
 }
 
+// There are none if `end` is before `start`, as between two changes that share spacing.
 pub fn words_in(all: [Word], start: Size, end: Size) -> [Word] {
-  proved require are_ascending(all) and start <= end
+  proved require are_ascending(all)
   claim result == doubling.lying_between(all, start, end)
 
   (first, last) = (count_before(all, start), count_before(all, end))
-  all[first..last]
+  all[first..max(first, last)]
 }
 
 fn count_before(all: [Word], position: Size) -> Size {
@@ -53,15 +55,18 @@ fn is_one_addition(first: Str, between: [Word], second: [Word]) -> Bool {
 
 // Cutting one "to" from "to to" can come out as a change to either of them.
 fn is_one_cut(old_words: [Word], first: Change, second: Change) -> Bool {
-  proved require are_ascending(old_words) and first.end <= second.start
+  proved require are_ascending(old_words)
   claim result == doubling.share_a_cut(old_words, first, second)
 
   ending = words_in(old_words, first.start, first.end)
   between = words_in(old_words, first.end, second.start)
-  beginning = words_in(old_words, second.start, second.end)
-  if between.size > beginning.size or not share_words(ending, between, beginning, true) {
-    return false
-  }
+  own = words_in(old_words, max(first.end, second.start), second.end)
+  if between.size > own.size { return false }
+
+  // A paragraph is usually cut with the break after it. One that takes the break before it, which
+  // the first takes too, is compared as if it had been.
+  beginning = own + words_in(old_words, second.start, first.end)
+  if not share_words(ending, between, beginning, true) { return false }
 
   // If each colleague corrects one word of "teh teh", then nothing is cut.
   first.text.is_blank() or second.text.is_blank() or texts(ending, true) != texts(beginning, true)

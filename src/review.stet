@@ -1,5 +1,6 @@
 // The author's choices, and the report that they give. Only this module can change a choice.
-import ./changes { Change, applied, are_apart }
+import ./assembly
+import ./changes { Change, applied, are_apart, collide }
 
 // A change, with the names of all who made it and the line of the original on which it starts.
 // `rivals` has the index of each earlier proposal that it clashes with.
@@ -16,12 +17,12 @@ pub type Review {
 }
   claim @choices.size == @proposals.value.size
   claim fit_in_order(@proposals.value, @original.value.size)
-  claim overlaps_are_listed(@proposals.value)
-  // No two accepted proposals clash: they don't overlap, and they aren't rivals for another reason.
+  claim collisions_are_listed(@original.value.bytes, @proposals.value)
+  // No two accepted proposals clash: they share at most spacing, and aren't rivals for any reason.
   claim every i in 0..@choices.size {
     every j in 0..i {
       if @choices[i] is :accepted and @choices[j] is :accepted {
-        not @proposals.value[i].change.overlaps(@proposals.value[j].change)
+        not collide(@original.value.bytes, @proposals.value[j].change, @proposals.value[i].change)
           and not @proposals.value[i].rivals.has(j)
       }
     }
@@ -40,10 +41,10 @@ pub spec fn are_in_order(proposals: [Proposal]) -> Bool {
   }
 }
 
-pub spec fn overlaps_are_listed(proposals: [Proposal]) -> Bool {
+pub spec fn collisions_are_listed(original: [u8], proposals: [Proposal]) -> Bool {
   every i in 0..proposals.size {
     every j in 0..i {
-      if proposals[j].change.overlaps(proposals[i].change) { proposals[i].rivals.has(j) }
+      if collide(original, proposals[j].change, proposals[i].change) { proposals[i].rivals.has(j) }
     }
   }
 }
@@ -76,7 +77,7 @@ pub fn Review.new(take original: Text, take proposals: List<Proposal>) -> Review
     proposals[i - 1].change.is_no_later_than(proposals[i].change)
   }
 
-  proved require overlaps_are_listed(proposals)
+  proved require collisions_are_listed(original.bytes, proposals)
   claim result.original.value == original and result.proposals.value == proposals
   claim every choice in result.choices { choice is :undecided }
 
@@ -125,39 +126,36 @@ pub fn Review.choose(edit self, index: Size, choice: Choice) -> Bool {
   true
 }
 
-// The original up to `end`, with those of the first `count` proposals that are accepted.
-spec fn Review.revised(self, count: Int, end: Int) -> [u8] {
-  original = @original.value.bytes
-  if not 0 <= end <= original.size { return [] }
-  if not 0 < count <= @choices.size { return original[..end] }
-  if @choices[count - 1] is not :accepted { return @revised(count - 1, end) }
-  change = @proposals.value[count - 1].change
-  if change.end > end { return [] }
-  @revised(count - 1, change.start) + change.text.bytes + original[change.end..end]
+// The changes of those of the first `count` proposals that are accepted.
+spec fn Review.accepted_among(self, count: Int) -> [Change] {
+  if not 0 < count <= @choices.size { return [] }
+  before = @accepted_among(count - 1)
+  if @choices[count - 1] is :accepted {
+    before + [@proposals.value[count - 1].change]
+  } else {
+    before
+  }
+}
+
+fn Review.accepted(self) -> List<Change> {
+  claim result == @accepted_among(@choices.size)
+
+  var found = List<Change>()
+  for index, choice in @choices {
+    invariant found == @accepted_among(index)
+
+    if choice is :accepted { found.push(@change(index)) }
+  }
+
+  found
 }
 
 // Returns the original with the accepted proposals made.
 pub fn Review.report(self) -> List<u8> {
-  claim result == @revised(@choices.size, @original.value.size)
+  claim result == assembly.assemble(@original.value.bytes, @accepted()).text
   claim if not @choices.has(:accepted) { result == @original.value.bytes }
 
-  original = @original.value.bytes
-  var report = List<u8>(), copied: Size = 0
-  for index, choice in @choices {
-    invariant every end in copied..=original.size {
-      @revised(index, end) == report + original[copied..end]
-    }
-
-    if choice is :accepted {
-      change = @change(index)
-      report.extend(original[copied..change.start])
-      report.extend(change.text)
-      copied = change.end
-    }
-  }
-
-  report.extend(original[copied..])
-  report
+  assembly.assemble(@original.value.bytes, @accepted()).text
 }
 
 // Whether the accepted ones among the first `count` proposals make just these changes.
@@ -176,19 +174,18 @@ pub proof fn report_applies(state: Review, all: [Change]) {
   require state.accepts_just(state.choices.size, all)
   claim state.report() == applied(state.original.value.bytes, all, state.original.value.size)
 
-  revision_applies(state, state.choices.size, all, state.original.value.size)
+  just_those_are_accepted(state, state.choices.size, all)
 }
 
-proof fn revision_applies(state: Review, count: Int, all: [Change], end: Int) {
+proof fn just_those_are_accepted(state: Review, count: Int, all: [Change]) {
   require are_apart(all) and are_distinct(state.proposals.value) and state.accepts_just(count, all)
-  claim state.revised(count, end) == applied(state.original.value.bytes, all, end)
+  claim state.accepted_among(count) == all
 
   if count > 0 {
-    change = state.proposals.value[count - 1].change
     if state.choices[count - 1] is :accepted {
-      revision_applies(state, count - 1, all[..all.size - 1], change.start)
+      just_those_are_accepted(state, count - 1, all[..all.size - 1])
     } else {
-      revision_applies(state, count - 1, all, end)
+      just_those_are_accepted(state, count - 1, all)
     }
   }
 }
@@ -262,16 +259,16 @@ pub proof fn only_the_accepted_matter(a: Review, b: Review) {
 
   claim a.report() == b.report()
 
-  same_revision(a, b, a.choices.size, a.original.value.size)
+  same_changes(a, b, a.choices.size)
 }
 
-proof fn same_revision(a: Review, b: Review, count: Int, end: Int) {
+proof fn same_changes(a: Review, b: Review, count: Int) {
   require a.original == b.original and a.proposals == b.proposals
   require every i in 0..a.choices.size {
     (a.choices[i] is :accepted) == (b.choices[i] is :accepted)
   }
 
-  claim a.revised(count, end) == b.revised(count, end)
+  claim a.accepted_among(count) == b.accepted_among(count)
 }
 
 // The same choices, one for each proposal that they name, give the same report in any two orders.

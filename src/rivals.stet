@@ -1,6 +1,7 @@
 // Finds the pairs of proposals that can't both be accepted.
 part proofs/rivals
 
+import ./changes { collide }
 import ./doubling
 import ./joins
 import ./repeats
@@ -23,7 +24,7 @@ pub spec fn must_clash(
   first: Proposal,
   second: Proposal,
 ) -> Bool {
-  first.change.overlaps(second.change)
+  collide(original.bytes, first.change, second.change)
     or doubling.is_repeat(old_words, first, second)
     or is_join(original, old_words, first, second)
 }
@@ -88,7 +89,7 @@ fn later_rivals(
     }
 
     second = proposals[later]
-    if first.change.overlaps(second.change) {
+    if collide(original.bytes, first.change, second.change) {
       found.push(later)
       continue
     }

@@ -72,7 +72,7 @@ test "two colleagues' proposals are rivals just if they'd make a word that nobod
   for later, second in state.proposals.value {
     for earlier, first in state.proposals.value[..later] {
       if first.reviewers.any(name => second.reviewers.has(name)) { continue }
-      if first.change.overlaps(second.change) { continue }
+      if collide(state.original.value.bytes, first.change, second.change) { continue }
 
       // What one proposal does by itself is no pair's doing.
       if makes_a_word(state, [earlier]) or makes_a_word(state, [later]) { continue }
@@ -84,4 +84,16 @@ test "two colleagues' proposals are rivals just if they'd make a word that nobod
       }
     }
   }
+}
+
+test "whatever the spacing, all that can be accepted gives the model's report" (
+  spots: Spots,
+  is_backward: Bool,
+) {
+  var state = review_of(text_of(spots, none), List.filled_by(2, i => text_of(spots, i)))
+  for index in 0..state.size() {
+    _ = state.choose(if is_backward { state.size() - 1 - index } else { index }, :accepted)
+  }
+
+  expect state.report() == Model { choices: state.choices }.report(state)
 }

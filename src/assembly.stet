@@ -1,0 +1,83 @@
+// Makes the accepted changes, some of which may share spacing.
+//
+// A cut whose spacing is shared takes only its words, and so leaves a seam, where the spacing from
+// before them meets the spacing from after. Just one of those is kept.
+import ./changes { Change, applied, are_apart }
+import ./compare { byte_order_mark }
+import ./words { spacing }
+
+// What's made of the change at `index`. Its text is at the position `at` in the draft.
+pub data Part { index: Size, change: Change, is_seam: Bool, at: Size = 0 }
+
+// `draft` is the original with the parts made, and `text` is that without the surplus spacing.
+pub data Assembly { parts: List<Part>, draft: List<u8>, surplus: List<Change>, text: List<u8> }
+
+// The changes have to be in order, and any two that overlap have to share only spacing.
+pub fn assemble(original: [u8], all: [Change]) -> Assembly {
+  require all.all(change => change.end <= original.size)
+  claim if are_apart(all) { result.text == applied(original, all, original.size) }
+
+  var parts = List.filled_by(all.size, index => part_at(original, all, index))
+
+  // An addition that was inside a cut may now come before it.
+  parts.sort_by(part => (part.change.start, part.change.end))
+  var growth = 0
+  for edit part in parts {
+    part.at = part.change.start + growth
+    growth += part.change.text.size - (part.change.end - part.change.start)
+  }
+
+  draft = changes.apply(original, parts.map(part => part.change))
+  surplus = surplus_spacing(draft, parts.filter(part => part.is_seam).map(part => part.at))
+  Assembly { text: changes.apply(draft, surplus), parts, draft, surplus }
+}
+
+// A cut leaves its spacing to an addition inside it, or to the cut before it. With an addition at
+// each end of one spacing, that stays between them, though both cuts took it.
+fn part_at(original: [u8], all: [Change], index: Size) -> Part {
+  var change = copy all[index]
+  if all.get(index + 1) is some(next) and next.is_insertion() and next.start < change.end {
+    if spacing.has(original[next.start]) {
+      change.end = next.start
+    } else {
+      change.start = next.start
+    }
+  } else if index > 0 and not change.is_insertion() {
+    change.start = max(change.start, all[index - 1].end)
+  }
+
+  Part { index, is_seam: change != all[index], change }
+}
+
+// Returns the deletions that leave one spacing wherever several come together at the seams.
+fn surplus_spacing(draft: [u8], seams: [Size]) -> List<Change> {
+  var found = List<Change>()
+  for run in seams.chunks_by(seam => draft.skip(seam, spacing)) {
+    (start, end) = (draft[..run[0]].trim_end_chars(spacing).size, draft.skip(run[0], spacing))
+    (kept_start, kept_end) = kept_spacing(draft, [start] + run + [end])
+    found.push(Change { start, end: kept_start, text: "" })
+    found.push(Change { start: kept_end, end, text: "" })
+  }
+
+  found
+}
+
+// Of the spacings that lie between each bound and the next, returns the one to keep.
+fn kept_spacing(draft: [u8], bounds: [Size]) -> (Size, Size) {
+  spacings = List.filled_by(bounds.size - 1, i => (bounds[i], bounds[i + 1]))
+  (first, last) = (spacings[0], spacings[spacings.size - 1])
+  if first.0 == 0 or draft[..first.0] == byte_order_mark.bytes { return first }
+  if last.1 == draft.size { return last }
+  spacings.min_by(((start, end)) => Int(kind_of(draft[start..end]))) else panic("there's a first")
+}
+
+// The one that's listed first is kept, or in a tie the earlier.
+type Kind = paragraph_break | nothing | line_break | other
+
+fn kind_of(text: [u8]) -> Kind {
+  match text.count(byte => byte == '\n') {
+    0 => if text.is_empty() { :nothing } else { :other }
+    1 => :line_break
+    else => :paragraph_break
+  }
+}
