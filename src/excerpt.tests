@@ -1,3 +1,5 @@
+import random
+import ./helpers { Passage, review_of_passage }
 import ./queue { EditedCopy }
 
 fn review_of(original: Str, texts: [Str]) -> Review {
@@ -52,4 +54,54 @@ test "wrapped lines are joined, but a list's aren't" {
   original = "{long}\nteh {long}\n- item"
   expect shown(review_of(original, [original.replace("teh", "the")]), 0)
     == "{long} [-teh][+the] {long}\n- item"
+}
+
+test "proposals that share spacing are shown as the report has them" {
+  (original, copies, first, second) = each(
+    (
+      "It rained. We sat. I left.",
+      ["We sat. I left.", "It rained. I left."],
+      "[-It rained. ]I left.",
+      "[-We sat. ]I left.",
+    ),
+    (
+      "We won easily.",
+      ["We won.", "We won twice easily."],
+      "We won <twice>[- easily].",
+      "We won[+ twice].",
+    ),
+  )
+
+  var state = helpers.review_of(original, copies.map(it => "{it}"))
+  expect state.choose(0, :accepted) and state.choose(1, :accepted)
+  expect shown(state, 0) == first and shown(state, 1) == second
+}
+
+// Returns the paragraph as it reads without the pieces that have this role.
+fn reading(pieces: [Piece], left_out: Role) -> Text {
+  text = pieces.filter(piece => piece.role != left_out).map(piece => piece.text).join("")
+  on_one_line(text.replace("¶", "").replace("⇥", "\t"))
+}
+
+// The screen may join wrapped lines.
+fn on_one_line(text: Str) -> Text { text.replace("\n", " ") }
+
+test "the paragraph reads as the report would, with the proposal and without it" (
+  passage: Passage,
+  is_indented: Bool,
+  seed: u64,
+) {
+  var state = review_of_passage(passage, is_indented), rng = random.new(seed)
+  for index in 0..state.size() {
+    if rng.below(4) > 0 { expect state.choose(index, :accepted) }
+  }
+
+  for index in 0..state.size() {
+    pieces = around(state, index)
+    for (choice, left_out) in [(review.Choice.accepted, Role.removed), (:rejected, :added)] {
+      var trial = copy state
+      expect trial.choose(index, choice)
+      expect on_one_line(trial.report().utf8_lossy()).contains(reading(pieces, left_out))
+    }
+  }
 }
