@@ -32,6 +32,18 @@ pub fn assemble(original: [u8], all: [Change]) -> Assembly {
   Assembly { text: changes.apply(draft, surplus), parts, draft, surplus }
 }
 
+// Returns the position in the text of this position in the draft.
+pub fn Assembly.position(self, at: Size) -> Size {
+  at - @surplus.sum(it => at.clamp(it.start, it.end) - it.start)
+}
+
+// Narrows a range of the draft, which has no seam inside it, to what's in the text.
+pub fn Assembly.kept(self, start: Size, end: Size) -> (Size, Size) {
+  first = @surplus.first_where(it => it.start <= start < it.end)?.end else start
+  last = @surplus.first_where(it => it.start < end <= it.end)?.start else end
+  (first, max(first, last))
+}
+
 // A cut leaves its spacing to an addition inside it, or to the cut before it. With an addition at
 // each end of one spacing, that stays between them, though both cuts took it.
 fn part_at(original: [u8], all: [Change], index: Size) -> Part {

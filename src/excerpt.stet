@@ -1,7 +1,10 @@
 // Shows a proposal inside its paragraph, as that reads with the other choices made so far.
 import unicode
+import ./assembly { Assembly, assemble }
+import ./changes { Change }
 import ./review { Review }
 import ./wording
+import ./words { spacing }
 
 // `adopted` is the text of another proposal, which has been accepted.
 pub type Role = plain | adopted | removed | added
@@ -22,15 +25,53 @@ pub fn around(state: Review, index: Size) -> List<Piece> {
   start = change.start - before.size + paragraph_start(before)
   end = change.end + paragraph_end(after)
 
+  (earlier, later) =
+    (adopted(state, index, 0, index), adopted(state, index, index + 1, state.size()))
+  made = assemble(original.bytes, earlier + [change] + later)
+  without = assemble(original.bytes, earlier + later).text
+  (head, tail) = difference(made, earlier.size, without)
+  (from, to) = (made.position(head), made.position(tail))
+  removed = without[from..without.size - (made.text.size - to)]
+
   var pieces = List<Piece>()
+  paragraph = Paragraph { original, start, end, made }
   if start > 0 and start == change.start - before.size { add(edit pieces, :plain, "…") }
-  add_context(edit pieces, state, index, :before, start, change.start)
+  paragraph.add_context(edit pieces, (0, head))
   is_spacing = wording.is_about_spacing(original, change)
-  add(edit pieces, :removed, marked(wording.removed(original, change), is_spacing))
-  add(edit pieces, :added, marked(change.text, is_spacing))
-  add_context(edit pieces, state, index, :after, change.end, end)
+  add(edit pieces, :removed, marked(removed.utf8_lossy(), is_spacing))
+  add(edit pieces, :added, marked(made.text[from..to].utf8_lossy(), is_spacing))
+  paragraph.add_context(edit pieces, (tail, made.draft.size))
   if end < original.size and end == change.end + after.size { add(edit pieces, :plain, "…") }
   pieces
+}
+
+// Returns the accepted changes from `first` up to `end`. The rivals of the one that's shown are
+// left out, since it would replace them.
+fn adopted(state: Review, shown: Size, first: Size, end: Size) -> List<Change> {
+  var found = List<Change>()
+  for index in first..end {
+    if state.choices[index] is :accepted and not state.is_blocked_by(shown, index) {
+      found.push(state.change(index))
+    }
+  }
+
+  found
+}
+
+// Returns the range of the draft that would differ without the change at `index`. That's its new
+// wording, and the spacing on either side if the change has a say in which is kept.
+fn difference(made: Assembly, index: Size, without: [u8]) -> (Size, Size) {
+  own = made.parts.first_where(part => part.index == index) else panic("each change has a part")
+  var head = own.at, tail = own.at + own.change.text.size
+  if not without.starts_with(made.text[..made.position(head)]) {
+    head = made.draft[..head].trim_end_chars(spacing).size
+  }
+
+  if not without[made.position(head)..].ends_with(made.text[made.position(tail)..]) {
+    tail = made.draft.skip(tail, spacing)
+  }
+
+  (head, tail)
 }
 
 // Returns the position after the last blank line, or 0.
@@ -55,30 +96,46 @@ fn paragraph_end(text: Str) -> Size {
   text.size
 }
 
-type Side = before | after
+// Shows the original from `start` up to `end`, as the assembly has it.
+type Paragraph { original: Str, start: Size, end: Size, made: read Assembly }
 
-// Adds the original from `start` up to `end`, with the accepted proposals that reach into it. The
-// rivals of the one that's shown are left out, since it would replace them.
-fn add_context(
-  edit pieces: List<Piece>,
-  state: Review,
-  shown: Size,
-  side: Side,
-  start: Size,
-  end: Size,
-) {
-  original = state.original.value[..]
-  var at = start
-  for index, choice in state.choices {
-    if choice is not :accepted or index == shown or state.is_blocked_by(shown, index) { continue }
-    change = state.change(index)
-    if (index < shown) != (side is :before) or change.end < start or change.start > end { continue }
-    if change.start > at { add(edit pieces, :plain, flowed(original, at, change.start)) }
-    add(edit pieces, :adopted, change.text)
-    at = min(change.end, end)
+// Adds as much of the paragraph, with the changes that reach into it, as is in this range of the
+// draft.
+fn Paragraph.add_context(self, edit pieces: List<Piece>, range: (Size, Size)) {
+  var at = @start, shift = 0  // A position in the original, and how far it has moved in the draft.
+  for part in @made.parts {
+    change = part.change
+    if change.start > @end { break }
+    if change.end >= @start {
+      @add_original(edit pieces, range, at, change.start, shift)
+      (start, end) = @shown(range, part.at, part.at + change.text.size)
+      add(edit pieces, :adopted, @made.draft[start..end].utf8_lossy())
+      at = change.end
+    }
+
+    shift = part.at + change.text.size - change.end
   }
 
-  add(edit pieces, :plain, flowed(original, at, end))
+  @add_original(edit pieces, range, at, @end, shift)
+}
+
+fn Paragraph.add_original(
+  self,
+  edit pieces: List<Piece>,
+  range: (Size, Size),
+  from: Size,
+  to: Size,
+  shift: Int,
+) {
+  (start, end) = @shown(range, from + shift, to + shift)
+  if start < end {
+    add(edit pieces, :plain, flowed(@original, start - shift, end - shift))
+  }
+}
+
+// Narrows a stretch of the draft to what's in the range, and in the report.
+fn Paragraph.shown(self, range: (Size, Size), start: Int, end: Int) -> (Size, Size) {
+  @made.kept(start.clamp(range.0, range.1), end.clamp(range.0, range.1))
 }
 
 // Returns this part of the original with its wrapped lines joined. They'd be ragged if they were
