@@ -12,23 +12,98 @@ pub data Part { index: Size, change: Change, is_seam: Bool, at: Size = 0 }
 // `draft` is the original with the parts made, and `text` is that without the surplus spacing.
 pub data Assembly { parts: List<Part>, draft: List<u8>, surplus: List<Change>, text: List<u8> }
 
-// The changes have to be in order, and any two that overlap have to share only spacing.
+// Whether the changes are in order, and any two that overlap share only spacing.
+pub spec fn go_together(original: [u8], all: [Change]) -> Bool {
+  every i in 0..all.size {
+    every j in 0..i {
+      all[j].is_no_later_than(all[i]) and not changes.collide(original, all[j], all[i])
+    }
+  }
+}
+
+// Whether it's the whole change, or else a cut that overlaps another and leaves only some spacing.
+spec fn is_part_of(original: [u8], all: [Change], part: Part) -> Bool {
+  if part.index >= all.size { return false }
+  (whole, made) = (all[part.index], part.change)
+  if not part.is_seam { return made == whole }
+  made.text == whole.text
+    and whole.text.is_empty()
+    and whole.start <= made.start
+    and made.end <= whole.end
+    and are_spacing(original, whole.start, made.start)
+    and are_spacing(original, made.end, whole.end)
+    and any other in 0..all.size { other != part.index and all[other].overlaps(whole) }
+}
+
+// Whether it only deletes spacing, with no word or mark between that and the seam.
+spec fn is_spacing_at(draft: [u8], deletion: Change, seam: Int) -> Bool {
+  deletion.text.is_empty()
+    and are_spacing(draft, min(deletion.start, seam), max(deletion.end, seam))
+}
+
+spec fn are_spacing(text: [u8], start: Int, end: Int) -> Bool {
+  0 <= start and end <= text.size and every at in start..end { spacing.has(text[at]) }
+}
+
+// How much longer these parts make the text.
+spec fn growth_of(parts: [Part]) -> Int {
+  parts.sum(part => part.change.text.size - (part.change.end - part.change.start))
+}
+
+// The changes have to go together.
 pub fn assemble(original: [u8], all: [Change]) -> Assembly {
   require all.all(change => change.end <= original.size)
   claim if are_apart(all) { result.text == applied(original, all, original.size) }
 
+  // Each change is made once, and no word or mark is left that it removes.
+  claim result.parts.size == all.size and every index in 0..all.size {
+    any part in result.parts { part.index == index }
+  }
+
+  claim if go_together(original, all) {
+    every part in result.parts { is_part_of(original, all, part) }
+  }
+
+  claim result.draft == applied(original, result.parts.map(part => part.change), original.size)
+
+  // After that, nothing is lost but spacing at the seams.
+  claim result.text == applied(result.draft, result.surplus, result.draft.size)
+  claim every deletion in result.surplus {
+    any part in result.parts {
+      part.is_seam and is_spacing_at(result.draft, deletion, part.at)
+    }
+  }
+
+  claim every i in 0..result.parts.size {
+    result.parts[i].at == result.parts[i].change.start + growth_of(result.parts[..i])
+  }
+
   var parts = List.filled_by(all.size, index => part_at(original, all, index))
 
   // An addition that was inside a cut may now come before it.
+  spec unsorted = parts
   parts.sort_by(part => (part.change.start, part.change.end))
+  prove if are_apart(all) { parts == unsorted } by {
+    permutation_sorted(
+      parts,
+      unsorted,
+      (a, b) => (a.change.start, a.change.end) < (b.change.start, b.change.end),
+    )
+  }
+
   var growth = 0
-  for edit part in parts {
+  for done, edit part in parts {
+    invariant growth == growth_of(parts[..done])
+    invariant every i in 0..done { parts[i].at == parts[i].change.start + growth_of(parts[..i]) }
+
     part.at = part.change.start + growth
     growth += part.change.text.size - (part.change.end - part.change.start)
   }
 
+  prove if are_apart(all) { parts.map(part => part.change) == all }
   draft = changes.apply(original, parts.map(part => part.change))
   surplus = surplus_spacing(draft, parts.filter(part => part.is_seam).map(part => part.at))
+  prove if are_apart(all) { surplus.is_empty() }
   Assembly { text: changes.apply(draft, surplus), parts, draft, surplus }
 }
 
@@ -47,6 +122,10 @@ pub fn Assembly.kept(self, start: Size, end: Size) -> (Size, Size) {
 // A cut leaves its spacing to an addition inside it, or to the cut before it. With an addition at
 // each end of one spacing, that stays between them, though both cuts took it.
 fn part_at(original: [u8], all: [Change], index: Size) -> Part {
+  claim result.index == index
+  claim if go_together(original, all) { is_part_of(original, all, result) }
+  claim if are_apart(all) { result.change == all[index] and not result.is_seam }
+
   var change = copy all[index]
   if all.get(index + 1) is some(next) and next.is_insertion() and next.start < change.end {
     if spacing.has(original[next.start]) {
@@ -63,6 +142,10 @@ fn part_at(original: [u8], all: [Change], index: Size) -> Part {
 
 // Returns the deletions that leave one spacing wherever several come together at the seams.
 fn surplus_spacing(draft: [u8], seams: [Size]) -> List<Change> {
+  claim every deletion in result {
+    any seam in seams { is_spacing_at(draft, deletion, seam) }
+  }
+
   var found = List<Change>()
   for run in seams.chunks_by(seam => draft.skip(seam, spacing)) {
     (start, end) = (draft[..run[0]].trim_end_chars(spacing).size, draft.skip(run[0], spacing))

@@ -18,6 +18,13 @@ pub fn Change.overlaps(self, other: Change) -> Bool {
 // Returns whether the two can both be made although they overlap. `first` is a cut, and `second` is
 // a cut that takes the same spacing, or an addition between the first's words and its spacing.
 pub fn share_only_spacing(original: [u8], first: Change, second: Change) -> Bool {
+  claim if result {
+    first.start < second.start
+      and first.text.is_empty()
+      and (second.text.is_empty() or second.is_insertion())
+      and every at in second.start..min(first.end, second.end) { spacing.has(original[at]) }
+  }
+
   if not is_cut(original, first) or not first.start < second.start < first.end { return false }
   (before, after) = (original[first.start..second.start], original[second.start..first.end])
   if not second.is_insertion() { return is_cut(original, second) and is_spacing(after) }
@@ -89,6 +96,6 @@ pub proof fn what_overlaps(a: Change, b: Change, position: Int) {
   claim if a.is_insertion() and b.is_insertion() { a.overlaps(b) == (a.start == b.start) }
   claim if a.is_insertion() and b.start < a.start < b.end { a.overlaps(b) }
 
-  // Changes that share no text never overlap. Two that share only a space do.
+  // Changes that share no text never overlap. Two that share only a space do, but may not collide.
   claim if a.end <= b.start and a.start < b.end { not a.overlaps(b) }
 }

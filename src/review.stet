@@ -139,6 +139,7 @@ spec fn Review.accepted_among(self, count: Int) -> [Change] {
 
 fn Review.accepted(self) -> List<Change> {
   claim result == @accepted_among(@choices.size)
+  claim assembly.go_together(@original.value.bytes, result)
 
   var found = List<Change>()
   for index, choice in @choices {
@@ -172,7 +173,9 @@ pub spec fn Review.accepts_just(self, count: Int, all: [Change]) -> Bool {
 pub proof fn report_applies(state: Review, all: [Change]) {
   require are_apart(all) and are_distinct(state.proposals.value)
   require state.accepts_just(state.choices.size, all)
-  claim state.report() == applied(state.original.value.bytes, all, state.original.value.size)
+  claim if state.report() returns text {
+    text == applied(state.original.value.bytes, all, state.original.value.size)
+  }
 
   just_those_are_accepted(state, state.choices.size, all)
 }
