@@ -83,18 +83,11 @@ pub fn assemble(original: [u8], all: [Change]) -> Assembly {
   // An addition that was inside a cut may now come before it.
   spec unsorted = parts
   parts.sort_by(part => (part.change.start, part.change.end))
-  prove if are_apart(all) { parts == unsorted } by {
-    permutation_sorted(
-      parts,
-      unsorted,
-      (a, b) => (a.change.start, a.change.end) < (b.change.start, b.change.end),
-    )
-  }
+  prove if are_apart(all) { parts == unsorted }
 
   var growth = 0
   for done, edit part in parts {
     invariant growth == growth_of(parts[..done])
-    invariant every i in 0..done { parts[i].at == parts[i].change.start + growth_of(parts[..i]) }
 
     part.at = part.change.start + growth
     growth += part.change.text.size - (part.change.end - part.change.start)

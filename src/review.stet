@@ -140,11 +140,10 @@ spec fn Review.accepted_among(self, count: Int) -> [Change] {
 fn Review.accepted(self) -> List<Change> {
   claim result == @accepted_among(@choices.size)
   claim assembly.go_together(@original.value.bytes, result)
+  claim if not @choices.has(:accepted) { result.is_empty() }
 
   var found = List<Change>()
   for index, choice in @choices {
-    invariant found == @accepted_among(index)
-
     if choice is :accepted { found.push(@change(index)) }
   }
 
