@@ -98,3 +98,22 @@ run.press("?s", "Saved")
 run.quit()
 write("expected.txt", added[: spots[100]] + words[spots[100] :], ends)
 assert read("repeated/final-book.txt") == read("expected.txt")
+
+# In each line, two cuts share a space, and two other proposals would run words together.
+def lines(template):
+    return "".join(template.replace("#", str(line)) for line in range(WORDS // 8))
+
+
+for name, template in [
+    ("draft", "A# b#. C# d#. E# rose # % a year.\n\n"),
+    ("hal", "C# d#. E# rose #% a year.\n\n"),
+    ("ida", "A# b#. E# rose # percent a year.\n\n"),
+]:
+    write(f"{name}.txt", [lines(template)], [""])
+run = Run("draft.txt", "hal.txt", "ida.txt", "--out", "shared")
+run.press("", f"Proposal 1 of {WORDS // 2},")
+run.press("a" * 99 + "?", "undo the last choice")
+run.press("?s", "Saved")
+run.quit()
+settled = "".join(f"E{line} rose {line}% a year.\n\n" for line in range(33))
+assert read("shared/final-draft.txt") == settled + "A33" + read("draft.txt").split("A33", 1)[1]
