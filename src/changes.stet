@@ -7,6 +7,11 @@ pub data Change { start: Size, end: Size, text: Text } where start <= end
 
 pub fn Change.is_insertion(self) -> Bool { @start == @end }
 
+// Returns the same change, to the part of the original that starts at `offset`.
+pub fn Change.relative_to(self, offset: Size) -> Change {
+  Change { ..self, start: @start - offset, end: @end - offset }
+}
+
 pub spec fn Change.covers(self, position: Int) -> Bool { @start <= position < @end }
 
 // Returns whether the two change the same text, or insert at the same place. Changes that only

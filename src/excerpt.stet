@@ -1,7 +1,6 @@
 // Shows a proposal inside its paragraph, as that reads with the other choices made so far.
 import unicode
 import ./assembly { Assembly, assemble }
-import ./changes { Change }
 import ./review { Review }
 import ./wording
 import ./words { spacing }
@@ -25,16 +24,22 @@ pub fn around(state: Review, index: Size) -> List<Piece> {
   start = change.start - before.size + paragraph_start(before)
   end = change.end + paragraph_end(after)
 
-  (earlier, later) =
-    (adopted(state, index, 0, index), adopted(state, index, index + 1, state.size()))
-  made = assemble(original.bytes, earlier + [change] + later)
-  without = assemble(original.bytes, earlier + later).text
-  (head, tail) = difference(made, earlier.size, without)
+  adopted = adopted_with(state, index)
+  (offset, limit) = surroundings(state, adopted, start, end)
+  near = adopted.filter(
+    other => offset <= state.change(other).start and state.change(other).end <= limit
+  )
+  var all = near.map(other => state.change(other).relative_to(offset))
+  without = assemble(original.bytes[offset..limit], all).text
+  place = near.count(other => other < index)
+  all.insert(place, change.relative_to(offset))
+  made = assemble(original.bytes[offset..limit], all)
+  (head, tail) = difference(made, place, without)
   (from, to) = (made.position(head), made.position(tail))
   removed = without[from..without.size - (made.text.size - to)]
 
   var pieces = List<Piece>()
-  paragraph = Paragraph { original, start, end, made }
+  paragraph = Paragraph { original, start, end, offset, made }
   if start > 0 and start == change.start - before.size { add(edit pieces, :plain, "…") }
   paragraph.add_context(edit pieces, (0, head))
   is_spacing = wording.is_about_spacing(original, change)
@@ -45,18 +50,42 @@ pub fn around(state: Review, index: Size) -> List<Piece> {
   pieces
 }
 
-// Returns the accepted changes from `first` up to `end`. The rivals of the one that's shown are
-// left out, since it would replace them.
-fn adopted(state: Review, shown: Size, first: Size, end: Size) -> List<Change> {
-  var found = List<Change>()
-  for index in first..end {
-    if state.choices[index] is :accepted and not state.is_blocked_by(shown, index) {
-      found.push(state.change(index))
+// Returns the other accepted proposals. The rivals of the one that's shown are left out, since it
+// would replace them.
+fn adopted_with(state: Review, shown: Size) -> List<Size> {
+  var found = List<Size>()
+  for index, choice in state.choices {
+    if choice is :accepted and index != shown and not state.is_blocked_by(shown, index) {
+      found.push(index)
     }
   }
 
   found
 }
+
+// Widens the range until it reaches into a word that stays on each side. Nothing beyond those has a
+// say in its spacing, so a long document needn't be assembled at every key.
+fn surroundings(state: Review, adopted: [Size], start: Size, end: Size) -> (Size, Size) {
+  original = state.original.value.bytes
+  var first = into_word_before(original, start), last = into_word_after(original, end)
+  for index in reverse adopted {
+    change = state.change(index)
+    if change.start <= first < change.end { first = into_word_before(original, change.start) }
+  }
+
+  for index in adopted {
+    change = state.change(index)
+    if change.start < last <= change.end { last = into_word_after(original, change.end) }
+  }
+
+  (first, last)
+}
+
+fn into_word_before(text: [u8], at: Size) -> Size {
+  max(text[..at].trim_end_chars(spacing).size - 1, 0)
+}
+
+fn into_word_after(text: [u8], at: Size) -> Size { min(text.skip(at, spacing) + 1, text.size) }
 
 // Returns the range of the draft that would differ without the change at `index`. That's its new
 // wording, and the spacing on either side if the change has a say in which is kept.
@@ -96,24 +125,25 @@ fn paragraph_end(text: Str) -> Size {
   text.size
 }
 
-// Shows the original from `start` up to `end`, as the assembly has it.
-type Paragraph { original: Str, start: Size, end: Size, made: read Assembly }
+// Shows the original from `start` up to `end`, as `made` has it. That begins at `offset`.
+type Paragraph { original: Str, start: Size, end: Size, offset: Size, made: read Assembly }
 
 // Adds as much of the paragraph, with the changes that reach into it, as is in this range of the
 // draft.
 fn Paragraph.add_context(self, edit pieces: List<Piece>, range: (Size, Size)) {
-  var at = @start, shift = 0  // A position in the original, and how far it has moved in the draft.
+  // These are a position in the original, and what to add to it for the one in the draft.
+  var at = @start, shift = -@offset
   for part in @made.parts {
-    change = part.change
-    if change.start > @end { break }
-    if change.end >= @start {
-      @add_original(edit pieces, range, at, change.start, shift)
-      (start, end) = @shown(range, part.at, part.at + change.text.size)
+    (part_start, part_end) = (part.change.start + @offset, part.change.end + @offset)
+    if part_start > @end { break }
+    if part_end >= @start {
+      @add_original(edit pieces, range, at, part_start, shift)
+      (start, end) = @shown(range, part.at, part.at + part.change.text.size)
       add(edit pieces, :adopted, @made.draft[start..end].utf8_lossy())
-      at = change.end
+      at = part_end
     }
 
-    shift = part.at + change.text.size - change.end
+    shift = part.at + part.change.text.size - part_end
   }
 
   @add_original(edit pieces, range, at, @end, shift)

@@ -11,7 +11,7 @@ pub const max_words_between = 1
 pub fn run_words_together(original: Str, old_words: [Word], first: Change, second: Change) -> Bool {
   (start, end) = surroundings(original, old_words, first.start, max(first.end, second.end))
   text = original[start..end]
-  moved = [first, second].map(it => Change { ..it, start: it.start - start, end: it.end - start })
+  moved = [first.relative_to(start), second.relative_to(start)]
   together = lost_words(text, moved)
   if together == 0 { return false }
 
