@@ -1,10 +1,9 @@
 # Notes
 
 ## Open questions about the spec
-- **How far does rule 8 go?** Only as far as the repeats that are defined below, so it isn't absolute. Words that two colleagues add can still be doubled if they aren't at the end of one's new wording and the start of the other's. Adding "big red" before "dgo", and changing "dgo" to "big dog", give "big red big dog". Adding "or nuts" to one bullet, and "nuts" as the next, gives both. Proposals that meet without a repeat are to stay free to accept. The alternative is to make neighbors clash whenever their wordings share a word, which would also part many that go well together.
-- **Should two cuts of one doubled word clash?** They do, though they meet without a repeated addition. If both mend "We do not not agree" and one also changes "do" to "did", each proposal takes a different "not", and taking both would give "We did agree". The word can still be lost if each puts a word of their own on a different side of the pair, since that looks just like correcting one word each.
-- **Should two proposals that don't meet ever clash over one addition?** They do where rule 8 needs it. If both colleagues add "plums" to "aples, pears" and one corrects "aples", their proposals fall on either side of the comma. Taking both would give "apples, plums, plums, pears", so they're alternatives.
-- **Is an edit still "identical" if one colleague made another right beside it?** Rule 5 combines equal changes, and a copy shows only its text, not its edits. If both cut "It rained." from "We won easily. It rained. We left." and one also cuts "easily", then that one's is a single longer cut, and the two are alternatives. Common words or a reused word near an edit can also line it up differently in two copies, and so can more than 500 changed words with no unchanged sentence among them. She then sees the edit twice or in pieces, and not always as alternatives.
+- **Should one proposal be allowed to run words together by itself?** It is. Moving the stop in "It rained .We left." is two proposals, and the first alone gives "rained.We". That proposal doesn't clash with another colleague's "They" for "We", since those words don't stay separate without it, so taking just the two gives "rained.They". Were they to clash, she couldn't have "It rained. They left."
+- **Should spacing that two cuts take still go, if an addition is accepted at each end of it?** It stays, since the two additions would otherwise run together.
+- **Should spacing be chosen for a cut and an addition that only touch?** It isn't, since they never clashed. If one colleague cuts a last line with its line ending, and another adds a sentence at its start, the report ends with that sentence's space.
 
 ## Rules that must always hold
 1. If I reject everything, I get my original back, byte for byte.
@@ -14,7 +13,7 @@
 5. I see an identical proposal once, with all its names, and I see ones that clash together.
 6. A note tells a colleague that a suggestion was used only if it's in the report, and leaves none of theirs out.
 7. I never lose work: my original and the copies are never written to, and my choices outlast the program.
-8. Words or marks that two colleagues both put at one spot are never doubled by my accepting both of their proposals.
+8. Words or marks that two colleagues both put at one spot are never doubled by my accepting both of their proposals. This covers the repeats that are defined below.
 9. Two proposals that together would run two words into one are never both in my report.
 10. Taking two proposals that share only spacing loses no word that neither cuts, and leaves no doubled spacing.
 
@@ -29,7 +28,7 @@
 - Two different insertions at one place clash, and so does an insertion inside words that another proposal changes.
 - A cut removes words or marks with the spacing on one side of them, and puts nothing in their place. A paragraph break counts as spacing. Two cuts that have only spacing in common don't clash for that. Nor do a cut and an addition of words between the cut's words and its spacing, if the addition has spacing of its own on the side toward those words. Such a pair can still clash by another rule, and all other overlaps clash.
 - With such a pair accepted, the cut words go, and so does spacing that both cuts take, unless it lies between two additions. The added words stay. Where spacings then come together, as all the accepted proposals leave them, one is kept: the one at the document's start or end; else a paragraph break; else none, if one side has none; else a line break. In a tie it's the earlier, so cutting all the text leaves no line ending.
-- Two proposals meet if the original has nothing between them, or only spacing that isn't a paragraph break. They then clash if the earlier one's new wording ends with the same one or more words or marks that the later one's begins with. Whole words and marks are compared exactly, and spacing in the new wording is ignored, even a paragraph break. Others that meet don't clash, so a spelling and a comma after it can both be used.
+- Two proposals meet if the original has nothing between them, or only spacing that isn't a paragraph break. They then clash if the earlier one's new wording ends with the same one or more words or marks that the later one's begins with. Whole words and marks are compared exactly, and spacing in the new wording is ignored, even a paragraph break. Meeting isn't a clash in itself, so a spelling and a comma after it can both be used.
 - Two that don't meet clash if they're one addition made on either side of what lies between them. That is, the earlier one's new wording ends with what's between and then the added words, and the later one's begins with the added words and then what's between. One of the two may have just the added words, if there are some and neither wording is shorter than what's between. They don't clash if one colleague made both.
 - Two also clash if they're one cut of something that the original has twice in a row. That is, their old wordings share words in either of those two ways, with paragraph breaks counted as words. A break that both take counts as the end of each. They don't clash if one colleague made both, or if both replace the same wording and neither just cuts it, as in "teh teh".
 - Two clash if making just those two would run together words that stay separate when either is made alone, as in "10percent" or "2020,15". They don't clash in this way if one colleague made both.

@@ -88,7 +88,7 @@ test "a passage that two colleagues edit alike has both names throughout, whatev
   expect shared_report(state).contains(edited.trim())
 }
 
-// This is the limit that NOTES.md gives.
+// This is a limit that README.md gives.
 test "a cut that runs on into a colleague's own is an alternative to the shared one" {
   state =
     review_of("We won easily. It rained. We left.", ["We won easily. We left.", "We won. We left."])
