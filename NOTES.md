@@ -1,21 +1,22 @@
 # Notes
 
 ## Open questions about the spec
-- **Should one proposal be allowed to run words together by itself?** It is. Moving the stop in "It rained .We left." is two proposals, and the first alone gives "rained.We". That proposal doesn't clash with another colleague's "They" for "We", since those words don't stay separate without it, so taking just the two gives "rained.They". Were they to clash, she couldn't have "It rained. They left."
-- **Should spacing that two cuts take still go, if an addition is accepted at each end of it?** It stays, since the two additions would otherwise run together.
-- **Should spacing be chosen for a cut and an addition that only touch?** It isn't, since they never clashed. If one colleague cuts a last line with its line ending, and another adds a sentence at its start, the report ends with that sentence's space.
+- **Should two wordings of mine clash if together they'd run words together?** They do, though one colleague's two wouldn't. Mine can come from separate boxes, so that I never saw them together, and rule 9 outranks the ticket.
+- **Is typing a cut's words in again typing over it?** It is, by the measure below, since rule 6 would otherwise be broken. Typing other words there leaves the cut accepted.
 
 ## Rules that must always hold
-1. If I reject everything, I get my original back, byte for byte.
+1. If I reject everything, my own wordings included, I get my original back, byte for byte.
 2. Two proposals that change the same words differently are never both in my report.
 3. The same choices give me the same report, in whatever order I made them.
 4. No colleague's edit is lost: if I accept all of one colleague's proposals and no others, I get that colleague's copy.
 5. I see an identical proposal once, with all its names, and I see ones that clash together.
-6. A note tells a colleague that a suggestion was used only if it's in the report, and leaves none of theirs out.
-7. I never lose work: my original and the copies are never written to, and my choices outlast the program.
+6. A note tells a colleague that a suggestion was used only if all of it is in the report, and leaves none of theirs out.
+7. I never lose work: my original and the copies are never written to, and my choices and my own wordings outlast the program.
 8. Words or marks that two colleagues both put at one spot are never doubled by my accepting both of their proposals. This covers the repeats that are defined below.
 9. Two proposals that together would run two words into one are never both in my report.
 10. Taking two proposals that share only spacing loses no word that neither cuts, and leaves no doubled spacing.
+11. What I keep in the box is exactly what my report then has there, and nothing outside that passage changes. Keeping is never refused.
+12. My own wording obeys every rule that proposals do.
 
 ## Other rules that a user would notice
 - A file that isn't UTF-8 text, such as a .docx, is refused.
@@ -26,16 +27,23 @@
 - Text that was moved is two proposals: a cut and an addition.
 - A copy's line endings and byte-order mark are made to match the original's, and aren't proposals. That goes for rule 4 too. If the original mixes line endings, each copy keeps its own.
 - Two different insertions at one place clash, and so does an insertion inside words that another proposal changes.
-- A cut removes words or marks with the spacing on one side of them, and puts nothing in their place. A paragraph break counts as spacing. Two cuts that have only spacing in common don't clash for that. Nor do a cut and an addition of words between the cut's words and its spacing, if the addition has spacing of its own on the side toward those words. Such a pair can still clash by another rule, and all other overlaps clash.
+- A cut removes words or marks with the spacing on one side of them, and puts nothing in their place. A paragraph break counts as spacing. Two cuts that have only spacing in common don't clash for that. Nor do a cut and an addition of words between the cut's words and its spacing, if the addition has spacing of its own on the side toward those words. Such a pair can still clash by another rule, and all other overlaps clash. A cut and an addition that only touch keep the spacing that each has, even if the report then has no last line ending.
 - With such a pair accepted, the cut words go, and so does spacing that both cuts take, unless it lies between two additions. The added words stay. Where spacings then come together, as all the accepted proposals leave them, one is kept: the one at the document's start or end; else a paragraph break; else none, if one side has none; else a line break. In a tie it's the earlier, so cutting all the text leaves no line ending.
 - Two proposals meet if the original has nothing between them, or only spacing that isn't a paragraph break. They then clash if the earlier one's new wording ends with the same one or more words or marks that the later one's begins with. Whole words and marks are compared exactly, and spacing in the new wording is ignored, even a paragraph break. Meeting isn't a clash in itself, so a spelling and a comma after it can both be used.
 - Two that don't meet clash if they're one addition made on either side of what lies between them. That is, the earlier one's new wording ends with what's between and then the added words, and the later one's begins with the added words and then what's between. One of the two may have just the added words, if there are some and neither wording is shorter than what's between. They don't clash if one colleague made both.
 - Two also clash if they're one cut of something that the original has twice in a row. That is, their old wordings share words in either of those two ways, with paragraph breaks counted as words. A break that both take counts as the end of each. They don't clash if one colleague made both, or if both replace the same wording and neither just cuts it, as in "teh teh".
-- Two clash if making just those two would run together words that stay separate when either is made alone, as in "10percent" or "2020,15". They don't clash in this way if one colleague made both.
+- Two clash if making just those two would run together words that stay separate when either is made alone, as in "10percent" or "2020,15". They don't clash in this way if one colleague made both, or over words that one of them runs together by itself.
 - Alternatives that don't clash with each other can both be accepted, such as two fixes inside a sentence that a third colleague cut. A proposal that lies between two that clash is listed among their alternatives.
 - Pressing a on a proposal that clashes with an accepted one is refused. It shows as "ruled out", and is open again if the other is given up.
 - Postponed proposals come back when no undecided ones are left. Undo goes back to the start of this run.
-- A note names no other colleague, and quotes none of their suggestions.
+- The box holds the report's paragraphs that the proposal reaches into, without a byte-order mark or the document's last line ending. Of a huge paragraph it holds about 8,000 bytes on each side of the proposal.
+- Enter and pasted line breaks are of the original's kind. If it mixes them, they're of the kind that it has more of.
+- Each place that she changed in the box, compared word by word, becomes an accepted proposal of hers against the original. There's none where she only put the original's words back. With nothing changed, keeping after e is just A, and after E it makes no choice.
+- An accepted proposal stays accepted unless she typed over it, or her change would clash with it, or the two wouldn't give just the spacing that she typed. Hers then takes in what's left of its wording. It's ruled out if it clashes with hers, and otherwise rejected. If it was her own, it's replaced.
+- Putting back what a proposal removed, right beside it, is typing over it. For a cut, that's when the shorter of what it removed and what she added has at least half of its words in the other. For any other proposal, it's when she added only words that it removed.
+- Her proposals clash and are grouped as one more colleague's would be, apart from the first question above. One that's identical to a colleague's is one proposal, with both on it. They come back whichever copies are listed, with the latest choice about each.
+- She gets no note. A suggestion that an accepted proposal of hers rules out has a heading of its own, even if another suggestion rules it out too, and doesn't count as used.
+- A note names no other colleague, and quotes none of their suggestions. It quotes her wording only if that colleague proposed the same.
 - Saving replaces the earlier report and notes, and removes the note of a colleague whose copy is no longer listed. A file that she has edited since is renamed, as in edited-1-final-report.txt, and never replaced. Every other file in the folder is left alone. So is an unlisted colleague's note, if she has rewritten its opening words.
 - Quitting offers to save if the report or the notes would differ from the last save's, as when a copy has been added, changed or left out since, or if the last save failed.
 - Choices about a copy that's left out of a run are kept for when it's back. If two accepted proposals then clash, the one from the later run wins.
