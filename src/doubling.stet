@@ -6,7 +6,7 @@ import ./rivals
 import ./words { Word }
 
 pub spec fn is_repeat(old_words: [Word], first: Proposal, second: Proposal) -> Bool {
-  not share_a_reviewer(first, second) and share_an_edit(old_words, first.change, second.change)
+  not share_a_maker(first, second) and share_an_edit(old_words, first.change, second.change)
 }
 
 pub spec fn share_an_edit(old_words: [Word], first: Change, second: Change) -> Bool {
@@ -22,6 +22,11 @@ pub spec fn share_an_edit(old_words: [Word], first: Change, second: Change) -> B
 
 pub spec fn share_a_reviewer(first: Proposal, second: Proposal) -> Bool {
   any name in first.reviewers { second.reviewers.has(name) }
+}
+
+// The author counts as one more colleague.
+pub spec fn share_a_maker(first: Proposal, second: Proposal) -> Bool {
+  share_a_reviewer(first, second) or (first.is_mine and second.is_mine)
 }
 
 pub spec fn lying_between(all: [Word], start: Int, end: Int) -> [Word] {
@@ -92,7 +97,7 @@ pub proof fn no_word_is_doubled(state: Review, old_words: [Word], earlier: Size,
   spec first = state.proposals.value[earlier]
   spec second = state.proposals.value[later]
 
-  require not share_a_reviewer(first, second)
+  require not share_a_maker(first, second)
   require every word in old_words { not first.change.end <= word.start < second.change.start }
 
   claim if words.split(first.change.text).last() is some(before)

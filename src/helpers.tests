@@ -108,11 +108,12 @@ fn plain_words(text: Str, keeps_breaks: Bool) -> List<Text> {
 pub fn should_clash(state: Review, earlier: Size, later: Size) -> Bool {
   (first, second) = (state.proposals.value[earlier], state.proposals.value[later])
   original = state.original.value[..]
+  are_mine = first.is_mine and second.is_mine
   if first.change.overlaps(second.change) {
     return (not are_two_cuts(original, first.change, second.change)
         and not is_added_inside(original, first.change, second.change))
       or are_joined(state, earlier, later)
-      or cut_one_double(original, first.change, second.change)
+      or (not are_mine and cut_one_double(original, first.change, second.change))
   }
 
   between = plain_words(original[first.change.end..second.change.start], true)
@@ -121,6 +122,7 @@ pub fn should_clash(state: Review, earlier: Size, later: Size) -> Bool {
     return true
   }
 
+  if are_mine { return false }
   ending = plain_words(first.change.text, between.has("¶"))
   beginning = plain_words(second.change.text, between.has("¶"))
   old_ending = plain_words(original[first.change.start..first.change.end], true)

@@ -16,8 +16,8 @@ import ./review { Choice }
 import ./view { App }
 import ./wording
 
-// What's proved of the proposals is proved of `gather`, so a review comes from nowhere else.
-claim never uses review.Review.new except [queue.gather]
+// What's proved of the proposals is proved of these two, so a review comes from nowhere else.
+claim never uses review.Review.new except [queue.gather, queue.with_mine]
 
 // Files are written only by these three, in a folder that this run has locked.
 claim never uses files except [files.read, Folder.lock, Folder.keep_choices, Folder.save_results]

@@ -34,7 +34,26 @@ pub fn proposals(all: [Edits]) -> List<Proposal> {
 
   names = names_by_change(all)
   var pooled = names.map((change, reviewers) => Proposal { change, reviewers })
-  pooled.sort_by(it => (it.change.start, it.change.end, it.change.text[..]))
+  sort(edit pooled)
+  pooled
+}
+
+fn sort(edit all: [Proposal]) {
+  all.sort_by(it => (it.change.start, it.change.end, it.change.text[..]))
+}
+
+// Returns the colleagues' proposals, with `mine` in place of any that the author had among them.
+pub fn with_mine(all: [Proposal], mine: [Change]) -> List<Proposal> {
+  var names = Map<Change, List<Text>>()
+  for change in mine { names[change] = [] }
+  for proposal in all {
+    if not proposal.reviewers.is_empty() { names[proposal.change] = proposal.reviewers }
+  }
+
+  typed = Set.of(mine)
+  var pooled =
+    names.map((change, reviewers) => Proposal { change, reviewers, is_mine: typed.has(change) })
+  sort(edit pooled)
   pooled
 }
 

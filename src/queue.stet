@@ -1,6 +1,6 @@
 // Combines the copies into one queue of proposals, and says where each proposal stands.
 import ./blocked
-import ./changes { applied, are_apart }
+import ./changes { Change, applied, are_apart }
 import ./compare
 import ./pool { Edits }
 import ./review { Proposal, Review }
@@ -37,7 +37,15 @@ pub fn gather(original: Str, copies: [EditedCopy]) -> Review {
   claim pool.are_pooled(result.proposals.value, all_edits(original, copies))
   claim rivals.are_all_found(original, words.split(original), result.proposals.value)
 
-  var proposals = pool.proposals(all_edits(original, copies))
+  to_review(original, pool.proposals(all_edits(original, copies)))
+}
+
+// Returns the same colleagues' proposals, with these as the author's, and with no choice made.
+pub fn with_mine(state: Review, mine: [Change]) -> Review {
+  to_review(state.original.value, pool.with_mine(state.proposals.value, mine))
+}
+
+fn to_review(original: Str, take proposals: List<Proposal>) -> Review {
   var line: Size = 1, counted: Size = 0
   for edit proposal in proposals {
     line += original[counted..proposal.change.start].count("\n")

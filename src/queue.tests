@@ -505,3 +505,22 @@ test "cuts and additions of different sentences all go in, with one spacing betw
     expect rest == "\n" or (expected.is_empty() and rest == "")
   }
 }
+
+test "her proposals are pooled, and clash, as one more colleague's would" (places: List<Place>) {
+  original = helpers.original_of(places)
+  two = review_of(original, List.filled_by(2, i => copy_of(places, i)))
+  state = with_mine(two, compare.changes(original, copy_of(places, 2)))
+  expect state.proposals.value == generated(places).proposals.value.map(it => Proposal {
+    ..it,
+    reviewers: it.reviewers.filter(name => name != "r2"),
+    is_mine: it.reviewers.has("r2"),
+  })
+
+  expect with_mine(state, []) == two
+}
+
+test "two of hers that would run words together clash, though one colleague's wouldn't" {
+  mine = [Change { start: 2, end: 3, text: "" }, Change { start: 3, end: 4, text: "percent" }]
+  state = with_mine(review_of("10 % more", []), mine)
+  expect state.are_rivals(0, 1) and should_clash(state, 0, 1)
+}

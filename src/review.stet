@@ -2,9 +2,15 @@
 import ./assembly
 import ./changes { Change, applied, are_apart, collide }
 
-// A change, with the names of all who made it and the line of the original on which it starts.
-// `rivals` has the index of each earlier proposal that it clashes with.
-pub data Proposal { change: Change, reviewers: List<Text>, line: Size = 1, rivals: List<Size> = [] }
+// A change, with the names of the colleagues who made it and the line of the original on which it
+// starts. `rivals` has the index of each earlier proposal that it clashes with.
+pub data Proposal {
+  change: Change,
+  reviewers: List<Text>,
+  is_mine: Bool = false,  // Whether the author typed it. She has no name, so nobody can share it.
+  line: Size = 1,
+  rivals: List<Size> = [],
+}
 
 pub type Choice = undecided | accepted | rejected | postponed
 
@@ -95,6 +101,13 @@ pub fn Review.size(self) -> Size { @choices.size }
 pub fn Review.change(self, index: Size) -> read Change { @proposals.value[index].change }
 
 pub fn Review.rivals(self, index: Size) -> [Size] { @proposals.value[index].rivals }
+
+pub fn Review.is_mine(self, index: Size) -> Bool { @proposals.value[index].is_mine }
+
+// Returns the changes that the author typed.
+pub fn Review.mine(self) -> List<Change> {
+  @proposals.value.filter_map(proposal => if proposal.is_mine { proposal.change } else { none })
+}
 
 // Returns whether two different proposals can't both be accepted.
 pub fn Review.are_rivals(self, a: Size, b: Size) -> Bool { @rivals(max(a, b)).has(min(a, b)) }

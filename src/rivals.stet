@@ -64,7 +64,7 @@ pub fn mark(original: Str, edit proposals: [Proposal]) {
 }
 
 pub spec fn is_same_edit(a: Proposal, b: Proposal) -> Bool {
-  a.change == b.change and a.reviewers == b.reviewers
+  a.change == b.change and a.reviewers == b.reviewers and a.is_mine == b.is_mine
 }
 
 fn later_rivals(
@@ -108,7 +108,11 @@ fn later_rivals(
 
     // If one colleague made both, then what they give is in that copy, and was meant.
     if first.reviewers.any(name => second.reviewers.has(name)) { continue }
-    if repeats.is_repeat(old_words, first.change, second.change)
+
+    // The author may repeat herself too. But two of hers can be from different boxes, and run words
+    // together that she never saw so.
+    are_mine = first.is_mine and second.is_mine
+    if (not are_mine and repeats.is_repeat(old_words, first.change, second.change))
         or (may_join
           and joins.run_words_together(original, old_words, first.change, second.change)) {
       found.push(later)

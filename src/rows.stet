@@ -9,6 +9,7 @@ import ./wording
 pub const removed = Style { color: :red, strike: true }
 pub const added = Style { color: :green, bold: true }
 pub const names = Style { color: :cyan }
+pub const mine = Style { color: :yellow, bold: true }
 
 // More than fits on a row. The paragraph shows the whole change.
 const max_summary_bytes = 400
@@ -46,6 +47,7 @@ pub fn draw(desk: Desk, index: Size) {
     ui.label(bracket(desk.group_of(index), index), style: Style { color: :magenta })
     ui.styled_text(summary(desk, index), wraps: false, width: :fill)
     ui.label(reviewers.join(", "), style: names, align: :right, width: :at_most(24))
+    if desk.review.is_mine(index) { ui.label("✎ mine", style: mine) }
   })
 }
 

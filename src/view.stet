@@ -141,12 +141,19 @@ fn proposal_panel(edit app: App) {
   index = app.desk.selected
   proposal = state.proposals.value[index]
   title = "Proposal {index + 1} of {state.size()}, line {proposal.line}"
-  names = wording.listed(proposal.reviewers)
   runs = paragraph_runs(excerpt.around(state, index))
   ui.panel(title, height: :fill, padding: (1, 0), () => {
-    ui.styled_text([Run { text: "From ", style: muted }, Run { text: names, style: rows.names }])
+    ui.styled_text(makers(proposal))
     ui.with_size((width, height) => paragraph(edit app.scroll, tui.wrap(runs, width), height))
   })
+}
+
+fn makers(proposal: review.Proposal) -> List<Run> {
+  names = Run { text: wording.listed(proposal.reviewers), style: rows.names }
+  if not proposal.is_mine { return [Run { text: "From ", style: muted }, names] }
+  mine = Run { text: "✎ My own wording", style: rows.mine }
+  if proposal.reviewers.is_empty() { return [mine] }
+  [mine, Run { text: ", and from ", style: muted }, names]
 }
 
 // The brackets keep a change readable on a terminal that has no colors.

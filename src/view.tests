@@ -1,4 +1,5 @@
 // A Session runs the view with no terminal.
+import ./changes
 
 fn app_of(original: Str, copies: [(Str, Str)]) -> App {
   edited = copies.map(((reviewer, text)) => queue.EditedCopy { reviewer, text })
@@ -78,4 +79,17 @@ test "no choice is made while the help is open" {
   expect screen_after(edit app, "?a").contains("undo the last choice")
   expect not screen_after(edit app, "\x1b").contains("undo the last choice")
   expect app.desk.count(:undecided) == 4
+}
+
+test "her own proposals are told from those of a colleague called me" {
+  theirs = app_of("A dog ran.", [("me", "A cat ran off.")]).desk.review
+  mine = [changes.Change { start: 2, end: 5, text: "fox" }, theirs.change(1)]
+  var app = App.new("report.txt", Desk.new(queue.with_mine(theirs, mine)))
+  first = screen_after(edit app, "")
+  listed = first.lines().filter(line => line.contains("to decide "))
+  expect listed.map(line => (line.contains(" me"), line.contains("✎ mine")))
+    == [(true, false), (false, true), (true, true)]
+  expect first.contains("From me") and not first.contains("My own")
+  expect screen_after(edit app, "j").contains("✎ My own wording  ")
+  expect screen_after(edit app, "j").contains("✎ My own wording, and from me")
 }
