@@ -7,6 +7,7 @@ import ./wording
 
 table Outcome | heading: Str {
   used        | "Used"
+  reworded    | "Not used as it stood, since I reworded that part myself"
   unused      | "Not used"
   displaced   | "Not used, since I took another suggestion for the same words"
   open        | "Not decided yet"
@@ -19,6 +20,12 @@ table outcome_of(status: Status) -> Outcome {
   :undecided or :postponed => :open
 }
 
+spec fn is_reworded(state: Review, index: Int) -> Bool {
+  any other in 0..state.choices.size {
+    state.proposals.value[other].is_mine and state.blocks(other, index)
+  }
+}
+
 // What each heading tells a colleague.
 spec fn is_true_of(outcome: Outcome, state: Review, index: Int) -> Bool {
   if not 0 <= index < state.choices.size { return false }
@@ -26,7 +33,10 @@ spec fn is_true_of(outcome: Outcome, state: Review, index: Int) -> Bool {
   match outcome {
     :used => choice is :accepted
     :unused => choice is :rejected
-    :displaced => choice is :undecided | :postponed and state.is_blocked(index)
+    :reworded => choice is :undecided | :postponed and is_reworded(state, index)
+    :displaced => choice is :undecided | :postponed
+      and state.is_blocked(index)
+      and not is_reworded(state, index)
     :open => choice is :undecided | :postponed and not state.is_blocked(index)
   }
 }
@@ -40,12 +50,12 @@ fn outcomes(state: Review, reviewer: Text) -> List<Outcome?> {
   }
 
   statuses = queue.statuses(state)
+  mine = List.filled_by(state.size(), index => Size(index)).filter(index => state.is_mine(index))
   List.filled_by(state.size(), index => {
-    if state.proposals.value[index].reviewers.has(reviewer) {
-      outcome_of(statuses[index])
-    } else {
-      none
-    }
+    if not state.proposals.value[index].reviewers.has(reviewer) { return none }
+    is_mine_instead =
+      statuses[index] is :ruled_out and mine.any(other => state.is_blocked_by(index, other))
+    if is_mine_instead { :reworded } else { outcome_of(statuses[index]) }
   })
 }
 

@@ -1,4 +1,5 @@
-import ./helpers { Model, Place, generated, review_of }
+import ./compare
+import ./helpers { Model, Place, copy_of, generated, review_of }
 
 fn sample() -> Review {
   queue.gather("Title\n\nSo teh big dog ran.\nIt was very fast.", [
@@ -50,11 +51,27 @@ test "a colleague who changed nothing is thanked too" {
     == "Dear cy,\n\nThank you for reading report.txt. Your copy had no changes.\n"
 }
 
-table heading_for(label: Str) -> Str {
-  "accepted"  => "Used:"
-  "rejected"  => "Not used:"
-  "ruled out" => "Not used, since I took another suggestion for the same words:"
-  else        => "Not decided yet:"
+test "what her own wording rules out comes straight after what was used, and doesn't quote it" {
+  var state = queue.with_mine(sample(), [Change { start: 14, end: 21, text: "wolf" }])
+  expect state.is_mine(2) and state.choose(2, :accepted)
+  expect state.choose(1, :accepted) and state.choose(0, :rejected)
+  note = write(state, "report.txt", "ann")
+  expect note.contains("I used 1.") and not note.contains("wolf") and note.contains("""
+    after “So”
+
+    Not used as it stood, since I reworded that part myself:
+    - Line 3: change “dog” to “cat” after “So teh big”
+
+    Not used:
+    """)
+}
+
+table heading_for(label: Str, has_rival_of_mine: Bool) -> Str {
+  "accepted"  | _     => "Used:"
+  "rejected"  | _     => "Not used:"
+  "ruled out" | true  => "Not used as it stood, since I reworded that part myself:"
+  "ruled out" | false => "Not used, since I took another suggestion for the same words:"
+  _           | _     => "Not decided yet:"
 }
 
 type Places = List<Place> where it.size <= 40
@@ -62,16 +79,26 @@ type Places = List<Place> where it.size <= 40
 // The proof stops at `outcomes`, so this reads the note itself.
 test "a note lists each of a colleague's suggestions once, under the heading that's true" (
   places: Places,
+  typed: Places?,
 ) {
   var state = generated(places)
-  for index in 0..state.size() { _ = state.choose(index, places[index % places.size].choice) }
+  if typed is some(more) {
+    // Her text begins as the first colleague's does.
+    text = copy_of(places[..places.size / 2], 0) + copy_of(more, 0)
+    state = queue.with_mine(state, compare.changes(state.original.value, text))
+  }
+
+  drawn = places + (typed else [])
+  for index in 0..state.size() { _ = state.choose(index, drawn[index % drawn.size].choice) }
   (reviewer, model) = ("r{each(0..3)}", Model { choices: state.choices })
   var expected = List<Text>()
   for index, proposal in state.proposals.value {
     if not proposal.reviewers.has(reviewer) { continue }
     line = state.original.value[..proposal.change.start].count("\n") + 1
     action = describe(state.original.value, proposal.change)
-    expected.push("{heading_for(model.label(state, index))} - Line {line}: {action}")
+    has_rival_of_mine = model.rivals(state, index).any(other => state.is_mine(other))
+    heading = heading_for(model.label(state, index), has_rival_of_mine)
+    expected.push("{heading} - Line {line}: {action}")
   }
 
   note = write(state, "report.txt", reviewer)
