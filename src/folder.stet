@@ -59,6 +59,10 @@ fn Folder.read_record(self, state: Review) -> Record {
     }
   }
 
+  if not saved.fits(state.original.value) {
+    fail Problem { message: "{name} is damaged: a wording of yours has no place in the original" }
+  }
+
   saved
 }
 
@@ -72,7 +76,8 @@ fn Folder.write_record(self, saved: Record) {
 pub fn Folder.restore_choices(self, edit state: Review) -> Bool {
   saved = @read_record(state)
   saved.restore(edit state)
-  is_under_way = not saved.entries.is_empty() or not saved.written.is_empty()
+  is_under_way =
+    not (saved.entries.is_empty() and saved.mine.is_empty() and saved.written.is_empty())
   saved.needs_saving
     or (is_under_way and saved.last_saved != fingerprints(state.report(), @note_texts(state)))
 }

@@ -1,5 +1,6 @@
 import file_details
 import system { FakeDisk }
+import ./changes
 import ./helpers { review_of, tangled_copies, tangled_original }
 import ./queue
 
@@ -189,4 +190,17 @@ test "a save changes nothing else in the folder, however like its own files" (fi
   expect Folder.new("out", [], "report.txt", ["r0"]).save_results(state).is_empty()
   expect io.list_names("out") == names.filter(name => name != "note-for-r1.txt")
   for path, bytes in hers { expect io.Folder.open_to_read("out").read(path) == bytes }
+}
+
+test "a record is damaged if a wording of hers is outside the original, or splits a character" {
+  var state = review_of("café", ["bar"])
+  change = changes.Change { start: 0, end: each(4, 6), text: "" }
+  saved = Record {
+    original: record.fingerprint("café"),
+    mine: [record.Typed { change, choice: :accepted }],
+  }
+
+  out = Folder.new("out", [], "report.txt", ["r0"])
+  out.write_record(saved)
+  expect out.restore_choices(edit state) fails Problem { .. }
 }

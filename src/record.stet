@@ -18,12 +18,16 @@ pub data Entry {
   knew_joins: Bool = false,
 }
 
+// One of the author's own proposals. It's kept even while it's undecided, since no copy has it.
+pub data Typed { change: Change, choice: Choice }
+
 pub data Record {
   original: Text,  // The fingerprint of the text that the changes apply to.
   entries: List<Entry> = [],
   written: List<Text> = [],     // The fingerprint of each report and note that has been saved.
   needs_saving: Bool = false,   // Whether a choice has been made since the last complete save.
   last_saved: List<Text> = [],  // The fingerprints of that save's report and notes, sorted.
+  mine: List<Typed> = [],
 }
 
 pub Record is Json { is_saved = true }
@@ -46,8 +50,8 @@ spec fn reopens(fresh: Review, last: Review) -> Bool {
   fresh.proposals == last.proposals and every choice in fresh.choices { choice is :undecided }
 }
 
-// Takes in the review's choices. Those for a copy that was left out of this run are kept, and
-// come last.
+// Takes in the review's choices, and her own proposals. The choices for a copy that was left out of
+// this run are kept, and come last.
 pub fn Record.update(edit self, state: Review) {
   claim if review.are_distinct(state.proposals.value) { are_record_of(@entries, state) }
   claim every entry in old @entries {
@@ -73,6 +77,7 @@ pub fn Record.update(edit self, state: Review) {
       }
     }
 
+    if state.proposals.value[index].reviewers.is_empty() { continue }
     current.add(state.change(index))
     if choice is not :undecided {
       entries.push(Entry {
@@ -85,12 +90,37 @@ pub fn Record.update(edit self, state: Review) {
   }
 
   @entries = entries + @entries.filter(entry => not current.has(entry.change))
+  @mine = typed_in(state)
   @needs_saving = true
 }
 
-// Makes the recorded choices again. Two accepted ones can clash if their copies were never loaded
-// together. The later entry, which is the older choice, is then refused and shows as ruled out.
+fn typed_in(state: Review) -> List<Typed> {
+  var found = List<Typed>()
+  for index, choice in state.choices {
+    if state.is_mine(index) { found.push(Typed { change: state.change(index), choice }) }
+  }
+
+  found
+}
+
+// Returns whether each of her proposals replaces whole characters of this text.
+pub fn Record.fits(self, original: Str) -> Bool {
+  @mine.all(typed => original.slice(typed.change.start, typed.change.end) is not none)
+}
+
+// Adds her own proposals to those of the copies, and makes the recorded choices again.
 pub fn Record.restore(self, edit state: Review) {
+  if not @mine.is_empty() {
+    state = queue.with_mine(state, @mine.map(typed => typed.change))
+  }
+
+  @choose_again(edit state)
+}
+
+// Two accepted proposals can clash if their copies were never loaded together. The later entry,
+// which is the older choice, is then refused and shows as ruled out. Her own were in the last run,
+// so they come first.
+fn Record.choose_again(self, edit state: Review) {
   claim state.original == old state.original and state.proposals == old state.proposals
   claim every last: Review {
     if reopens(old state, last)
@@ -101,6 +131,8 @@ pub fn Record.restore(self, edit state: Review) {
   }
 
   positions = positions_of(state)
+  for typed in @mine { _ = state.choose(positions[typed.change], typed.choice) }
+
   var unchecked = List<Unchecked>()
   for done, entry in @entries {
     invariant every last: Review {
@@ -112,6 +144,7 @@ pub fn Record.restore(self, edit state: Review) {
     }
 
     index = positions.get(entry.change) else continue
+    if state.is_mine(index) { continue }
     if entry.choice is :accepted and not entry.knew_joins {
       unchecked.push(Unchecked { index, knew_repeats: entry.knew_repeats })
     } else {

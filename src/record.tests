@@ -93,3 +93,42 @@ test "a choice that's made today outranks an old one that it repeats" {
   saved.restore(edit reopened)
   expect reopened.choices == state.choices
 }
+
+const wolf = Change { start: 8, end: 11, text: "wolf" }
+const cat = Change { start: 8, end: 11, text: "cat" }
+
+// Returns the record after a run with these copies, which ends with this as her one proposal.
+fn after_typing(before: Record, texts: [Str], change: Change, choice: Choice) -> Record {
+  var saved = copy before, state = queue.with_mine(resumed(before, texts), [change])
+  expect state.choose(positions_of(state)[change], choice)
+  saved.update(state)
+  saved
+}
+
+test "her own proposal comes back with its choice, whichever copies are listed" (choice: Choice) {
+  change = each(wolf, cat)
+  saved = after_typing(Record { original: "" }, [each(ann, bob)], change, choice)
+  state = resumed(saved, [ann, bob][each(0..2)..each(1..3)])
+  expect state.mine() == [change] and state.choices[positions_of(state)[change]] == choice
+}
+
+test "her choice outranks an older one about a copy that was left out" {
+  var saved = Record { original: "" }
+  var state = resumed(saved, [ann])
+  expect state.choose(1, :accepted)
+  saved.update(state)
+  expect resumed(after_typing(saved, [], wolf, :accepted), [ann]).report() == "teh big wolf ran"
+  expect resumed(after_typing(saved, [], cat, :rejected), [ann]).report() == "teh big dog ran"
+}
+
+test "a proposal that she took back leaves the choices about a copy that was left out" (
+  choice: Choice,
+) {
+  var saved = Record { original: "" }
+  var state = resumed(saved, [ann])
+  expect state.choose(1, choice)
+  saved.update(state)
+  saved = after_typing(saved, [], cat, :accepted)
+  saved.update(queue.with_mine(resumed(saved, []), []))
+  expect resumed(saved, [ann]) == state
+}
