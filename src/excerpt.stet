@@ -12,7 +12,7 @@ pub data Piece { role: Role, text: Text }
 
 // A text with no blank lines is all one paragraph. Showing only this much of it on each side of a
 // change, which is several screens, keeps the keys quick.
-const max_context_bytes = 8000
+pub const max_context_bytes = 8000
 
 pub fn around(state: Review, index: Size) -> List<Piece> {
   original = state.original.value[..]
@@ -104,7 +104,7 @@ fn difference(made: Assembly, index: Size, without: [u8]) -> (Size, Size) {
 }
 
 // Returns the position after the last blank line, or 0.
-fn paragraph_start(text: Str) -> Size {
+pub fn paragraph_start(text: Str) -> Size {
   var end = text.find_last('\n') else return 0
   while text[..end].find_last('\n') is some(previous) {
     if text[previous..end].is_blank() { return end + 1 }
@@ -115,7 +115,7 @@ fn paragraph_start(text: Str) -> Size {
 }
 
 // Returns the position of the line ending before the first blank line, or the text's size.
-fn paragraph_end(text: Str) -> Size {
+pub fn paragraph_end(text: Str) -> Size {
   var start = text.find('\n') else return text.size
   while text[start + 1..].find('\n') is some(size) {
     if text[start + 1..start + 1 + size].is_blank() { return text[..start].trim_suffix("\r").size }

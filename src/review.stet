@@ -168,7 +168,11 @@ pub fn Review.report(self) -> List<u8> {
   claim result == assembly.assemble(@original.value.bytes, @accepted()).text
   claim if not @choices.has(:accepted) { result == @original.value.bytes }
 
-  assembly.assemble(@original.value.bytes, @accepted()).text
+  @assembled().text
+}
+
+pub fn Review.assembled(self) -> assembly.Assembly {
+  assembly.assemble(@original.value.bytes, @accepted())
 }
 
 // Whether the accepted ones among the first `count` proposals make just these changes.
