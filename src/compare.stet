@@ -10,14 +10,22 @@ pub fn changes(original: Str, edited_copy: Str) -> List<Change> {
   claim are_apart(result) and every change in result { change.end <= original.size }
   claim applied(original.bytes, result, original.size) == in_style_of(original, edited_copy).bytes
 
-  edited = in_style_of(original, edited_copy)
+  exactly(original, in_style_of(original, edited_copy), [])
+}
+
+// As `changes`, but takes the edited text as it is. Where there's a choice, the changes stay clear
+// of the `intact` ranges of the original, which have to be in order.
+pub fn exactly(original: Str, edited: Str, intact: [(Size, Size)]) -> List<Change> {
+  claim are_apart(result) and every change in result { change.end <= original.size }
+  claim applied(original.bytes, result, original.size) == edited.bytes
+
   old_words = words.split(original)
   new_words = words.split(edited)
   var found = List<Change>(), at: Size = 0, new_at: Size = 0
 
   // Each round compares what lies between one unchanged word and the next, which may be a hunk or
   // only spacing.
-  for (index, new_index) in hunks.unchanged(old_words, new_words) {
+  for (index, new_index) in hunks.unchanged(old_words, new_words, intact) {
     invariant applied(original.bytes, found, at) == edited.bytes[..new_at]
 
     (word, new_word) = (old_words[index], new_words[new_index])

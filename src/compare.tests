@@ -149,3 +149,19 @@ test "a copy takes only the original's line endings and byte-order mark" (
   expect in_style_of(mark + joined(original, none), copy_mark + joined(edited, none))
     == mark + joined(edited, ending)
 }
+
+// Shows the changes, where the words in brackets are to be left intact.
+fn around_intact(marked: Str, edited: Str) -> Text {
+  original = marked.replace("[", "").replace("]", "")
+  range = (marked.find_or_end('['), marked.find_or_end(']') - 1)
+  found = exactly(original, edited, [range])
+  found.map(it => "{it.start}:{original[it.start..it.end]}>{it.text}").join("|")
+}
+
+test around_intact {
+  "See [the dog].", "See the cat and the dog." => "4:>the cat and "
+  "See the cat and [the dog].", "See the dog." => "3: the cat and>"
+  "a b c [x] d e f", "g h i x j k l"           => "0:a b c>g h i|8:d e f>j k l"
+  "a b c x[] y d e f", "g h i x y j k l"       => "0:a b c>g h i|10:d e f>j k l"
+  "So [a] dog\n", "So no dog\r\n"              => "3:a>no|8:\n>\r\n"
+}

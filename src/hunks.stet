@@ -9,8 +9,9 @@ import ./words { Word }
 // The original's words from `start` up to `end` became the copy's from `new_start` up to `new_end`.
 data Hunk { start: Size, end: Size, new_start: Size, new_end: Size }
 
-// The words of both texts.
-type Texts { original: [Word], edited: [Word] }
+// The words of both texts. `intact` has ranges of the original's words, in order, which the tidying
+// keeps hunks clear of. An empty one marks a place between two words.
+type Texts { original: [Word], edited: [Word], intact: [(Int, Int)] = [] }
 
 // A rewritten passage shares a few words with the old one by chance. Up to `max_chance_words` of
 // them, between two hunks of at least `min_rewrite_words` each, count as part of the rewrite.
@@ -18,9 +19,14 @@ const max_chance_words = 2
 const min_rewrite_words = 3
 
 // Returns, in order, the index in the original and in the copy of each word that's in no hunk.
-pub fn unchanged(original: [Word], edited: [Word]) -> List<(Size, Size)> {
+// `intact` is in bytes.
+pub fn unchanged(
+  original: [Word],
+  edited: [Word],
+  intact: [(Size, Size)] = [],
+) -> List<(Size, Size)> {
   var pairs = List<(Size, Size)>(), start: Size = 0, new_start: Size = 0
-  for hunk in find(original, edited) {
+  for hunk in find(original, edited, intact) {
     for offset in 0..hunk.start - start { pairs.push((start + offset, new_start + offset)) }
     (start, new_start) = (hunk.end, hunk.new_end)
   }
@@ -30,8 +36,15 @@ pub fn unchanged(original: [Word], edited: [Word]) -> List<(Size, Size)> {
 }
 
 // Returns the hunks in order, with at least one unchanged word between any two.
-fn find(original: [Word], edited: [Word]) -> List<Hunk> {
-  texts = Texts { original, edited }
+fn find(original: [Word], edited: [Word], intact: [(Size, Size)]) -> List<Hunk> {
+  ranges = intact.map(
+    ((start, end)) => (
+      original.partition_point(word => word.start < start),
+      original.partition_point(word => word.start < end),
+    )
+  )
+
+  texts = Texts { original, edited, intact: ranges }
   var hunks = texts.split_at_stops(texts.join_scattered(shortest(original, edited)))
   texts.move_to_boundaries(edit hunks)
   texts.join_rewrites(hunks)
@@ -62,6 +75,11 @@ fn Hunk.moved(self, by: Int) -> Hunk {
 }
 
 fn Hunk.through(self, last: Hunk) -> Hunk { Hunk { ..self, end: last.end, new_end: last.new_end } }
+
+fn Texts.is_clear(self, hunk: Hunk) -> Bool {
+  next = @intact.partition_point(((_, end)) => end <= hunk.start)
+  next == @intact.size or hunk.end <= @intact[next].0
+}
 
 // Returns the text that has the inserted or deleted words, and their range in it.
 fn Texts.side(self, hunk: Hunk) -> ([Word], Size, Size) {
@@ -109,7 +127,8 @@ fn Texts.meeting(self, first: Hunk, second: Hunk) -> Hunk? {
   back = @room(second, :back, between)
   forward = @room(first, :forward, between - back)
   if back + forward < between { return none }
-  first.moved(forward).through(second.moved(-back))
+  both = first.moved(forward).through(second.moved(-back))
+  if @is_clear(both) { both } else { none }
 }
 
 // If a sentence's last word is changed and the next sentence is cut or added, the diff may match
@@ -158,9 +177,10 @@ fn Texts.move_to_boundaries(self, edit hunks: [Hunk]) {
   }
 }
 
-fn Texts.wholeness(self, hunk: Hunk) -> Int {
+// Being clear of what's intact counts before all else.
+fn Texts.wholeness(self, hunk: Hunk) -> (Bool, Int) {
   (all, start, end) = @side(hunk)
-  boundary_strength(all, start) + boundary_strength(all, end)
+  (@is_clear(hunk), boundary_strength(all, start) + boundary_strength(all, end))
 }
 
 // Returns how natural it is for an edit to start or end just before this word.
@@ -188,6 +208,7 @@ fn Texts.are_one_rewrite(self, first: Hunk, second: Hunk) -> Bool {
   second.start - first.end <= max_chance_words
     and min(first.size(), second.size()) >= min_rewrite_words
     and not @has_stop_between(first, second)
+    and @is_clear(first.through(second))
 }
 
 fn Texts.has_stop_between(self, first: Hunk, second: Hunk) -> Bool {
