@@ -41,3 +41,19 @@ pub fn Layout.range_of(self, change: Change) -> (Size, Size) {
 
   (@made.position(start), @made.position(end))
 }
+
+// Returns the original's position for one in the report that isn't among an accepted wording's
+// words. If a cut was made there, `is_after` says on which side of it.
+pub fn Layout.in_original(self, position: Size, is_after: Bool) -> Size {
+  var at = position
+  for gone in @made.surplus {
+    if gone.start < at or (is_after and gone.start == at) { at += gone.end - gone.start }
+  }
+
+  last = @made.parts.last_where(part => {
+    part.at < at or (is_after and part.at == at and part.change.text.is_empty())
+  }) else return at
+
+  // It can still be in spacing that the wording begins or ends with.
+  last.change.end + max(at - last.at - last.change.text.size, 0)
+}

@@ -130,7 +130,7 @@ fn Record.choose_again(self, edit state: Review) {
     }
   }
 
-  positions = positions_of(state)
+  positions = state.positions()
   for typed in @mine { _ = state.choose(positions[typed.change], typed.choice) }
 
   var unchecked = List<Unchecked>()
@@ -161,17 +161,6 @@ spec fn is_restored_by(entries: [Entry], state: Review, last: Review) -> Bool {
     is_named = any entry in entries { entry.change == last.proposals.value[i].change }
     state.choices[i] == if is_named { last.choices[i] } else { :undecided }
   }
-}
-
-fn positions_of(state: Review) -> Map<Change, Size> {
-  claim every proposal in state.proposals.value { result.has(proposal.change) }
-  claim every change, i in result {
-    i < state.choices.size and state.proposals.value[i].change == change
-  }
-
-  var positions = Map<Change, Size>()
-  for index in 0..state.size() { positions[state.change(index)] = index }
-  positions
 }
 
 // A proposal that was accepted in a version that knew fewer kinds of clash.

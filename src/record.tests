@@ -100,7 +100,7 @@ const cat = Change { start: 8, end: 11, text: "cat" }
 // Returns the record after a run with these copies, which ends with this as her one proposal.
 fn after_typing(before: Record, texts: [Str], change: Change, choice: Choice) -> Record {
   var saved = copy before, state = queue.with_mine(resumed(before, texts), [change])
-  expect state.choose(positions_of(state)[change], choice)
+  expect state.choose(state.positions()[change], choice)
   saved.update(state)
   saved
 }
@@ -109,7 +109,7 @@ test "her own proposal comes back with its choice, whichever copies are listed" 
   change = each(wolf, cat)
   saved = after_typing(Record { original: "" }, [each(ann, bob)], change, choice)
   state = resumed(saved, [ann, bob][each(0..2)..each(1..3)])
-  expect state.mine() == [change] and state.choices[positions_of(state)[change]] == choice
+  expect state.mine() == [change] and state.choices[state.positions()[change]] == choice
 }
 
 test "her choice outranks an older one about a copy that was left out" {

@@ -102,6 +102,16 @@ pub fn Review.change(self, index: Size) -> read Change { @proposals.value[index]
 
 pub fn Review.rivals(self, index: Size) -> [Size] { @proposals.value[index].rivals }
 
+// Returns the index of each change.
+pub fn Review.positions(self) -> Map<Change, Size> {
+  claim every proposal in @proposals.value { result.has(proposal.change) }
+  claim every change, i in result { i < @choices.size and @proposals.value[i].change == change }
+
+  var positions = Map<Change, Size>()
+  for index in 0..@size() { positions[@change(index)] = index }
+  positions
+}
+
 pub fn Review.is_mine(self, index: Size) -> Bool { @proposals.value[index].is_mine }
 
 // Returns the changes that the author typed.

@@ -1,0 +1,175 @@
+import ./helpers { Place, copy_of, generated, review_of }
+
+// Accepts these proposals, and retypes the passage around the first in the queue.
+fn retyped(original: Str, copies: [Text], accepted: [Size], typed: Str) -> Review {
+  var state = review_of(original, copies)
+  for index in accepted { expect state.choose(index, :accepted) }
+  keep(state, passage.around(state, 0), typed)
+}
+
+// Lists the proposals as "who old>new status".
+fn listed(state: Review) -> Text {
+  statuses = queue.statuses(state)
+  rows = List.filled_by(state.size(), index => {
+    proposal = state.proposals.value[index]
+    who = proposal.reviewers.join("+") + if proposal.is_mine { "*" } else { "" }
+    removed = state.original.value[proposal.change.start..proposal.change.end]
+    "{who} {removed}>{proposal.change.text} {statuses[index].label}"
+  })
+
+  rows.join("; ")
+}
+
+// The queue after every proposal is accepted, and the text is retyped. Hers have a star.
+fn after(original: Str, copies: [Text], typed: Str) -> Text {
+  lines = copies.map(it => "{it}\n")
+  count = review_of("{original}\n", lines).size()
+  state = retyped("{original}\n", lines, List.filled_by(count, i => Size(i)), typed)
+  expect state.report() == "{typed}\n"
+  listed(state)
+}
+
+test "what she types over is taken in, and shown against the original" {
+  expect after("It was a very big rise.", ["It was a 12% rise."], "It was an 11% rise.")
+    == "* a very big>an 11% accepted; r0 very big>12% ruled out"
+  expect after("We recieve letters daily.", ["We receive mail daily."], "We receive letters daily.")
+    == "* recieve>receive accepted; r0 recieve letters>receive mail ruled out"
+  expect after("A very big rise.", ["A 12% rise."], "A very big rise.")
+    == "r0 very big>12% rejected"
+  expect after("A big rise.", ["A huge rise."], "A very big rise.")
+    == "* >very  accepted; r0 big>huge rejected"
+}
+
+test "what her change would clash with is taken in" {
+  expect after("He said it was.", ["He said that it was."], "He said that that was.")
+    == "r0 >that  ruled out; * it>that that accepted"
+  expect after("A dog.", ["A big dog."], "A big red dog.")
+    == "r0 >big  ruled out; * >big red  accepted"
+}
+
+test "what she left alone stays accepted" {
+  expect after("A b. C d. They left.", ["C d. They left.", "A b. They left."], "Then they left.")
+    == "r0 A b. > accepted; r1  C d.> accepted; * They>Then they accepted"
+  expect after("So a b c teh d e f.", ["So a b c the d e f."], "So g h i the j k l.")
+    == "* a b c>g h i accepted; r0 teh>the accepted; * d e f>j k l accepted"
+  expect after("See libary.", ["See the library."], "See the park and the library.")
+    == "* >the park and  accepted; r0 libary>the library accepted"
+  expect after("We won easily.", ["We won twice easily."], "We won twice.")
+    == "*  easily> accepted; r0 >twice  accepted"
+}
+
+test "a cut can take just part of the spacing beside it" {
+  state = retyped("Hi. \n\nBye", ["Hi! \n\nBye"], [], "Hi")
+  expect state.report() == "Hi\n\nBye" and listed(state) == "r0 .>! ruled out; * . > accepted"
+}
+
+test "an edit that a colleague made too is one proposal, even beside an accepted cut" {
+  state = retyped("A b. C d. E f.", ["C d. E f.", "A b. E f."], [0], "E f.")
+  expect listed(state) == "r0 A b. > accepted; r1*  C d.> accepted"
+}
+
+test "typing over her own wording replaces it, and leaves a colleague's that was the same" {
+  var state = retyped("A dog ran.", ["A cat ran."], [], "A cat ran.")
+  for (typed, expected) in [
+    ("A fox ran.", "r0 dog>cat ruled out; * dog>fox accepted"),
+    ("A hen ran.", "r0 dog>cat ruled out; * dog>hen accepted"),
+    ("A dog ran.", "r0 dog>cat to decide"),
+  ] {
+    state = keep(state, passage.around(state, 0), typed)
+    expect listed(state) == expected
+  }
+}
+
+type Places = List<Place> where it.size <= 12
+type Edit { at: u8, size: u8, text: Snippet }
+type Edits = List<Edit> where it.size <= 4
+
+table Snippet | text: Str {
+  nothing     | ""
+  word        | "dog"
+  article     | "the "
+  accented    | " café"
+  space       | " "
+  line        | "\n"
+  paragraph   | "\r\n\r\n"
+  stop        | "."
+  accent      | "\u{301}"
+  han         | "好"
+}
+
+fn edited(text: Str, edits: [Edit]) -> Text {
+  var chars = text.char_list().map(char => "{char}")
+  for Edit { at, size, text: snippet } in edits {
+    start = at % (chars.size + 1)
+    chars = chars[..start] + ["{snippet.text}"] + chars[min(start + size % 8, chars.size)..]
+  }
+
+  chars.join("")
+}
+
+fn theirs(state: Review) -> List<(Change, List<Text>)> {
+  state.proposals.value.filter(it => it.reviewers.size > 0).map(it => (it.change, it.reviewers))
+}
+
+// Keeps each round's edits in turn, and holds the result to the ticket's rules.
+fn expect_kept(take state: Review, rounds: [(u8, Edits)]) {
+  for (place, edits) in rounds {
+    if state.size() == 0 { return }
+    found = passage.around(state, place % state.size())
+    (before, typed) = (copy state, edited(found.text, edits))
+    state = keep(before, found, typed)
+    report = before.report()
+    expect state.report() == report[..found.start] + typed.bytes + report[found.end()..]
+    expect theirs(state) == theirs(before)
+    positions = before.positions()
+    for index, choice in state.choices {
+      was = positions.get(state.change(index)).map(it => before.choices[it])
+      if choice is :accepted and was != :accepted { expect state.is_mine(index) }
+      if choice is not :accepted and was != :accepted { expect was == choice }
+      if choice is not :accepted and was == :accepted {
+        has_rival_of_mine = List
+          .filled_by(state.size(), i => i)
+          .any(other => { state.is_mine(other) and state.is_blocked_by(index, other) })
+
+        expect not state.is_mine(index)
+        expect choice == if has_rival_of_mine { :undecided } else { :rejected }
+      }
+    }
+  }
+
+  for index in 0..state.size() { expect state.choose(index, :rejected) }
+  expect state.report() == state.original.value
+}
+
+test "whatever she types, again and again, is just what the report has" (
+  places: Places,
+  rounds: [(u8, Edits); 3],
+) {
+  var state = generated(places)
+  for index in 0..state.size() {
+    choice = places[index % places.size].choice
+    _ = state.choose(index, if index % 2 == 0 { :accepted } else { choice })
+  }
+
+  expect_kept(state, rounds)
+}
+
+test "that holds among cuts and additions that share their spacing" (
+  sentences: helpers.Passage,
+  is_indented: Bool,
+  rounds: [(u8, Edits); 3],
+) {
+  var state = helpers.review_of_passage(sentences, is_indented)
+  for index in 0..state.size() { expect state.choose(index, :accepted) }
+  expect_kept(state, rounds)
+}
+
+test "with nothing accepted, her proposals are those that a copy with her text would give" (
+  places: Places,
+) {
+  original = helpers.original_of(places)
+  state = review_of(original, [copy_of(places, 0)])
+  whole = Passage { start: 0, text: original, cursor: 0, is_shortened: false }
+  expect keep(state, whole, copy_of(places, 1)).mine()
+    == compare.changes(original, copy_of(places, 1))
+}
