@@ -9,8 +9,9 @@ import ./compare
 import ./layout { Layout, Placed }
 import ./passage { Passage }
 import ./queue
+import ./restoring
 import ./review { Review }
-import ./words { spacing }
+import ./words { shared_lead, shared_trail, spacing }
 
 // The whole report, in which she typed from `start` up to `end`.
 type Wanted { text: Text, start: Size, end: Size }
@@ -50,6 +51,8 @@ fn attempt(opened: Review, base: Review, wanted: Wanted) -> Attempt {
   edits = differences(laid, wanted)
   typed_over = laid.placed.filter(it => edits.any(change => is_typed_over(laid.text, it, change)))
   if not typed_over.is_empty() { return :in_the_way(typed_over.map(it => it.index)) }
+  undone = edits.filter_map(change => restoring.put_back(original, laid, change))
+  if not undone.is_empty() { return :in_the_way(undone) }
 
   // A colleague's copy has none of the accepted changes, and beside those it can compare
   // differently. Her changes take that form if they can, so that the same edit is one proposal.
@@ -82,18 +85,6 @@ fn differences(laid: Layout, wanted: Wanted) -> List<Change> {
   )
 
   found.map(it => Change { ..it, start: it.start + head, end: it.end + head })
-}
-
-fn shared_lead(a: [u8], b: [u8]) -> Size {
-  var size: Size = 0
-  while size < min(a.size, b.size) and a[size] == b[size] { size += 1 }
-  size
-}
-
-fn shared_trail(a: [u8], b: [u8]) -> Size {
-  var size: Size = 0
-  while size < min(a.size, b.size) and a[a.size - 1 - size] == b[b.size - 1 - size] { size += 1 }
-  size
 }
 
 // Narrows the range to its words and marks, if it has any.
@@ -160,31 +151,49 @@ fn accepting(opened: Review, base: Review, new: [Change], wanted: Str) -> Attemp
     }
   }
 
-  // One that was given up is left undecided if hers rule it out.
-  statuses = queue.statuses(state)
-  var clashing = List<Size>()
+  var kept = Map<Size, Size>(), given_up = List<Size>(), clashing = List<Size>()
   for index, choice in base.choices {
     position = positions.get(base.change(index)) else continue
-    status = statuses[position]
-    is_given_up = choice != opened.choices[index]
-    if status is :accepted or (is_given_up and status is :ruled_out) { continue }
-    if not state.choose(position, choice) { clashing.push(index) }
+    if choice is :accepted { kept[position] = index }
+    if state.choices[position] is :accepted { continue }
+    if choice != opened.choices[index] {
+      given_up.push(position)
+    } else if not state.choose(position, choice) {
+      clashing.push(index)
+    }
   }
 
   if not clashing.is_empty() { return :in_the_way(clashing) }
-  laid = Layout.new(state)
-  if laid.text == wanted { return :done(state) }
+  statuses = queue.statuses(state)
+  for position in given_up {
+    if statuses[position] is not :ruled_out { _ = state.choose(position, :rejected) }
+  }
+
+  judged(opened, state, kept, wanted)
+}
+
+// `kept` has the proposals that are still accepted, with the index in `opened` of each in `state`.
+fn judged(opened: Review, state: Review, kept: Map<Size, Size>, wanted: Str) -> Attempt {
+  claim if result is :done(found) { found == state and state.report() == wanted.bytes }
 
   // Beside a cut that shares its spacing, the report can have another spacing than she typed.
-  at = shared_lead(laid.text.bytes, wanted.bytes)
-  before = base.positions()
-  by_distance = laid.placed.filter_map(it => {
-    index = try before.get(state.change(it.index))
-    if base.choices[index] is :accepted { (max(it.start - at, at - it.end), index) } else { none }
-  })
+  laid = Layout.new(state)
+  if laid.text != wanted {
+    at = shared_lead(laid.text.bytes, wanted.bytes)
+    others = laid.placed.filter(it => kept.has(it.index))
+    nearest = others.min_by(it => max(it.start - at, at - it.end))
+      else panic("her changes alone give her text")
+    return :in_the_way([kept[nearest.index]])
+  }
 
-  (_, nearest) = by_distance.min() else panic("her changes alone give her text")
-  :in_the_way([nearest])
+  // Proposals that she has made to cancel out are as good as put back.
+  original = state.original.value[..]
+  were_idle = restoring.idle_runs(original, Layout.new(opened))
+  undone = restoring.idle_runs(original, laid)
+    .map(run => run.filter_map(index => kept.get(index)))
+    .filter(run => not were_idle.has(run))
+    .flat_map(run => run)
+  if undone.is_empty() { :done(state) } else { :in_the_way(undone) }
 }
 
 // Makes one change of the one at `index` and the one before it.

@@ -7,6 +7,10 @@ fn retyped(original: Str, copies: [Text], accepted: [Size], typed: Str) -> Revie
   keep(state, passage.around(state, 0), typed)
 }
 
+fn whole_report(state: Review) -> Passage {
+  Passage { start: 0, text: Layout.new(state).text, cursor: 0, is_shortened: false }
+}
+
 // Lists the proposals as "who old>new status".
 fn listed(state: Review) -> Text {
   statuses = queue.statuses(state)
@@ -58,6 +62,35 @@ test "what she left alone stays accepted" {
     == "*  easily> accepted; r0 >twice  accepted"
 }
 
+test "putting back some or all of what was removed is typing over it" {
+  (original, cut) = ("It rained, so we sat. They left.", "They left.")
+  expect after(original, [cut], original) == "r0 It rained, so we sat. > rejected"
+  expect after(original, [cut], "It rained. They left.")
+    == "r0 It rained, so we sat. > ruled out; * , so we sat> accepted"
+  expect after("A big red dog.", ["A large dog."], "A large red dog.")
+    == "* big>large accepted; r0 big red>large ruled out"
+  expect after("Figs, and ham.", ["Figs ham."], "Figs, ham.")
+    == "r0 , and> ruled out; *  and> accepted"
+  expect after("Up 10 % now.", ["Up 10% now."], "Up 10 percent now.")
+    == "r0  > ruled out; * %>percent accepted"
+  expect after("It rained. It hailed. Go.", ["It hailed. Go.", "It rained. Go."], "It rained. Go.")
+    == "r0 It rained. > rejected; r1  It hailed.> accepted"
+}
+
+test "cutting the twin of an added word puts the original back" {
+  expect after("A. cat . B", ["A. cat cat . B"], "A. cat . B") == "r0 >cat  rejected"
+}
+
+test "two proposals that already cancel out stay accepted" {
+  state = retyped("cat the cat ", ["cat the the cat ", "cat cat "], [0, 1], "cat the cat too")
+  expect listed(state).starts_with("r1  the> accepted; r0 >the  accepted")
+}
+
+test "other words in a cut's place leave it accepted" {
+  typed = each("It snowed. A dog ran.", "It ran.", "Sadly, A dog ran.", "It dog ran.")
+  expect after("It rained. A dog ran.", ["A dog ran."], typed).contains("r0 It rained. > accepted")
+}
+
 test "a cut can take just part of the spacing beside it" {
   state = retyped("Hi. \n\nBye", ["Hi! \n\nBye"], [], "Hi")
   expect state.report() == "Hi\n\nBye" and listed(state) == "r0 .>! ruled out; * . > accepted"
@@ -78,6 +111,14 @@ test "typing over her own wording replaces it, and leaves a colleague's that was
     state = keep(state, passage.around(state, 0), typed)
     expect listed(state) == expected
   }
+}
+
+test "a proposal that's no longer hers is ruled out by an earlier one of hers that it repeats" {
+  theirs = review_of("Go x y", ["Go x b c"])
+  var state = queue.with_mine(theirs, [Change { start: 3, end: 4, text: "a b" }, theirs.change(0)])
+  expect state.choose(0, :accepted) and state.choose(1, :accepted)
+  expect listed(keep(state, whole_report(state), "Go a b y"))
+    == "* x>a b accepted; r0 y>b c ruled out"
 }
 
 type Places = List<Place> where it.size <= 12
@@ -169,7 +210,67 @@ test "with nothing accepted, her proposals are those that a copy with her text w
 ) {
   original = helpers.original_of(places)
   state = review_of(original, [copy_of(places, 0)])
-  whole = Passage { start: 0, text: original, cursor: 0, is_shortened: false }
-  expect keep(state, whole, copy_of(places, 1)).mine()
+  expect keep(state, whole_report(state), copy_of(places, 1)).mine()
     == compare.changes(original, copy_of(places, 1))
+}
+
+test "typing the original again gives up what was accepted, and leaves nothing of hers" (
+  places: Places,
+) {
+  var state = generated(places)
+  for index in 0..state.size() { _ = state.choose(index, places[index % places.size].choice) }
+  if state.report() == state.original.value { return }
+  kept = keep(state, whole_report(state), state.original.value)
+  expect kept.mine().is_empty()
+
+  // Two that already canceled each other out are left as they were.
+  were_idle = restoring.idle_runs(state.original.value, Layout.new(state)).flat_map(run => run)
+  for index, choice in kept.choices { expect choice is not :accepted or were_idle.has(index) }
+}
+
+// No word comes twice, so it's plain which proposals she left alone. Each # is a tag.
+table Revision | text: Str {
+  leave        | " old#"
+  reword       | " new# newer#"
+  cut          | ""
+  add          | " added# old#"
+}
+
+type Spot { theirs: Revision, hers: Retyping }
+type Retyping = leave | restore | reword | cut | add
+
+fn Spot.typed(self) -> Str {
+  match @hers {
+    :leave => @theirs.text
+    :restore => " old#"
+    :reword => " own#"
+    :cut => ""
+    :add => " own# old#"
+  }
+}
+
+fn text_of(spots: [Str]) -> Text {
+  "Start"
+    + List.filled_by(spots.size, i => " a# b# c#{spots[i]}".replace("#", "{i}")).join("")
+    + " end."
+}
+
+test "a colleague's proposal stays accepted just if the text there is still that colleague's" (
+  spots: List<Spot>,
+) {
+  original = text_of(spots.map(_ => " old#"))
+  var state = review_of(original, [text_of(spots.map(it => it.theirs.text))])
+  if state.size() == 0 { return }
+  for index in 0..state.size() { expect state.choose(index, :accepted) }
+  typed = text_of(spots.map(it => it.typed()))
+  kept = keep(state, whole_report(state), typed)
+  positions = kept.positions()
+  for index, spot in spots.filter(it => it.theirs is not :leave) {
+    is_new_text_at_cut = spot.theirs is :cut and spot.hers is :reword
+    expect (kept.choices[positions[state.change(index)]] is :accepted)
+      == (spot.typed() == spot.theirs.text or is_new_text_at_cut)
+  }
+
+  expect kept.mine().size
+    == spots.count(it => it.typed() != it.theirs.text and it.typed() != " old#")
 }

@@ -8,6 +8,12 @@ pub fn Word.end(self) -> Size { @start + @text.size }
 
 pub fn Word.is_paragraph_break(self) -> Bool { @text.ends_with("\n") }
 
+// A paragraph break counts as a mark.
+pub fn Word.is_mark(self) -> Bool {
+  char = first_char(@text)
+  not unicode.is_letter(char) and not unicode.is_digit(char)
+}
+
 pub fn Word.ends_sentence(self) -> Bool { @text is "." | "!" | "?" | "。" }
 
 pub const spacing = ascii_set(" \t\r\n")
@@ -93,4 +99,17 @@ fn joins(before: Char, mark: Char, after: Char) -> Bool {
     ',' | ':' | '/' => unicode.is_digit(before) and unicode.is_digit(after)
     else => false
   }
+}
+
+// These return how many bytes the two begin with, or end with, alike.
+pub fn shared_lead(a: [u8], b: [u8]) -> Size {
+  var size: Size = 0
+  while size < min(a.size, b.size) and a[size] == b[size] { size += 1 }
+  size
+}
+
+pub fn shared_trail(a: [u8], b: [u8]) -> Size {
+  var size: Size = 0
+  while size < min(a.size, b.size) and a[a.size - 1 - size] == b[b.size - 1 - size] { size += 1 }
+  size
 }
