@@ -61,6 +61,9 @@ pub fn Change.is_no_later_than(self, other: Change) -> Bool {
   @start < other.start or (@start == other.start and @end <= other.end)
 }
 
+// The order of the queue, in which two changes to the same text go by their wording.
+pub fn Change.sort_key(self) -> (Size, Size, Str) { (@start, @end, @text) }
+
 // Whether the changes are in order, with some of the original between any two.
 pub spec fn are_apart(all: [Change]) -> Bool {
   every i in 0..all.size {

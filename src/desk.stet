@@ -1,10 +1,13 @@
 // The author's place in the queue, and what she can do there. It knows nothing about the screen.
 import ./grouping { Group }
 import ./queue { Status }
-import ./review { Choice, Review, Step }
+import ./review { Choice, Proposal, Review, Step }
 
-// `steps` put back the choices that one key changed, and `selected` is where it was pressed.
-type Undo { selected: Size, steps: List<Step> }
+// `back` undoes what one key changed, and `selected` is where it was pressed.
+type Undo { selected: Size, back: Back }
+
+// Typing changes the proposals as well as the choices, so the whole review is put back.
+type Back = steps(List<Step>) | whole(Frozen<Review>)
 
 pub type Desk {
   pub readonly review: Review,
@@ -20,32 +23,45 @@ pub type Desk {
   claim every group in @groups.value {
     grouping.is_tight(group, @review.proposals.value, @review.choices.size)
   }
+  claim every undo in @history {
+    if undo.back is :whole(state) { state.value.original == @review.original }
+  }
 
-// The choices that undoing again and again would bring back, with the oldest first.
-spec fn rewound(choices: [Choice], history: [Undo]) -> [[Choice]] {
+spec data Stage { proposals: List<Proposal>, choices: List<Choice> }
+
+spec fn stage_of(state: Review) -> Stage {
+  Stage { proposals: state.proposals.value, choices: state.choices }
+}
+
+// What undoing again and again would bring back, with the oldest first.
+spec fn rewound(now: Stage, history: [Undo]) -> [Stage] {
   claim result.size == history.size
 
   last = history.last() else return []
-  before = review.after_steps(choices, last.steps)
+  before = match last.back {
+    :steps(steps) => Stage { ..now, choices: review.after_steps(now.choices, steps) }
+    :whole(state) => stage_of(state.value)
+  }
+
   rewound(before, history[..history.size - 1]) + [before]
 }
 
-spec fn Desk.past(self) -> [[Choice]] { rewound(@review.choices, @history) }
+spec fn Desk.past(self) -> [Stage] { rewound(stage_of(@review), @history) }
 
-// Whether the two have the same original and proposals.
-spec fn Desk.has_queue_of(self, other: Desk) -> Bool {
-  @review.original == other.review.original and @review.proposals == other.review.proposals
-}
-
-// Whether only choices have changed since `before`, and if any has, one undo would go back to it.
-spec fn Desk.follows(self, before: Desk) -> Bool {
-  @has_queue_of(before)
+// Whether one undo would go back to `before`, if anything has changed since.
+spec fn Desk.is_after(self, before: Desk) -> Bool {
+  @review.original == before.review.original
     and @past()
-      == if @review.choices == before.review.choices {
+      == if stage_of(@review) == stage_of(before.review) {
         before.past()
       } else {
-        before.past() + [before.review.choices]
+        before.past() + [stage_of(before.review)]
       }
+}
+
+// Whether it's after `before`, and only choices have changed.
+spec fn Desk.follows(self, before: Desk) -> Bool {
+  @review.proposals == before.review.proposals and @is_after(before)
 }
 
 // Starts at the first proposal that's still open.
@@ -146,14 +162,37 @@ pub fn Desk.accept_instead(edit self) {
   @perform(steps)
 }
 
+// Takes the review that her typing gave, and goes on to the next open proposal.
+pub fn Desk.adopt(edit self, take state: Review) {
+  require state.original == @review.original
+  claim @review == state and @is_after(old self)
+
+  // The selected proposal may have moved, or been replaced.
+  selected = copy @review.change(@selected)
+  place = state.proposals.value.partition_point(it => it.change.sort_key() < selected.sort_key())
+  is_there = place < state.size() and state.change(place) == selected
+  if state != @review {
+    @history.push(Undo { selected: @selected, back: :whole(Frozen.of(@review)) })
+    @load(state)
+  }
+
+  @select(@open_from(if is_there { place + 1 } else { place }) else place)
+}
+
+fn Desk.load(edit self, take state: Review) { self = Desk { ..Desk.new(state), history: @history } }
+
 // Returns false if there's nothing to undo.
 pub fn Desk.undo(edit self) -> Bool {
   claim result == not (old self).past().is_empty()
-  claim @has_queue_of(old self)
-  claim if result { (old self).past() == @past() + [@review.choices] } else { self == old self }
+  claim @review.original == (old @review).original
+  claim if result { (old self).past() == @past() + [stage_of(@review)] } else { self == old self }
 
   last = @history.pop() else return false
-  @apply(last.steps)
+  match last.back {
+    :steps(steps) => @apply(steps)
+    :whole(state) => @load(state.value)
+  }
+
   @selected = last.selected
   true
 }
@@ -190,7 +229,7 @@ fn Desk.perform(edit self, steps: [Step]) {
   prove (back == steps) == (review.after_steps(@review.choices, steps) == @review.choices)
     or steps.size > 1
   if back != steps {
-    @history.push(Undo { selected: @selected, steps: back })
+    @history.push(Undo { selected: @selected, back: :steps(back) })
     @apply(steps)
   }
 

@@ -1,7 +1,10 @@
 import json
 import random
+import ./changes
 import ./helpers { Model, generated, review_of, tangled_copies, tangled_original }
+import ./passage
 import ./record { Record }
+import ./rewording
 
 // The proposals are 0 "the", 1 "cat", 2 "fox" and 3 " off", of which 1 and 2 clash.
 fn sample() -> Desk {
@@ -40,24 +43,60 @@ test "giving up an accepted proposal reopens its rival" {
   expect desk.decide(:rejected) and desk.selected == 2 and desk.statuses[2] is :undecided
 }
 
-type Action = go_to(Place) | decide(Choice) | accept_instead | undo
+// Replaces a word in the selected proposal's passage.
+fn Desk.retype(edit self, word: Str, typed: Str) {
+  found = passage.around(@review, @selected)
+  @adopt(rewording.keep(@review, found, found.text.replace(word, typed)))
+}
+
+test "keeping goes on from the selected proposal, wherever that is now, and is one undo" {
+  var desk = sample()
+  desk.select(1)
+  desk.retype("big", "old")
+  expect desk.review.size() == 5 and desk.review.change(desk.selected).text == "fox"
+  desk.select(1)
+  desk.retype("old", "big")
+  expect desk.review.size() == 4 and desk.review.change(desk.selected).text == "cat"
+  desk.retype("big", "big")
+  expect desk.selected == 2
+  expect desk.undo() and desk.review.report() == "teh old dog ran" and desk.selected == 1
+  expect desk.undo() and desk.review == sample().review and not desk.undo()
+}
+
+test "typing away the only proposal leaves an empty queue" {
+  mine = changes.Change { start: 0, end: 1, text: "b" }
+  var desk = Desk.new(queue.with_mine(review_of("a", []), [mine]))
+  expect desk.decide(:accepted)
+  desk.retype("b", "a")
+  expect desk.is_empty() and desk.undo() and desk.review.report() == "b"
+}
+
+type Action = go_to(Place) | decide(Choice) | accept_instead | undo | retype(Word, Word)
+type Word = teh | the | big | dog | cat | ran
 type Place = Int where -1 <= it <= 4
 
 test "undoing everything leaves every proposal undecided" (actions: List<Action>) {
-  var desk = sample()
+  var desk = sample(), saved = Record { original: "" }
   for action in actions {
     match action {
       :go_to(place) => desk.select(place)
       :decide(choice) => _ = desk.decide(choice)
       :accept_instead => desk.accept_instead()
       :undo => _ = desk.undo()
+      :retype(word, typed) => desk.retype(word.name, typed.name)
     }
 
-    expect desk.selected < 4 and desk.statuses == queue.statuses(desk.review)
+    expect desk.selected < desk.review.size() and desk.statuses == queue.statuses(desk.review)
+
+    // Whatever she has typed comes back in the next run.
+    var resumed = sample().review
+    saved.update(desk.review)
+    json.decode_saved<Record>(json.encode(saved)).restore(edit resumed)
+    expect resumed == desk.review
   }
 
   while desk.undo() {}
-  expect desk.count(:undecided) == 4
+  expect desk.count(:undecided) == 4 and desk.review == sample().review
 }
 
 type Key = decide(Choice) | accept | accept_instead | undo | resume

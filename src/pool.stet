@@ -34,12 +34,8 @@ pub fn proposals(all: [Edits]) -> List<Proposal> {
 
   names = names_by_change(all)
   var pooled = names.map((change, reviewers) => Proposal { change, reviewers })
-  sort(edit pooled)
+  pooled.sort_by(it => it.change.sort_key())
   pooled
-}
-
-fn sort(edit all: [Proposal]) {
-  all.sort_by(it => (it.change.start, it.change.end, it.change.text[..]))
 }
 
 // Returns the colleagues' proposals, with `mine` in place of any that the author had among them.
@@ -53,7 +49,7 @@ pub fn with_mine(all: [Proposal], mine: [Change]) -> List<Proposal> {
   typed = Set.of(mine)
   var pooled =
     names.map((change, reviewers) => Proposal { change, reviewers, is_mine: typed.has(change) })
-  sort(edit pooled)
+  pooled.sort_by(it => it.change.sort_key())
   pooled
 }
 
