@@ -12,7 +12,7 @@ import ./desk { Desk }
 import ./documents { Problem }
 import ./folder { Folder }
 import ./queue
-import ./review { Choice }
+import ./review { Work }
 import ./view { App }
 import ./wording
 
@@ -42,8 +42,8 @@ const screen_options = ui.Options { uses_mouse: false, uses_alt: false }
 // How long the program has to finish after a signal such as SIGTERM.
 const time_to_stop = 5s
 
-// `tried_choices` are those last sent to the folder, and `are_kept` says whether they got there.
-type State { app: App, tried_choices: List<Choice>, are_kept: Bool = true }
+// `tried_work` is what was last sent to the folder, and `is_kept` says whether it got there.
+type State { app: App, tried_work: Work, is_kept: Bool = true }
 
 // Does the work, and puts any failure into words.
 fn explained<T: Owned>(work: fn() -> T fails Problem | io.Error) -> T {
@@ -52,13 +52,13 @@ fn explained<T: Owned>(work: fn() -> T fails Problem | io.Error) -> T {
 
 // Returns false if it couldn't. Either way, the screen says what happened.
 fn save(edit app: App, out: Folder) -> Bool {
-  app.saved_choices = none  // A save that fails may still have replaced or removed some files.
+  app.saved_work = none  // A save that fails may still have replaced or removed some files.
   renamed = explained(() => out.save_results(app.desk.review)) catch e {
     app.message = :problem("Not saved: {e.message}")
     return false
   }
 
-  app.saved_choices = app.desk.review.choices
+  app.saved_work = app.desk.review.work()
   open = app.desk.open_count()
   caveat = if open > 0 {
     ", with {open.with_noun("proposal", "proposals")} still open"
@@ -77,14 +77,14 @@ fn save(edit app: App, out: Folder) -> Bool {
 
 // Each choice goes to disk as it's made. After a failure, the next choice tries again.
 fn keep_new_choices(edit state: State, out: Folder) {
-  if state.app.desk.review.choices == state.tried_choices { return }
-  (state.tried_choices, state.are_kept) = (state.app.desk.review.choices, false)
+  if state.app.desk.review.work() == state.tried_work { return }
+  (state.tried_work, state.is_kept) = (state.app.desk.review.work(), false)
   explained(() => out.keep_choices(state.app.desk.review)) catch e {
     state.app.message = :problem("Your choices aren't being kept: {e.message}")
     return
   }
 
-  state.are_kept = true
+  state.is_kept = true
 }
 
 fn show(edit state: State, out: Folder) {
@@ -122,12 +122,12 @@ fn run(options: Options) -> ui.Ending {
   needs_saving = out.restore_choices(edit gathered)
 
   app = App.new(title, Desk.new(gathered), needs_saving)
-  var state = State { tried_choices: app.desk.review.choices, app }
+  var state = State { tried_work: app.desk.review.work(), app }
   ending = run_on_screen(edit state, out) catch e {
     fail Problem { message: "can't use the terminal: {e}" }
   }
 
-  if not state.are_kept or state.app.desk.review.choices != state.tried_choices {
+  if not state.is_kept or state.app.desk.review.work() != state.tried_work {
     explained(() => out.keep_choices(state.app.desk.review)) catch e {
       fail Problem { message: "your latest choices couldn't be kept: {e.message}" }
     }

@@ -119,6 +119,11 @@ pub fn Review.mine(self) -> List<Change> {
   @proposals.value.filter_map(proposal => if proposal.is_mine { proposal.change } else { none })
 }
 
+// All that the author has done. With the same copies, it settles the report and the notes.
+pub data Work { choices: List<Choice>, mine: List<Change> }
+
+pub fn Review.work(self) -> Work { Work { choices: @choices, mine: @mine() } }
+
 // Returns whether two different proposals can't both be accepted.
 pub fn Review.are_rivals(self, a: Size, b: Size) -> Bool { @rivals(max(a, b)).has(min(a, b)) }
 

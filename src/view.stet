@@ -4,20 +4,22 @@ import extra/tui { Run, Style }
 import ./desk { Desk }
 import ./excerpt
 import ./queue
-import ./review { Choice }
+import ./review { Choice, Work }
 import ./rows
+import ./typing { TextBox }
 import ./wording
 
 // `scroll` is how many rows the paragraph has been moved from where it shows the change.
-// `saved_choices` are those of the last save, or else those that this run began with. It's none
-// if the files may be out of date whatever the choices are.
+// `saved_work` is that of the last save, or else what this run began with. It's none if the files
+// may be out of date whatever the choices are.
 pub data App {
   title: Text,
   desk: Desk,
-  saved_choices: List<Choice>?,
+  saved_work: Work?,
   scroll: Int = 0,
   message: Message? = none,
   dialog: Dialog? = none,
+  text_box: TextBox? = none,
 }
 
 pub type Dialog = help | quitting
@@ -32,10 +34,10 @@ const muted = Style { dim: true }
 const max_queue_rows = 12
 
 pub fn App.new(title: Str, take desk: Desk, needs_saving: Bool = false) -> App {
-  App { title, saved_choices: if needs_saving { none } else { desk.review.choices }, desk }
+  App { title, saved_work: if needs_saving { none } else { desk.review.work() }, desk }
 }
 
-fn App.needs_saving(self) -> Bool { @saved_choices != @desk.review.choices }
+fn App.needs_saving(self) -> Bool { @saved_work != @desk.review.work() }
 
 // This runs again after every key, so it changes the state only inside a handler.
 pub fn show(edit app: App) -> Request? {
@@ -45,6 +47,11 @@ pub fn show(edit app: App) -> Request? {
   })
 
   heading(app)
+  if app.text_box is not none {
+    typing_screen(edit app)
+    return none
+  }
+
   if app.desk.is_empty() {
     ui.panel(
       "Nothing to settle",
@@ -54,7 +61,7 @@ pub fn show(edit app: App) -> Request? {
   } else {
     ui.with_size((_, height) => {
       proposal_panel(edit app)
-      queue_panel(app.desk, (height / 3).clamp(1, max_queue_rows))
+      queue_panel(app.desk, queue_rows(height))
     })
 
     choice_keys(edit app)
@@ -79,11 +86,34 @@ pub fn show(edit app: App) -> Request? {
   request
 }
 
+// While the box is open, letters are only text.
+fn typing_screen(edit app: App) {
+  edit text_box = app.text_box else return
+  ui.with_size((_, height) => {
+    text_box.show()
+    queue_panel(app.desk, queue_rows(height))
+  })
+
+  ui.label("Arrows, Home, End, Backspace and Delete edit. Enter breaks the line.", style: muted)
+  if ui.is_pressed(:char('s'), mods: :ctrl, help: "keep") {
+    app.desk.adopt(text_box.kept())
+    (app.text_box, app.scroll) = (none, 0)
+  }
+
+  if ui.is_pressed(:escape, help: "cancel") { app.text_box = none }
+  ui.key_help()
+}
+
+fn queue_rows(height: Size) -> Size { (height / 3).clamp(1, max_queue_rows) }
+
 const help_lines = [
   "a          accept this proposal",
   "A          accept it, and reject those that it clashes with",
   "r          reject it",
   "p          postpone it until the rest are decided",
+  "e          type your own wording, starting from this proposal",
+  "E          type it, starting from the report as it is",
+  "Ctrl-S     keep what's typed, where Escape changes nothing",
   "u          undo the last choice",
   "↑ ↓  k j   move through the queue",
   "Home End   go to either end of it",
@@ -203,6 +233,16 @@ fn choice_keys(edit app: App) {
     app.scroll = 0
   }
 
+  if ui.is_pressed(:char('e'), help: "edit") {
+    var trial = copy app.desk
+    trial.accept_instead()
+    app.text_box = TextBox.new(trial.review, app.desk.selected)
+  }
+
+  if ui.is_pressed(:char('E')) {
+    app.text_box = TextBox.new(app.desk.review, app.desk.selected)
+  }
+
   if ui.is_pressed(:char('u'), help: "undo") {
     if app.desk.undo() {
       app.scroll = 0
@@ -234,9 +274,12 @@ fn message_line(app: App) {
   match app.message {
     some(:notice(text)) => ui.text(text, style: Style { color: :green })
     some(:problem(text)) => ui.text(text, style: Style { color: :red, bold: true })
-    none => ui.label(hint(app.desk), style: muted)
+    none =>
+      ui.label(hint(app.desk) + if app.desk.is_empty() { "" } else { typing_hint }, style: muted)
   }
 }
+
+const typing_hint = " e or E types your own wording."
 
 fn hint(desk: Desk) -> Str {
   if desk.open_count() == 0 { return "Everything is settled. Press s to save." }

@@ -13,12 +13,16 @@ fn sample() -> App {
   ])
 }
 
-// Returns the text on the screen after these keys are typed.
-fn screen_after(edit app: App, keys: Str, size: (Int, Int) = (80, 24)) -> Text {
+// Returns the screen after these keys are typed.
+fn frame_after(edit app: App, keys: Str, size: (Int, Int) = (80, 24)) -> tui.Frame {
   var session = ui.Session.new(size)
   _ = session.render((edit provider) => with ui.View = edit provider { _ = show(edit app) })
   session.send_keys(keys)
-  session.render((edit provider) => with ui.View = edit provider { _ = show(edit app) }).text()
+  session.render((edit provider) => with ui.View = edit provider { _ = show(edit app) })
+}
+
+fn screen_after(edit app: App, keys: Str, size: (Int, Int) = (80, 24)) -> Text {
+  frame_after(edit app, keys, size).text()
 }
 
 test "a shared proposal has all its names, and alternatives are listed together" {
@@ -68,6 +72,7 @@ test "a long queue keeps the selected proposal in view" {
 test "any keys work on a screen of any size" (keys: List<u8>, columns: u8, lines: u8) {
   known = [
     "a", "r", "p", "A", "u", "n", "j", "k", "?", "q", "\x1b[5~", "\x1b[6~", "\x1b[H", "\x1b[F",
+    "e", "E", "\x13", "\r", "\x7f", "\x1b[A", "\x1b[B",
   ]
   typed = keys.first_items(30).map(key => known[key % known.size]).join("")
   var app = sample()
@@ -92,4 +97,65 @@ test "her own proposals are told from those of a colleague called me" {
   expect first.contains("From me") and not first.contains("My own")
   expect screen_after(edit app, "j").contains("✎ My own wording  ")
   expect screen_after(edit app, "j").contains("✎ My own wording, and from me")
+}
+
+// Returns what's on the screen from the cursor to the end of its row.
+fn from_cursor(frame: tui.Frame) -> Text {
+  (column, row) = frame.cursor else panic("there's no cursor")
+  frame.text().lines()[row].char_list()[column..].map(it => "{it}").join("").trim_suffix("│").trim()
+}
+
+test "e opens the paragraph as A would leave it, and E as it is, with the cursor at the proposal" {
+  var app = sample()
+  _ = screen_after(edit app, "aak")
+  before = app.desk.review
+  (key, rest) = each(("e", "fox ran."), ("E", "cat ran."))
+  frame = frame_after(edit app, key)
+  expect frame.text().contains("│ So the big {rest}") and from_cursor(frame) == rest
+  expect not frame.text().contains("Title") and frame.text().contains("keep")
+  expect screen_after(edit app, "quarps?").contains("quarps?{rest}")
+  expect screen_after(edit app, "\x1b").contains("e or E types")
+  expect app.text_box is none and app.desk.review == before
+}
+
+test "with nothing changed, keeping after e is just A, and after E it makes no choice" {
+  var app = sample(), plain = sample()
+  (keys, same) = each(("e\x13", "A"), ("ex\x7f\x13", "A"), ("E\x13", "n"))
+  expect screen_after(edit app, "aak{keys}") == screen_after(edit plain, "aak{same}")
+  expect screen_after(edit app, "u") == screen_after(edit plain, "u")
+}
+
+// Returns the report after these keys are typed in the box.
+fn typed(original: Str, keys: Str) -> Text {
+  var app = app_of(original, [("ann", original.replace("teh", "the"))])
+  _ = screen_after(edit app, "E{keys}\x13", (20, 24))
+  app.desk.review.report().utf8_lossy()
+}
+
+test typed {
+  "a teh b\n", "\x1b[H<\x1b[F>"                  => "<a teh b>\n"
+  "a teh b\n", "\x1b[C\x1b[3~\x1b[D\x7f\t好"     => "a\t好th b\n"
+  "a teh\r\nb\r\n", "\x1b[F.\x1b[3~\r\r"         => "a teh.\r\n\r\nb\r\n"
+  "teh\r\nb\nc\n", "\r"                          => "\nteh\r\nb\nc\n"
+  "teh\r\n", "\x1b[200~q\r\nu\ra\n\x13\x1b[201~" => "q\r\nu\r\na\r\n\x13teh\r\n"
+  "teh one two six four five", "\x1b[Bx\x1b[Ay"  => "tyeh one two six xfour five"
+}
+
+test "a long paragraph scrolls with the cursor, which starts at the proposal" {
+  filler = "more words ".repeat(300)
+  var app = app_of("Top {filler}teh {filler}end", [("ann", "Top {filler}the {filler}end")])
+  opened = frame_after(edit app, "e")
+  expect from_cursor(opened).starts_with("the") and not opened.text().contains("Top")
+  expect opened.cursor is some((_, row)) and opened.text().lines()[row + 3].contains("more words")
+  expect from_cursor(frame_after(edit app, "\x1b[H")).starts_with("Top more")
+  expect screen_after(edit app, "\x1b[B".repeat(100)).contains("words end")
+}
+
+test "quitting offers to save a wording that replaced another, with the same choices" {
+  var app = sample()
+  _ = screen_after(edit app, "ex\x13")
+  app.saved_work = app.desk.review.work()
+  before = app.desk.review.choices
+  expect screen_after(edit app, "\x1b[HEx\x13q").contains("Save before you quit?")
+  expect app.desk.review.choices == before
 }
