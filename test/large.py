@@ -26,10 +26,15 @@ class Run:
 
     def press(self, keys, expected):
         started, output = time.time(), b""
-        os.write(self.terminal, keys.encode())
-        while expected.encode() not in output:
-            assert select.select([self.terminal], [], [], 60)[0], (expected, output[-2000:])
-            output += os.read(self.terminal, 1 << 16)
+        unsent = keys.encode()
+        while unsent or expected.encode() not in output:
+            # It's read meanwhile, or a long paste could fill the terminal's buffers both ways.
+            ready = select.select([self.terminal], [self.terminal] if unsent else [], [], 60)
+            assert any(ready), (expected, output[-2000:])
+            if ready[0]:
+                output += os.read(self.terminal, 1 << 16)
+            else:
+                unsent = unsent[os.write(self.terminal, unsent[:1024]) :]
         print(f"{time.time() - started:.2f}s until {expected!r}")
 
     def quit(self):
@@ -76,6 +81,20 @@ for name in NAMES:
         f"settled/note-for-{name}.txt"
     )
 
+# She types before the first proposal, which stays accepted, and it's there in the next run.
+run = Run("book.txt", *copies)
+run.press("", "accepted")
+run.press("\x1b[HE", "My wording")
+run.press("truly \x13", "Proposal")
+run.press("s", "Saved")
+run.quit()
+chosen[10] = f"truly {chosen[10]}"
+write("expected.txt", [chosen.get(place, word) for place, word in enumerate(words)], ends)
+run = Run("book.txt", *copies)
+run.press("s", "Saved")
+run.quit()
+assert read("settled/final-book.txt") == read("expected.txt")
+
 # An empty copy deletes the whole book, and so clashes with every other proposal.
 write("nobody.txt", [], [])
 run = Run("book.txt", *copies, "nobody.txt", "--out", "emptied")
@@ -83,6 +102,21 @@ run.press("", f"{len(proposals) + 1} alternatives")
 run.press("as", "Saved")
 run.quit()
 assert read("emptied/final-book.txt").strip() == ""
+
+# She pastes a colleague's whole book in place of that cut. Then she types in a box that holds it all.
+run = Run("book.txt", *copies, "nobody.txt", "--out", "emptied")
+run.press("", "accepted")
+run.press("E", "My wording")
+run.press(f"\x1b[200~{read('ann.txt').strip()}\x1b[201~\x13", "Proposal")
+run.press("s", "Saved")
+assert read("emptied/final-book.txt").strip() == read("ann.txt").strip()
+used = f"{len(edits['ann']):,}"
+assert f"made {used} suggestions, and I used {used}." in read("emptied/note-for-ann.txt")
+run.press("\x1b[HE", "My wording")
+run.press("Preface to the second edition. \x13", "Proposal")
+run.press("s", "Saved")
+run.quit()
+assert read("emptied/final-book.txt").strip() == "Preface to the second edition. " + read("ann.txt").strip()
 
 # Two colleagues add one word all through the book, and one of them also corrects the next word.
 spots = range(10, WORDS, 50)
@@ -117,3 +151,11 @@ run.press("?s", "Saved")
 run.quit()
 settled = "".join(f"E{line} rose {line}% a year.\n\n" for line in range(33))
 assert read("shared/final-draft.txt") == settled + "A33" + read("draft.txt").split("A33", 1)[1]
+
+run = Run("draft.txt", "hal.txt", "ida.txt", "--out", "shared")
+run.press("", "accepted")
+run.press("\x1b[HE", "My wording")
+run.press("So \x13", "Proposal")
+run.press("s", "Saved")
+run.quit()
+assert read("shared/final-draft.txt").startswith("So " + settled)
