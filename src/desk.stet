@@ -179,7 +179,11 @@ pub fn Desk.adopt(edit self, take state: Review) {
   @select(@open_from(if is_there { place + 1 } else { place }) else place)
 }
 
-fn Desk.load(edit self, take state: Review) { self = Desk { ..Desk.new(state), history: @history } }
+fn Desk.load(edit self, take state: Review) {
+  proved require state.original == @review.original
+
+  self = Desk { ..Desk.new(state), history: @history }
+}
 
 // Returns false if there's nothing to undo.
 pub fn Desk.undo(edit self) -> Bool {

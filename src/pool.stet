@@ -38,11 +38,57 @@ pub fn proposals(all: [Edits]) -> List<Proposal> {
   pooled
 }
 
+// Whether they're just the colleagues' proposals in `all` and the changes in `mine`, each once,
+// with the same names, and with just those in `mine` marked as hers.
+pub spec fn are_with_mine(proposals: [Proposal], all: [Proposal], mine: [Change]) -> Bool {
+  (every change in mine {
+    any proposal in proposals { proposal.change == change }
+  })
+    and (every theirs in all {
+      theirs.reviewers.is_empty() or any proposal in proposals {
+        proposal.change == theirs.change and not proposal.reviewers.is_empty()
+      }
+    })
+    and (every proposal in proposals {
+      proposal.is_mine == mine.has(proposal.change)
+        and if proposal.reviewers.is_empty() {
+          proposal.is_mine
+        } else {
+          any theirs in all {
+            theirs.change == proposal.change and theirs.reviewers == proposal.reviewers
+          }
+        }
+    })
+    and review.are_distinct(proposals)
+}
+
 // Returns the colleagues' proposals, with `mine` in place of any that the author had among them.
 pub fn with_mine(all: [Proposal], mine: [Change]) -> List<Proposal> {
+  claim are_with_mine(result, all, mine) and review.are_in_order(result)
+  claim every proposal in result { proposal.rivals.is_empty() }
+
   var names = Map<Change, List<Text>>()
-  for change in mine { names[change] = [] }
-  for proposal in all {
+  for done, change in mine {
+    invariant every each: Change { names.has(each) == mine[..done].has(each) }
+    invariant every _, reviewers in names { reviewers.is_empty() }
+
+    names[change] = []
+  }
+
+  for done, proposal in all {
+    invariant every change in mine { names.has(change) }
+    invariant every theirs in all[..done] {
+      theirs.reviewers.is_empty() or not names_of(names, theirs.change).is_empty()
+    }
+
+    invariant every change, reviewers in names {
+      if reviewers.is_empty() {
+        mine.has(change)
+      } else {
+        any theirs in all { theirs.change == change and theirs.reviewers == reviewers }
+      }
+    }
+
     if not proposal.reviewers.is_empty() { names[proposal.change] = proposal.reviewers }
   }
 
@@ -51,6 +97,25 @@ pub fn with_mine(all: [Proposal], mine: [Change]) -> List<Proposal> {
     names.map((change, reviewers) => Proposal { change, reviewers, is_mine: typed.has(change) })
   pooled.sort_by(it => it.change.sort_key())
   pooled
+}
+
+// Whether the proposals that have this name are just these changes.
+pub spec fn are_named(proposals: [Proposal], name: Text, theirs: [Change]) -> Bool {
+  (every proposal in proposals { proposal.reviewers.has(name) == theirs.has(proposal.change) })
+    and every change in theirs {
+      any proposal in proposals { proposal.change == change }
+    }
+}
+
+pub proof fn names_stay(
+  proposals: [Proposal],
+  all: [Proposal],
+  mine: [Change],
+  name: Text,
+  theirs: [Change],
+) {
+  require are_with_mine(proposals, all, mine) and are_named(all, name, theirs)
+  claim are_named(proposals, name, theirs)
 }
 
 fn names_by_change(all: [Edits]) -> Map<Change, List<Text>> {

@@ -42,10 +42,30 @@ pub fn gather(original: Str, copies: [EditedCopy]) -> Review {
 
 // Returns the same colleagues' proposals, with these as the author's, and with no choice made.
 pub fn with_mine(state: Review, mine: [Change]) -> Review {
+  claim result.original == state.original
+    and every choice in result.choices { choice is :undecided }
+  claim pool.are_with_mine(result.proposals.value, state.proposals.value, mine)
+  claim rivals.are_all_found(
+    state.original.value,
+    words.split(state.original.value),
+    result.proposals.value,
+  )
+
   to_review(state.original.value, pool.with_mine(state.proposals.value, mine))
 }
 
 fn to_review(original: Str, take proposals: List<Proposal>) -> Review {
+  proved require review.are_in_order(proposals)
+    and every proposal in proposals { proposal.rivals.is_empty() }
+  claim result.original.value == original
+    and every choice in result.choices { choice is :undecided }
+  claim result.proposals.value.size == (old proposals).size
+    and every i in 0..result.proposals.value.size {
+      rivals.is_same_edit(result.proposals.value[i], (old proposals)[i])
+    }
+
+  claim rivals.are_all_found(original, words.split(original), result.proposals.value)
+
   var line: Size = 1, counted: Size = 0
   for edit proposal in proposals {
     line += original[counted..proposal.change.start].count("\n")
@@ -58,10 +78,12 @@ fn to_review(original: Str, take proposals: List<Proposal>) -> Review {
 }
 
 // Accepting all of one colleague's proposals, and none of the rest, is never refused and gives that
-// colleague's copy. This is here for its claim, and the program doesn't call it.
+// colleague's copy, whatever the author has typed. This is here for its claim, and the program
+// doesn't call it.
 pub fn no_edit_is_lost(
   original: Str,
   copies: [EditedCopy],
+  mine: [Change],
   who: Size,
   otherwise: review.Choice,
 ) -> Bool {
@@ -71,10 +93,15 @@ pub fn no_edit_is_lost(
 
   var state = gather(original, copies)
   theirs = all_edits(original, copies)[who].changes
-  spec proposals = state.proposals.value
   name = copies[who].reviewer
-  prove every proposal in proposals { proposal.reviewers.has(name) == theirs.has(proposal.change) }
+  prove pool.are_named(state.proposals.value, name, theirs)
+  if not mine.is_empty() {
+    spec before = state.proposals.value
+    state = with_mine(state, mine)
+    proof pool.names_stay(state.proposals.value, before, mine, name, theirs)
+  }
 
+  spec proposals = state.proposals.value
   prove every a in 0..proposals.size {
     every b in 0..a {
       if proposals[a].reviewers.has(name) and proposals[b].reviewers.has(name) {

@@ -6,7 +6,7 @@ import sha256
 import ./changes { Change }
 import ./queue
 import ./repeats
-import ./review { Choice, Review }
+import ./review { Choice, Proposal, Review }
 import ./words
 
 // `knew_repeats` is false if the choice was kept by a version in which only overlaps clashed, and
@@ -34,15 +34,44 @@ pub Record is Json { is_saved = true }
 
 pub fn fingerprint(bytes: [u8]) -> Text { codec.hex(sha256.sha256(bytes)) }
 
-// Whether the entries say just what the review's choices are, as far as its proposals go.
+// Whether the entries say just what the review's choices are, as far as its colleagues' proposals
+// go.
 spec fn are_record_of(entries: [Entry], state: Review) -> Bool {
   every i in 0..state.choices.size {
     change = state.proposals.value[i].change
-    (state.choices[i] is :undecided or any entry in entries { entry.change == change })
-      and every entry in entries {
-        if entry.change == change { entry.choice == state.choices[i] and entry.knew_joins }
-      }
+    if not is_only_mine(state.proposals.value[i]) {
+      (state.choices[i] is :undecided or any entry in entries { entry.change == change })
+        and every entry in entries {
+          if entry.change == change { entry.choice == state.choices[i] and entry.knew_joins }
+        }
+    }
   }
+}
+
+// Whether these are just her proposals in the review, with their choices.
+spec fn are_typed_in(mine: [Typed], state: Review) -> Bool {
+  (every proposal in state.proposals.value {
+    if proposal.is_mine {
+      any typed in mine { typed.change == proposal.change }
+    }
+  })
+    and every typed in mine {
+      any i in 0..state.choices.size {
+        state.proposals.value[i].is_mine
+          and state.proposals.value[i].change == typed.change
+          and state.choices[i] == typed.choice
+      }
+    }
+}
+
+fn is_only_mine(proposal: Proposal) -> Bool { proposal.is_mine and proposal.reviewers.is_empty() }
+
+// Whether `state` is `last` with no choice made, and this is a record of `last`.
+spec fn Record.resumes(self, state: Review, last: Review) -> Bool {
+  reopens(state, last)
+    and review.are_distinct(last.proposals.value)
+    and are_record_of(@entries, last)
+    and are_typed_in(@mine, last)
 }
 
 // Whether `fresh` is what opening the same files as `last` gives, before any choice is made.
@@ -54,8 +83,11 @@ spec fn reopens(fresh: Review, last: Review) -> Bool {
 // this run are kept, and come last.
 pub fn Record.update(edit self, state: Review) {
   claim if review.are_distinct(state.proposals.value) { are_record_of(@entries, state) }
+  claim are_typed_in(@mine, state) and @mine.map(typed => typed.change) == state.mine()
   claim every entry in old @entries {
-    @entries.has(entry) or any proposal in state.proposals.value { proposal.change == entry.change }
+    @entries.has(entry) or any proposal in state.proposals.value {
+      proposal.change == entry.change and not is_only_mine(proposal)
+    }
   }
 
   claim @original == old @original and @written == old @written and @needs_saving
@@ -63,11 +95,14 @@ pub fn Record.update(edit self, state: Review) {
   var entries = List<Entry>(), current = Set<Change>()
   for index, choice in state.choices {
     invariant every change: Change {
-      current.has(change) == any i in 0..index { state.proposals.value[i].change == change }
+      current.has(change) == any i in 0..index {
+        state.proposals.value[i].change == change and not is_only_mine(state.proposals.value[i])
+      }
     }
 
     invariant every i in 0..index {
       state.choices[i] is :undecided
+        or is_only_mine(state.proposals.value[i])
         or any entry in entries { entry.change == state.proposals.value[i].change }
     }
 
@@ -77,7 +112,7 @@ pub fn Record.update(edit self, state: Review) {
       }
     }
 
-    if state.proposals.value[index].reviewers.is_empty() { continue }
+    if is_only_mine(state.proposals.value[index]) { continue }
     current.add(state.change(index))
     if choice is not :undecided {
       entries.push(Entry {
@@ -95,6 +130,8 @@ pub fn Record.update(edit self, state: Review) {
 }
 
 fn typed_in(state: Review) -> List<Typed> {
+  claim are_typed_in(result, state) and result.map(typed => typed.change) == state.mine()
+
   var found = List<Typed>()
   for index, choice in state.choices {
     if state.is_mine(index) { found.push(Typed { change: state.change(index), choice }) }
@@ -123,23 +160,23 @@ pub fn Record.restore(self, edit state: Review) {
 fn Record.choose_again(self, edit state: Review) {
   claim state.original == old state.original and state.proposals == old state.proposals
   claim every last: Review {
-    if reopens(old state, last)
-        and review.are_distinct(last.proposals.value)
-        and are_record_of(@entries, last) {
-      state.choices == last.choices
-    }
+    if @resumes(old state, last) { state.choices == last.choices }
   }
 
   positions = state.positions()
-  for typed in @mine { _ = state.choose(positions[typed.change], typed.choice) }
+  for done, typed in @mine {
+    invariant every last: Review {
+      if @resumes(old state, last) { is_restored_by(@mine[..done], [], state, last) }
+    }
+
+    _ = state.choose(positions[typed.change], typed.choice)
+  }
 
   var unchecked = List<Unchecked>()
   for done, entry in @entries {
     invariant every last: Review {
-      if reopens(old state, last)
-          and review.are_distinct(last.proposals.value)
-          and are_record_of(@entries, last) {
-        unchecked.is_empty() and is_restored_by(@entries[..done], state, last)
+      if @resumes(old state, last) {
+        unchecked.is_empty() and is_restored_by(@mine, @entries[..done], state, last)
       }
     }
 
@@ -155,10 +192,16 @@ fn Record.choose_again(self, edit state: Review) {
   accept_unchecked(edit state, unchecked)
 }
 
-// Whether `state` has the choices of `last` that these entries name, and no others.
-spec fn is_restored_by(entries: [Entry], state: Review, last: Review) -> Bool {
+// Whether `state` has the choices of `last` that these name, and no others.
+spec fn is_restored_by(mine: [Typed], entries: [Entry], state: Review, last: Review) -> Bool {
   state.choices.size == last.choices.size and every i in 0..state.choices.size {
-    is_named = any entry in entries { entry.change == last.proposals.value[i].change }
+    proposal = last.proposals.value[i]
+    is_named = if proposal.is_mine {
+      any typed in mine { typed.change == proposal.change }
+    } else {
+      any entry in entries { entry.change == proposal.change }
+    }
+
     state.choices[i] == if is_named { last.choices[i] } else { :undecided }
   }
 }
@@ -194,14 +237,21 @@ fn outranks(state: Review, old_words: [words.Word], newer: Unchecked, older: Siz
 }
 
 // Whatever the record held before, keeping the choices and opening the same files again gives the
-// same choices and the same report. This is here for its claim, and the program doesn't call it.
+// same proposals, choices and report. `fresh` is what the files give, without her own proposals.
+// This is here for its claim, and the program doesn't call it.
 pub fn resuming_changes_nothing(before: Record, last: Review, fresh: Review) -> Bool {
-  proved require reopens(fresh, last) and fresh.original == last.original
+  proved require fresh.original == last.original
+  proved require reopens(
+    if last.mine().is_empty() { fresh } else { queue.with_mine(fresh, last.mine()) },
+    last,
+  )
   proved require review.are_distinct(last.proposals.value)
   claim succeeds and result
 
   var saved = copy before, resumed = copy fresh
   saved.update(last)
   json.decode_saved<Record>(json.encode(saved)).restore(edit resumed)
-  resumed.choices == last.choices and resumed.report() == last.report()
+  resumed.proposals == last.proposals
+    and resumed.choices == last.choices
+    and resumed.report() == last.report()
 }
