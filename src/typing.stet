@@ -8,6 +8,9 @@ import ./rewording
 // `opened` is the review whose report the passage is from. Nothing is chosen until she keeps it.
 pub type TextBox { opened: Review, place: Passage, editor: Editor, line_break: Text }
 
+// At least this many bytes are laid out on each side of the cursor, which is several screens.
+const reach = 16_000
+
 pub fn TextBox.new(take opened: Review, index: Size) -> TextBox {
   place = passage.around(opened, index)
   var editor = Editor.with_text(place.text, [])
@@ -33,8 +36,8 @@ fn TextBox.handle(edit self, event: tui.Event, width: Size) -> Bool {
   match event {
     :key(:enter, _) | :key(:char('j'), :ctrl) => @insert("\n")
     :key(:tab, :plain) => @insert("\t")
-    :key(:up, :plain) => _ = @editor.move_by_row(false, width)
-    :key(:down, :plain) => _ = @editor.move_by_row(true, width)
+    :key(:up, :plain) => @move_by_row(false, width)
+    :key(:down, :plain) => @move_by_row(true, width)
     :paste(text) => @insert(text.replace("\r\n", "\n").replace("\r", "\n"))
     else => return @editor.handle_event(event)
   }
@@ -47,12 +50,25 @@ fn TextBox.insert(edit self, text: Str) {
   _ = @editor.replace(at, at, text.replace("\n", @line_break))
 }
 
-// The editor shows the rows up to its cursor. So a copy's cursor is moved on, to show those after.
+fn TextBox.move_by_row(edit self, is_down: Bool, width: Size) {
+  var near = @near_cursor()
+  start = @editor.before_cursor.size - near.before_cursor.size
+  if near.move_by_row(is_down, width) { @editor.set_cursor(start + near.before_cursor.size) }
+}
+
+// Keeps the cursor's row in the middle, as far as the text allows.
 fn TextBox.draw(self, edit frame: tui.Frame, width: Size, height: Size) {
-  var ahead = copy @editor, below = 0
-  while below < height / 2 and ahead.move_by_row(true, width) { below += 1 }
-  (lines, (_, last_row)) = ahead.visible_rows(width, height)
-  (_, (column, _)) = @editor.visible_rows(width, height)
-  for row, line in lines { frame.put_row(0, row, line) }
-  frame.cursor = (column, last_row - below)
+  (lines, (column, row)) = @near_cursor().rows(width)
+  top = (row - height / 2).clamp(0, max(lines.size - height, 0))
+  for index, line in lines[top..].first_items(height) { frame.put_row(0, index, line) }
+  frame.cursor = (column, row - top)
+}
+
+// Returns an editor of just the text to lay out. Its start moves in large steps, so that the rows
+// of a huge line aren't wrapped anew at each key.
+fn TextBox.near_cursor(self) -> Editor {
+  before = @editor.before_cursor.last_bytes(reach + @editor.before_cursor.size % reach)
+  var near = Editor.with_text(before + @editor.after_cursor.first_bytes(reach), [])
+  near.set_cursor(before.size)
+  near
 }

@@ -151,6 +151,14 @@ test "a long paragraph scrolls with the cursor, which starts at the proposal" {
   expect screen_after(edit app, "\x1b[B".repeat(100)).contains("words end")
 }
 
+test "the cursor keeps its place in a line that's too long to lay out whole" {
+  var app = sample()
+  pasted = List.filled_by(12_000, i => "é{i} ").join("")
+  _ = screen_after(edit app, "E\x1b[200~{pasted}\x1b[201~")
+  expect from_cursor(frame_after(edit app, "\x1b[A\x1b[A\x1b[B\x1b[B")).starts_with("teh")
+  expect screen_after(edit app, "").contains("é11999")
+}
+
 test "quitting offers to save a wording that replaced another, with the same choices" {
   var app = sample()
   _ = screen_after(edit app, "ex\x13")

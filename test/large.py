@@ -115,6 +115,11 @@ assert f"made {used} suggestions, and I used {used}." in read("emptied/note-for-
 run.press("\x1b[HE", "My wording")
 run.press("Preface to the second edition. \x13", "Proposal")
 run.press("s", "Saved")
+
+# Keys stay quick after a paste of one huge line, which she then cancels.
+run.press(f"E\x1b[200~{' '.join(words)}\x1b[201~好", "好")
+run.press("x" * 50 + "\x1b[A" * 20 + "们", "们")
+run.press("\x1b", "Proposal")
 run.quit()
 assert read("emptied/final-book.txt").strip() == "Preface to the second edition. " + read("ann.txt").strip()
 
