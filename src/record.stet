@@ -134,6 +134,8 @@ fn typed_in(state: Review) -> List<Typed> {
 
   var found = List<Typed>()
   for index, choice in state.choices {
+    invariant found.map(typed => typed.change) == review.mine_among(state.proposals.value[..index])
+
     if state.is_mine(index) { found.push(Typed { change: state.change(index), choice }) }
   }
 

@@ -20,7 +20,9 @@ pub type Review {
   pub readonly original: Frozen<Text>,
   pub readonly proposals: Frozen<List<Proposal>>,
   pub readonly choices: List<Choice>,
+  typed: Frozen<List<Change>>,  // It's asked for at every key, so it isn't searched for then.
 }
+  claim @typed.value == mine_among(@proposals.value)
   claim @choices.size == @proposals.value.size
   claim fit_in_order(@proposals.value, @original.value.size)
   claim collisions_are_listed(@original.value.bytes, @proposals.value)
@@ -93,7 +95,8 @@ pub fn Review.new(take original: Text, take proposals: List<Proposal>) -> Review
   }
 
   choices = List.filled(proposals.size, Choice.undecided)
-  Review { original: Frozen.of(original), proposals: Frozen.of(proposals), choices }
+  typed = Frozen.of(mine_among(proposals))
+  Review { original: Frozen.of(original), proposals: Frozen.of(proposals), choices, typed }
 }
 
 pub fn Review.size(self) -> Size { @choices.size }
@@ -115,14 +118,16 @@ pub fn Review.positions(self) -> Map<Change, Size> {
 pub fn Review.is_mine(self, index: Size) -> Bool { @proposals.value[index].is_mine }
 
 // Returns the changes that the author typed.
-pub fn Review.mine(self) -> List<Change> {
-  @proposals.value.filter_map(proposal => if proposal.is_mine { proposal.change } else { none })
+pub fn Review.mine(self) -> List<Change> { @typed.value }
+
+pub fn mine_among(proposals: [Proposal]) -> List<Change> {
+  proposals.filter_map(proposal => if proposal.is_mine { proposal.change } else { none })
 }
 
 // All that the author has done. With the same copies, it settles the report and the notes.
-pub data Work { choices: List<Choice>, mine: List<Change> }
+pub data Work { choices: List<Choice>, mine: Frozen<List<Change>> }
 
-pub fn Review.work(self) -> Work { Work { choices: @choices, mine: @mine() } }
+pub fn Review.work(self) -> Work { Work { choices: @choices, mine: @typed } }
 
 // Returns whether two different proposals can't both be accepted.
 pub fn Review.are_rivals(self, a: Size, b: Size) -> Bool { @rivals(max(a, b)).has(min(a, b)) }

@@ -49,6 +49,8 @@ test "what her change would clash with is taken in" {
     == "r0 >that  ruled out; * it>that that accepted"
   expect after("A dog.", ["A big dog."], "A big red dog.")
     == "r0 >big  ruled out; * >big red  accepted"
+  expect after("A dog.", ["A big dog."], "A very big red dog.")
+    == "r0 >big  ruled out; * >very big red  accepted"
 }
 
 test "what she left alone stays accepted" {
