@@ -40,7 +40,7 @@
 - Enter and pasted line breaks are of the original's kind. If it mixes them, they're of the kind that it has more of.
 - Each place that she changed in the box, compared word by word, becomes an accepted proposal of hers against the original. There's none where she only put the original's words back. With nothing changed, keeping after e is just A, and after E it makes no choice.
 - An accepted proposal stays accepted unless she typed over it, or her change would clash with it, or the two wouldn't give just the spacing that she typed. Hers then takes in what's left of its wording. It's ruled out if it clashes with hers, and otherwise rejected. If it was her own, it's replaced.
-- Putting back what a proposal removed, right beside it, is typing over it. For a cut, that's when all of its words are back, or she added words and more than half of those or of the cut's are the same. For any other proposal, it's when she added only words that it removed. Marks alone count if they began or ended what was removed, and so does spacing where a proposal closed it up.
+- Putting back what a proposal removed, right beside it, is typing over it. For a cut, that's when all of its words are back, or she added words and more than half of those or of the cut's are the same. For any other proposal, it's when she added only words that it removed. Marks alone count if they began or ended what was removed, and so does spacing where a proposal closed it up. Accepted proposals that her typing makes cancel out are given up too.
 - Her proposals clash and are grouped as one more colleague's would be, apart from the first question above. One that's identical to a colleague's is one proposal, with both on it. They come back whichever copies are listed, with the latest choice about each.
 - She gets no note. A suggestion that an accepted proposal of hers rules out has a heading of its own, even if another suggestion rules it out too, and doesn't count as used.
 - A note names no other colleague, and quotes none of their suggestions. It quotes her wording only if that colleague proposed the same.
