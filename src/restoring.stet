@@ -25,8 +25,9 @@ fn meets(report: Str, accepted: Placed, change: Change) -> Bool {
 fn count_put_back(original: Str, report: Str, accepted: Placed, change: Change) -> Size {
   removed = original[accepted.change.start..accepted.change.end]
   if removed.is_blank() {
-    closes_up = accepted.change.text.is_empty() and change.start <= accepted.start <= change.end
-    return if closes_up and change.text.find_in(spacing) is not none { 1 } else { 0 }
+    is_parted = (change.start == accepted.start and change.text.trim_start() != change.text)
+      or (change.end == accepted.start and change.text.trim_end() != change.text)
+    return if accepted.change.text.is_empty() and is_parted { 1 } else { 0 }
   }
 
   typed = change.text.trim()

@@ -83,6 +83,11 @@ test "cutting the twin of an added word puts the original back" {
   expect after("A. cat . B", ["A. cat cat . B"], "A. cat . B") == "r0 >cat  rejected"
 }
 
+test "words that stay closed up leave that proposal accepted" {
+  expect after("Up 10 % now.", ["Up 10% now."], "Up about 12% now.")
+    == "* 10>about 12 accepted; r0  > accepted"
+}
+
 test "two proposals that already cancel out stay accepted" {
   state = retyped("cat the cat ", ["cat the the cat ", "cat cat "], [0, 1], "cat the cat too")
   expect listed(state).starts_with("r1  the> accepted; r0 >the  accepted")
