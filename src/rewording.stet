@@ -189,10 +189,11 @@ fn judged(opened: Review, state: Review, kept: Map<Size, Size>, wanted: Str) -> 
   // Proposals that she has made to cancel out are as good as put back.
   original = state.original.value[..]
   were_idle = restoring.idle_runs(original, Layout.new(opened))
-  undone = restoring.idle_runs(original, laid)
-    .map(run => run.filter_map(index => kept.get(index)))
-    .filter(run => not were_idle.has(run))
-    .flat_map(run => run)
+  undone = restoring.idle_runs(original, laid).flat_map(run => {
+    earlier = run.filter_map(index => kept.get(index))
+    if earlier.size == run.size and were_idle.has(earlier) { [] } else { earlier }
+  })
+
   if undone.is_empty() { :done(state) } else { :in_the_way(undone) }
 }
 

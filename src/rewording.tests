@@ -93,6 +93,18 @@ test "two proposals that already cancel out stay accepted" {
   expect listed(state).starts_with("r1  the> accepted; r0 >the  accepted")
 }
 
+test "two that canceled out are given up if they only do so now with a change of hers" {
+  original = "a\n\nthe the \n\n\n\ndog"
+  var state = queue.with_mine(review_of(original, []), [
+    Change { start: 3, end: 3, text: "the " },
+    Change { start: 7, end: 15, text: "" },
+    Change { start: 15, end: 18, text: "\n\n\n\nthe" },
+  ])
+
+  for index in 0..3 { expect state.choose(index, :accepted) }
+  expect keep(state, whole_report(state), original).size() == 0
+}
+
 test "other words in a cut's place leave it accepted" {
   typed = each("It snowed. A dog ran.", "It ran.", "Sadly, A dog ran.", "It dog ran.")
   expect after("It rained. A dog ran.", ["A dog ran."], typed).contains("r0 It rained. > accepted")
