@@ -1,8 +1,7 @@
 # Notes
 
 ## Open questions about the spec
-- **Should two wordings of mine clash if together they'd run words together?** They do, though one colleague's two wouldn't. Mine can come from separate boxes, so that I never saw them together, and rule 9 outranks the ticket.
-- **Is typing a cut's words in again typing over it?** It is, by the measure below, since rule 6 would otherwise be broken. Typing other words there leaves the cut accepted.
+- **What should g do when two agreed proposals clash with each other?** Say that Ann and Bob write "large", and Chen and Dalia "12%". The ticket has g accept both, which rules 2, 8 and 9 forbid. It accepts neither, however many colleagues made each, and the message adds "Colleagues are split over 2 that clash." Once I reject or postpone one, g takes the other.
 
 ## Rules that must always hold
 1. If I reject everything, my own wordings included, I get my original back, byte for byte.
@@ -17,6 +16,8 @@
 10. Taking two proposals that share only spacing loses no word that neither cuts, and leaves no doubled spacing.
 11. What I keep in the box is exactly what my report then has there, and nothing outside that passage changes. Keeping is never refused.
 12. My own wording obeys every rule that proposals do.
+13. g never changes a choice that I've made, and never accepts a proposal that only one colleague made.
+14. One u undoes all that one g did.
 
 ## Other rules that a user would notice
 - A file that isn't UTF-8 text, such as a .docx, is refused.
@@ -36,12 +37,14 @@
 - Alternatives that don't clash with each other can both be accepted, such as two fixes inside a sentence that a third colleague cut. A proposal that lies between two that clash is listed among their alternatives.
 - Pressing a on a proposal that clashes with an accepted one is refused. It shows as "ruled out", and is open again if the other is given up.
 - Postponed proposals come back when no undecided ones are left. Undo goes back to the start of this run.
+- For g, she isn't a colleague, so a proposal that's hers and one colleague's isn't agreed.
+- What g accepts rules out its rivals, as a does. A postponed rival then shows as "ruled out", and as postponed again if the other is given up. If g rules out the selected proposal, it has settled it, so the selection moves on.
 - The box holds the report's paragraphs that the proposal reaches into, without a byte-order mark or the document's last line ending. Of a huge paragraph it holds about 8,000 bytes on each side of the proposal.
 - Enter and pasted line breaks are of the original's kind. If it mixes them, they're of the kind that it has more of.
 - Each place that she changed in the box, compared word by word, becomes an accepted proposal of hers against the original. There's none where she only put the original's words back. With nothing changed, keeping after e is just A, and after E it makes no choice.
 - An accepted proposal stays accepted unless she typed over it, or her change would clash with it, or the two wouldn't give just the spacing that she typed. Hers then takes in what's left of its wording. It's ruled out if it clashes with hers, and otherwise rejected. If it was her own, it's replaced.
 - Putting back what a proposal removed, right beside it, is typing over it. For a cut, that's when all of its words are back, or she added words and more than half of those or of the cut's are the same. For any other proposal, it's when she added only words that it removed. Marks alone count if they began or ended what was removed, and so does spacing where a proposal closed it up. Accepted proposals that her typing makes cancel out are given up too.
-- Her proposals clash and are grouped as one more colleague's would be, apart from the first question above. One that's identical to a colleague's is one proposal, with both on it. They come back whichever copies are listed, with the latest choice about each.
+- Her proposals clash and are grouped as one more colleague's would be, except that two of hers clash if together they'd run words together. One that's identical to a colleague's is one proposal, with both on it. They come back whichever copies are listed, with the latest choice about each.
 - She gets no note. A suggestion that an accepted proposal of hers rules out has a heading of its own, even if another suggestion rules it out too, and doesn't count as used.
 - A note names no other colleague, and quotes none of their suggestions. It quotes her wording only if that colleague proposed the same.
 - Saving replaces the earlier report and notes, and removes the note of a colleague whose copy is no longer listed. A file that she has edited since is renamed, as in edited-1-final-report.txt, and never replaced. Every other file in the folder is left alone. So is an unlisted colleague's note, if she has rewritten its opening words.
