@@ -1,4 +1,5 @@
 // The author's place in the queue, and what she can do there. It knows nothing about the screen.
+import ./agreement
 import ./grouping { Group }
 import ./queue { Status }
 import ./review { Choice, Proposal, Review, Step }
@@ -80,6 +81,8 @@ pub fn Desk.count(self, status: Status) -> Size { @statuses.count(each => each =
 
 pub fn Desk.open_count(self) -> Int { @count(:undecided) + @count(:postponed) }
 
+fn Desk.is_open(self, index: Size) -> Bool { @statuses[index] is :undecided | :postponed }
+
 pub fn Desk.group_of(self, index: Size) -> Group {
   claim result.first <= index < result.end and @groups.value.has(result)
 
@@ -140,6 +143,7 @@ pub fn Desk.decide(edit self, choice: Choice) -> Bool {
 
   if choice is :accepted and not @blockers(@selected).is_empty() { return false }
   @perform([Step { index: @selected, choice }])
+  @select_next_open()
   true
 }
 
@@ -160,6 +164,31 @@ pub fn Desk.accept_instead(edit self) {
   var steps = @blockers(@selected).map(index => Step { index, choice: :rejected })
   steps.push(Step { index: @selected, choice: :accepted })
   @perform(steps)
+  @select_next_open()
+}
+
+// Accepts the proposals that colleagues agree on, as one step to undo, and returns what it found.
+// It goes on to the next open proposal only if that settles the selected one.
+pub fn Desk.accept_agreed(edit self) -> agreement.Agreement {
+  claim @follows(old self)
+  claim every i in 0..@statuses.size {
+    @review.choices[i]
+      == if agreement.is_clear(old @review, i) { :accepted } else { (old @review).choices[i] }
+  }
+
+  // It never overrides a choice of hers, or takes what just one colleague wanted.
+  claim every i in 0..@statuses.size {
+    if (old @review).choices[i] is not :undecided or @review.proposals.value[i].reviewers.size < 2 {
+      @review.choices[i] == (old @review).choices[i]
+    }
+  }
+
+  found = agreement.find(@review)
+  if found.clear.is_empty() { return found }
+  was_open = @is_open(@selected)
+  @perform(found.clear.map(index => Step { index, choice: :accepted }))
+  if was_open and not @is_open(@selected) { @select_next_open() }
+  found
 }
 
 // Takes the review that her typing gave, and goes on to the next open proposal.
@@ -236,8 +265,6 @@ fn Desk.perform(edit self, steps: [Step]) {
     @history.push(Undo { selected: @selected, back: :steps(back) })
     @apply(steps)
   }
-
-  @select_next_open()
 }
 
 fn Desk.apply(edit self, steps: [Step]) {

@@ -43,6 +43,32 @@ test "giving up an accepted proposal reopens its rival" {
   expect desk.decide(:rejected) and desk.selected == 2 and desk.statuses[2] is :undecided
 }
 
+// The proposals are 0 "the", 1 "cat", 2 "fox" and 3 " off", of which 0 and 2 are agreed.
+fn agreeing() -> Desk {
+  copies: List<Text> = ["the big fox ran", "the big fox ran", "teh big cat ran off"]
+  Desk.new(review_of("teh big dog ran", copies))
+}
+
+test "accepting what's agreed moves on if it accepts or rules out the selection, and is one undo" {
+  var desk = agreeing()
+  start = each(0..4)
+  desk.select(start)
+  expect desk.accept_agreed().clear == [0, 2] and desk.selected == 3
+  expect desk.statuses == [:accepted, :ruled_out, :accepted, :undecided]
+  expect desk.accept_agreed().clear.is_empty()
+  expect desk.undo() and desk.count(:undecided) == 4 and desk.selected == start and not desk.undo()
+}
+
+test "a rival of what's agreed keeps its choice, and stays selected if it was already settled" {
+  var desk = agreeing()
+  (choice, selected) = each((Choice.rejected, 1), (Choice.postponed, 3))
+  desk.select(1)
+  expect desk.decide(choice)
+  desk.select(1)
+  expect desk.accept_agreed().clear == [0, 2]
+  expect desk.review.choices[1] == choice and desk.selected == selected
+}
+
 // Replaces a word in the selected proposal's passage.
 fn Desk.retype(edit self, word: Str, typed: Str) {
   found = passage.around(@review, @selected)
@@ -71,7 +97,14 @@ test "typing away the only proposal leaves an empty queue" {
   expect desk.is_empty() and desk.undo() and desk.review.report() == "b"
 }
 
-type Action = go_to(Place) | decide(Choice) | accept_instead | undo | retype(Word, Word)
+type Action =
+  | go_to(Place)
+  | decide(Choice)
+  | accept_instead
+  | accept_agreed
+  | undo
+  | retype(Word, Word)
+
 type Word = teh | the | big | dog | cat | ran
 type Place = Int where -1 <= it <= 4
 
@@ -82,6 +115,7 @@ test "undoing everything leaves every proposal undecided" (actions: List<Action>
       :go_to(place) => desk.select(place)
       :decide(choice) => _ = desk.decide(choice)
       :accept_instead => desk.accept_instead()
+      :accept_agreed => _ = desk.accept_agreed()
       :undo => _ = desk.undo()
       :retype(word, typed) => desk.retype(word.name, typed.name)
     }
@@ -99,7 +133,7 @@ test "undoing everything leaves every proposal undecided" (actions: List<Action>
   expect desk.count(:undecided) == 4 and desk.review == sample().review
 }
 
-type Key = decide(Choice) | accept | accept_instead | undo | resume
+type Key = decide(Choice) | accept | accept_instead | accept_agreed | undo | resume
 type Press { place: u8, key: Key }
 type Presses = List<Press> where it.size <= 40
 
@@ -122,6 +156,11 @@ fn expect_as_modeled(fresh: Review, presses: [Press], seed: u64) {
       :accept_instead => {
         desk.accept_instead()
         model.decide(fresh, index, :accepted, is_forced: true)
+      }
+      :accept_agreed => {
+        found = desk.accept_agreed()
+        (accepted, split) = model.accept_agreed(fresh)
+        expect found.clear.size == accepted and found.split_count == split
       }
       :undo => {
         expect desk.undo() != model.earlier.is_empty()
@@ -167,6 +206,15 @@ test "any keys on any document do what the model says" (
   seed: u64,
 ) {
   expect_as_modeled(generated(places), presses, seed)
+}
+
+test "so do any keys where many proposals are agreed, and those often clash" (
+  places: Places,
+  presses: Presses,
+  seed: u64,
+) {
+  copies = List.filled_by(5, i => helpers.copy_of(places, i % 3))
+  expect_as_modeled(review_of(helpers.original_of(places), copies), presses, seed)
 }
 
 test "closing up a dash and spelling it out are alternatives" {

@@ -233,6 +233,19 @@ pub fn Model.decide(edit self, state: Review, index: Size, choice: Choice, is_fo
   if next != @choices { @earlier.push(replace(edit @choices, next)) }
 }
 
+// Returns how many it accepted, and how many it left because they clash with each other.
+pub fn Model.accept_agreed(edit self, state: Review) -> (Int, Int) {
+  agreed = List.filled_by(@choices.size, index => Size(index)).filter(index => {
+    Set.of(state.proposals.value[index].reviewers).size > 1 and @label(state, index) == "to decide"
+  })
+
+  all_taken = Model.accepting(state, agreed)
+  taken = agreed.filter(index => all_taken.rivals(state, index).is_empty())
+  if not taken.is_empty() { @earlier.push(@choices) }
+  for index in taken { @choices[index] = :accepted }
+  (taken.size, agreed.size - taken.size)
+}
+
 pub fn Model.undo(edit self) {
   if @earlier.pop() is some(choices) { @choices = choices }
 }
