@@ -332,6 +332,7 @@ test "old choices that run two words together keep the first, whichever run made
 table Key        | typed: Str {
   accept         | "a"
   accept_instead | "A"
+  accept_agreed  | "g"
   reject         | "r"
   postpone       | "p"
   undo           | "u"
@@ -358,6 +359,7 @@ test "any keys, across quits and kills, save the report that the model says" (pr
       match key {
         :accept => model.decide(fresh, index, :accepted, is_forced: false)
         :accept_instead => model.decide(fresh, index, :accepted, is_forced: true)
+        :accept_agreed => _ = model.accept_agreed(fresh)
         :reject => model.decide(fresh, index, :rejected, is_forced: false)
         :postpone => model.decide(fresh, index, :postponed, is_forced: false)
         :undo => model.undo()
@@ -393,7 +395,7 @@ test "any keys, across quits and kills, save the report that the model says" (pr
   })
 }
 
-// The rest are the cases of the ticket about typing her own wording.
+// These are the cases of the ticket about typing her own wording.
 
 fn with_texts(text: Str, copies: [(Str, Str)], scene: fn()) {
   scenarios.run(main, autostart: false, () => {
@@ -570,5 +572,105 @@ test "a wording that replaces another is kept at once, though no choice differs"
     _ = app.wait_for_exit(10s)
     expect queued(start("report.txt ann.txt"))
       == ["ruled out dog → cat ann", "accepted dog → hen ✎ mine"]
+  })
+}
+
+// The rest are the cases of the ticket about accepting what colleagues agree on.
+
+const misspelled = "The libary had a very big rise in loans. We recieve letters daily.\n"
+const corrected = "The library had a very big rise in loans. We receive letters daily.\n"
+const three_copies = "report.txt ann.txt bob.txt chen.txt"
+const accepted_one = "Accepted 1 proposal that colleagues agree on."
+const accepted_two = "Accepted 2 proposals that colleagues agree on."
+const none_agreed = "No agreed proposals are left to decide."
+
+fn with_corrections(scene: fn()) {
+  copies: List<(Str, Str)> = [
+    ("ann", "The library had a large rise in loans. We receive letters daily.\n"),
+    ("bob", corrected),
+    ("chen", "The library had a very big rise in loans. We recieve letters weekly.\n"),
+  ]
+
+  with_texts(misspelled, copies, scene)
+}
+
+test "g accepts what colleagues agree on, and one u undoes it" with scenarios {
+  with_corrections(() => {
+    app = start(three_copies)
+    press(app, "g", accepted_two)
+    expect screen(app).lines().any(line => line.trim() == accepted_two)
+    expect screen(app).contains("▶ to decide      very big → large") and saved(app) == corrected
+    expect note("ann").contains("I used 2") and note("bob").contains("I used 2")
+    expect note("chen").contains("I used 1")
+    press(app, "u", "4 to decide")
+    expect screen(app).contains("▶ to decide      libary → library")
+  })
+}
+
+test "g leaves what she rejected or postponed, and then isn't a step to undo" with scenarios {
+  with_corrections(() => {
+    app = start(three_copies)
+    press(app, "rjpg", none_agreed)
+    expect saved(app) == misspelled
+    press(app, "u", "3 to decide  1 rejected")
+    press(app, "g", accepted_one)
+    expect saved(app) == "The libary had a very big rise in loans. We receive letters daily.\n"
+  })
+}
+
+test "g covers the queue from its end, and a second g changes nothing" with scenarios {
+  with_corrections(() => {
+    app = start(three_copies)
+    press(app, "\x1b[Fg", accepted_two)
+    expect screen(app).contains("▶ to decide      daily → weekly") and saved(app) == corrected
+    press(app, "g", none_agreed)
+    expect screen(app).contains("▶ to decide      daily → weekly") and saved(app) == corrected
+    press(app, "u", "4 to decide")
+  })
+}
+
+test "what g accepts outlasts a kill, and a late copy needs another g" with scenarios {
+  with_corrections(() => {
+    first = start(three_copies)
+    press(first, "g", accepted_two)
+    first.signal(:kill)
+    _ = first.wait_for_exit(10s)
+
+    scenarios.write_file("dalia.txt", misspelled.replace("daily", "weekly"))
+    second = start("{three_copies} dalia.txt")
+    press(second, "", "2 to decide  2 accepted")
+    expect queued(second).has("to decide daily → weekly chen, dalia")
+    press(second, "g", accepted_one)
+    expect saved(second) == "The library had a very big rise in loans. We receive letters weekly.\n"
+  })
+}
+
+test "nothing is agreed with only one copy" with scenarios {
+  with_corrections(() => {
+    app = start("report.txt ann.txt")
+    press(app, "g", none_agreed)
+    expect screen(app).contains("3 to decide")
+  })
+}
+
+test "g is a letter in the box, and undoing it leaves her own wording" with scenarios {
+  with_corrections(() => {
+    app = start(three_copies)
+    press(app, "E{"\x1b[C".repeat(30)}gaming \x13", "4 to decide  1 accepted")
+    before = queued(app)
+    expect before.has("accepted add “gaming” ✎ mine")
+    press(app, "g", accepted_two)
+    expect saved(app)
+      == "The library had a very big rise in gaming loans. We receive letters daily.\n"
+    app.type_text("u")
+    expect queued(app) == before
+  })
+}
+
+test "she's told if what g accepted can't be kept" with scenarios {
+  with_corrections(() => {
+    app = start(three_copies)
+    scenarios.set_disk_fault(:full)
+    press(app, "g", "Your choices aren't being kept")
   })
 }

@@ -68,6 +68,7 @@ pub fn show(edit app: App) -> Request? {
     movement_keys(edit app)
   }
 
+  if ui.is_pressed(:char('g')) { accept_agreed(edit app) }
   var request: Request? = none
   if ui.is_pressed(:char('s'), help: "save") { request = :save }
   if ui.is_pressed(:char('q'), help: "quit") {
@@ -111,6 +112,7 @@ const help_lines = [
   "A          accept it, and reject those that it clashes with",
   "r          reject it",
   "p          postpone it until the rest are decided",
+  "g          accept all to decide that colleagues agree on",
   "e          type your own wording, starting from this proposal",
   "E          type it, starting from the report as it is",
   "Ctrl-S     keep what's typed, where Escape changes nothing",
@@ -258,6 +260,23 @@ fn decide(edit app: App, choice: Choice) {
   } else {
     app.message = :problem("It clashes with one that you accepted. Press A to accept this instead.")
   }
+}
+
+fn accept_agreed(edit app: App) {
+  selected = app.desk.selected
+  found = app.desk.accept_agreed()
+  if app.desk.selected != selected { app.scroll = 0 }
+  var text: Text = if found.clear.is_empty() {
+    "No agreed proposals are left to decide."
+  } else {
+    "Accepted {found.clear.size.with_noun("proposal")} that colleagues agree on."
+  }
+
+  if found.split_count > 0 {
+    text.add(" Colleagues are split over {found.split_count.with_commas()} that clash.")
+  }
+
+  app.message = :notice(text)
 }
 
 fn movement_keys(edit app: App) {

@@ -54,6 +54,7 @@ test "the screen says when nothing is left to decide" {
 test "copies with no edits leave nothing to settle" {
   var app = app_of("Hi", [("ann", "Hi")])
   expect screen_after(edit app, "arpAunjk").contains("No copy differs")
+  expect screen_after(edit app, "g").contains("No agreed proposals are left to decide.")
 }
 
 test "a long paragraph opens at the change, and pages to either end" {
@@ -64,6 +65,31 @@ test "a long paragraph opens at the change, and pages to either end" {
   expect screen_after(edit app, "\x1b[6~".repeat(9)).contains("words end")
 }
 
+test "g keeps her place in a long paragraph, unless it moves the selection" {
+  filler = "more words ".repeat(300)
+  text = "Top {filler}teh {filler}dog {filler}end"
+  ann = text.replace("teh", "the")
+  var app = app_of(text, [("ann", ann), ("bob", ann.replace("dog", "cat"))])
+  (keys, shown) = each(("", "[-dog-]"), ("j", "Top more"))
+  expect screen_after(edit app, keys + "\x1b[5~".repeat(12) + "g").contains(shown)
+}
+
+test "g says when it leaves agreed proposals that clash, until she sets one aside" {
+  var app = app_of("Teh big dog.", [
+    ("ann", "The big cat."),
+    ("bob", "The big cat."),
+    ("chen", "Teh big fox."),
+    ("dalia", "Teh big fox."),
+  ])
+
+  split = "Colleagues are split over 2 that"
+  expect screen_after(edit app, "g").contains("1 proposal that colleagues agree on. {split}")
+  expect screen_after(edit app, "g").contains("No agreed proposals are left to decide. {split}")
+  expect app.desk.statuses == [:accepted, :undecided, :undecided]
+  expect not screen_after(edit app, "rg").contains("split")
+  expect app.desk.review.report() == "The big fox."
+}
+
 test "a long queue keeps the selected proposal in view" {
   var app = app_of("a x ".repeat(50) + "y", [("ann", "b x ".repeat(50) + "z")])
   expect screen_after(edit app, "\x1b[F").contains("▶ to decide      y → z")
@@ -72,7 +98,7 @@ test "a long queue keeps the selected proposal in view" {
 test "any keys work on a screen of any size" (keys: List<u8>, columns: u8, lines: u8) {
   known = [
     "a", "r", "p", "A", "u", "n", "j", "k", "?", "q", "\x1b[5~", "\x1b[6~", "\x1b[H", "\x1b[F",
-    "e", "E", "\x13", "\r", "\x7f", "\x1b[A", "\x1b[B",
+    "g", "e", "E", "\x13", "\r", "\x7f", "\x1b[A", "\x1b[B",
   ]
   typed = keys.first_items(30).map(key => known[key % known.size]).join("")
   var app = sample()
@@ -82,6 +108,7 @@ test "any keys work on a screen of any size" (keys: List<u8>, columns: u8, lines
 test "no choice is made while the help is open" {
   var app = sample()
   expect screen_after(edit app, "?a").contains("undo the last choice")
+  expect screen_after(edit app, "g").contains("accept all to decide that colleagues agree on")
   expect not screen_after(edit app, "\x1b").contains("undo the last choice")
   expect app.desk.count(:undecided) == 4
 }
