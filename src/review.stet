@@ -21,7 +21,9 @@ pub type Review {
   pub readonly proposals: Frozen<List<Proposal>>,
   pub readonly choices: List<Choice>,
   typed: Frozen<List<Change>>,  // It's asked for at every key, so it isn't searched for then.
+  reach: Frozen<List<Size>>,    // No proposal after `reach[i]` clashes with proposal `i`.
 }
+  claim bounds_rivals(@reach.value, @proposals.value, @proposals.value.size)
   claim @typed.value == mine_among(@proposals.value)
   claim @choices.size == @proposals.value.size
   claim fit_in_order(@proposals.value, @original.value.size)
@@ -40,6 +42,15 @@ spec fn fit_in_order(proposals: [Proposal], size: Int) -> Bool {
   every i in 0..proposals.size {
     proposals[i].change.end <= size
       and every j in 0..i { proposals[j].change.is_no_later_than(proposals[i].change) }
+  }
+}
+
+// Whether, among the first `count` proposals, each is within the reach of its earlier rivals.
+spec fn bounds_rivals(reach: [Size], proposals: [Proposal], count: Int) -> Bool {
+  reach.size == proposals.size and every i in 0..count {
+    every j in 0..i {
+      if clash(proposals, j, i) { i <= reach[j] }
+    }
   }
 }
 
@@ -96,7 +107,20 @@ pub fn Review.new(take original: Text, take proposals: List<Proposal>) -> Review
 
   choices = List.filled(proposals.size, Choice.undecided)
   typed = Frozen.of(mine_among(proposals))
-  Review { original: Frozen.of(original), proposals: Frozen.of(proposals), choices, typed }
+  reach = Frozen.of(last_rivals(proposals))
+  Review { original: Frozen.of(original), proposals: Frozen.of(proposals), choices, typed, reach }
+}
+
+// Returns the index of each proposal's last rival, or its own if it has none later.
+fn last_rivals(proposals: [Proposal]) -> List<Size> {
+  claim bounds_rivals(result, proposals, proposals.size)
+
+  var reach = List.filled_by(proposals.size, index => Size(index))
+  for index, proposal in proposals {
+    for other in proposal.rivals { reach[other] = index }
+  }
+
+  reach
 }
 
 pub fn Review.size(self) -> Size { @choices.size }
@@ -150,7 +174,8 @@ pub fn Review.choose(edit self, index: Size, choice: Choice) -> Bool {
   }
 
   if choice is :accepted {
-    for other in 0..@choices.size {
+    if @rivals(index).any(other => @is_blocked_by(index, other)) { return false }
+    for other in index + 1..@reach.value[index] + 1 {
       if @is_blocked_by(index, other) { return false }
     }
   }

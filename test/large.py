@@ -1,6 +1,6 @@
 #!/usr/bin/env python3
 # Settles a book of 200,000 words with five edited copies, in the built program on a terminal.
-import fcntl, os, pty, random, select, struct, termios, time
+import collections, fcntl, os, pty, random, select, struct, termios, time
 
 WORDS = int(os.environ.get("WORDS", 200_000))
 NAMES = ["ann", "bob", "chen", "dalia", "eve"]
@@ -95,6 +95,17 @@ run.press("s", "Saved")
 run.quit()
 assert read("settled/final-book.txt") == read("expected.txt")
 
+# g accepts the correction at each place where both colleagues made the same one.
+made = collections.Counter(edit for name in NAMES for edit in edits[name].items())
+agreed = dict(edit for edit, count in made.items() if count > 1)
+run = Run("book.txt", *copies, "--out", "agreed")
+run.press("", "Proposal")
+run.press("g", f"Accepted {len(agreed):,} proposals")
+run.press("s", "final-book.txt")  # Only the cells that change are drawn, which splits "Saved" here.
+run.quit()
+write("expected.txt", [agreed.get(place, word) for place, word in enumerate(words)], ends)
+assert read("agreed/final-book.txt") == read("expected.txt")
+
 # An empty copy deletes the whole book, and so clashes with every other proposal.
 write("nobody.txt", [], [])
 run = Run("book.txt", *copies, "nobody.txt", "--out", "emptied")
@@ -164,3 +175,17 @@ run.press("So \x13", "Proposal")
 run.press("s", "Saved")
 run.quit()
 assert read("shared/final-draft.txt").startswith("So " + settled)
+
+# Two colleagues make the same four corrections in each line, and one g accepts them all.
+for name in ["jo", "kim"]:
+    write(f"{name}.txt", [lines("A# x#. C# y#. E# fell # % a month.\n\n")], [""])
+run = Run("draft.txt", "jo.txt", "kim.txt", "--out", "unanimous")
+run.press("", "Proposal")
+run.press("g", f"Accepted {WORDS // 2:,} proposals")
+run.press("u", "to decide")
+run.press("gs", "final-draft.txt")
+run.quit()
+run = Run("draft.txt", "jo.txt", "kim.txt", "--out", "unanimous")
+run.press("", f"{WORDS // 2} accepted")
+run.quit()
+assert read("unanimous/final-draft.txt") == read("jo.txt")
