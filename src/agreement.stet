@@ -36,7 +36,14 @@ pub fn find(state: Review) -> Agreement {
 
   split = clashing_among(state, agreed)
   var clear = List<Size>()
+  prove every i in 0..state.size() { agreed[i] == is_agreed(state, i) }
+  prove every i in 0..state.size() { (agreed[i] and not split[i]) == is_clear(state, i) }
   for index in 0..state.size() {
+    invariant every i in clear { is_clear(state, i) }
+    invariant every i in 0..index {
+      if is_clear(state, i) { clear.has(i) }
+    }
+
     if agreed[index] and not split[index] { clear.push(index) }
   }
 
@@ -45,9 +52,22 @@ pub fn find(state: Review) -> Agreement {
 
 // Marks each of the picked proposals that clashes with another of them.
 fn clashing_among(state: Review, picked: [Bool]) -> List<Bool> {
+  proved require picked.size == state.choices.size
+  claim marks_only_clashing(state, picked, result)
+    and marks_clashes(state, picked, result, picked.size)
+
   var marks = List.filled(state.size(), false)
   for index in 0..state.size() {
-    for other in state.rivals(index) {
+    invariant marks_only_clashing(state, picked, marks)
+    invariant marks_clashes(state, picked, marks, index)
+
+    for done, other in state.rivals(index) {
+      invariant marks_only_clashing(state, picked, marks)
+      invariant marks_clashes(state, picked, marks, index)
+      invariant every rival in state.rivals(index)[..done] {
+        if rival < index and picked[index] and picked[rival] { marks[index] and marks[rival] }
+      }
+
       if other < index and picked[index] and picked[other] {
         (marks[index], marks[other]) = (true, true)
       }
@@ -55,4 +75,23 @@ fn clashing_among(state: Review, picked: [Bool]) -> List<Bool> {
   }
 
   marks
+}
+
+spec fn marks_only_clashing(state: Review, picked: [Bool], marks: [Bool]) -> Bool {
+  marks.size == picked.size and every i in 0..marks.size {
+    if marks[i] {
+      any j in 0..picked.size { picked[j] and review.clash(state.proposals.value, i, j) }
+    }
+  }
+}
+
+// Every clash between two picked proposals among the first `count` is marked on both.
+spec fn marks_clashes(state: Review, picked: [Bool], marks: [Bool], count: Int) -> Bool {
+  count <= marks.size and marks.size == picked.size and every i in 0..count {
+    every j in 0..i {
+      if picked[i] and picked[j] and review.clash(state.proposals.value, i, j) {
+        marks[i] and marks[j]
+      }
+    }
+  }
 }

@@ -23,6 +23,7 @@ pub type Review {
   typed: Frozen<List<Change>>,  // It's asked for at every key, so it isn't searched for then.
   reach: Frozen<List<Size>>,    // No proposal after `reach[i]` clashes with proposal `i`.
 }
+  claim @reach.value == last_rivals(@proposals.value)
   claim bounds_rivals(@reach.value, @proposals.value, @proposals.value.size)
   claim @typed.value == mine_among(@proposals.value)
   claim @choices.size == @proposals.value.size
