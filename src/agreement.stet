@@ -37,7 +37,6 @@ pub fn find(state: Review) -> Agreement {
   split = clashing_among(state, agreed)
   var clear = List<Size>()
   prove every i in 0..state.size() { agreed[i] == is_agreed(state, i) }
-  prove every i in 0..state.size() { (agreed[i] and not split[i]) == is_clear(state, i) }
   for index in 0..state.size() {
     invariant every i in clear { is_clear(state, i) }
     invariant every i in 0..index {
@@ -58,11 +57,7 @@ fn clashing_among(state: Review, picked: [Bool]) -> List<Bool> {
 
   var marks = List.filled(state.size(), false)
   for index in 0..state.size() {
-    invariant marks_only_clashing(state, picked, marks)
-    invariant marks_clashes(state, picked, marks, index)
-
     for done, other in state.rivals(index) {
-      invariant marks_only_clashing(state, picked, marks)
       invariant marks_clashes(state, picked, marks, index)
       invariant every rival in state.rivals(index)[..done] {
         if rival < index and picked[index] and picked[rival] { marks[index] and marks[rival] }

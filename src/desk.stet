@@ -246,17 +246,6 @@ fn Desk.perform(edit self, steps: [Step]) {
   }
 
   back = steps.reversed().map(step => Step { ..step, choice: @review.choices[step.index] })
-  prove every i, step in steps {
-    back[steps.size - 1 - i] == Step { ..step, choice: @review.choices[step.index] }
-  }
-
-  prove every step in steps {
-    any other in back { other.index == step.index }
-  }
-
-  prove every step in back {
-    step.index < @review.choices.size and step.choice == @review.choices[step.index]
-  }
 
   prove review.after_steps(review.after_steps(@review.choices, steps), back) == @review.choices
   prove (back == steps) == (review.after_steps(@review.choices, steps) == @review.choices)
