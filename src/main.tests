@@ -575,7 +575,7 @@ test "a wording that replaces another is kept at once, though no choice differs"
   })
 }
 
-// The rest are the cases of the ticket about accepting what colleagues agree on.
+// These are the cases of the ticket about accepting what colleagues agree on.
 
 const misspelled = "The libary had a very big rise in loans. We recieve letters daily.\n"
 const corrected = "The library had a very big rise in loans. We receive letters daily.\n"
@@ -672,5 +672,38 @@ test "she's told if what g accepted can't be kept" with scenarios {
     app = start(three_copies)
     scenarios.set_disk_fault(:full)
     press(app, "g", "Your choices aren't being kept")
+  })
+}
+
+// The rest are about losing her typing, her edits or a paragraph.
+
+const big_rise = "We had a big rise in loans.\n"
+const large_rise = "We had a large rise in loans.\n"
+const both_open: List<Text> = ["to decide big → large ann", "to decide loans → visits bob"]
+
+fn with_rise(scene: fn()) {
+  with_texts(big_rise, [("ann", large_rise), ("bob", "We had a big rise in visits.\n")], scene)
+}
+
+test "Alt-Backspace deletes a word as Ctrl-W does, and she goes on typing" with scenarios {
+  with_rise(() => {
+    app = start()
+    app.type_text("E{each("realy", "so-so")}{each("\x17", "\x1b\x7f", "\x1b\x08")}fairly \x13")
+    expect saved(app) == "We had a fairly big rise in loans.\n"
+    expect queued(app) == ["accepted add “fairly” ✎ mine"] + both_open
+  })
+}
+
+test "keys with Alt leave the box open and make no choice, and Escape cancels" with scenarios {
+  with_rise(() => {
+    app = start()
+    press(app, "Erealy\x1b{each("b", "f", "d", "\r")}fairly ", "fairly")
+    expect screen(app).contains("╭ My wording") and screen(app).contains("realy")
+    press(app, "\x1b", "Proposal 1 of 2")
+    expect queued(app) == both_open
+    app.type_text("\x1ba\x1br")
+    expect queued(app) == both_open
+    app.type_text("a")
+    expect saved(app) == large_rise
   })
 }
