@@ -1,4 +1,5 @@
 // These tests run the real main on a simulated machine.
+import tasks
 import extra/tui
 import server/scenarios { CommandResult, HostProcess, becomes_true, run_command, start_command }
 import ./helpers { Model, review_of, tangled_copies, tangled_original }
@@ -706,4 +707,36 @@ test "keys with Alt leave the box open and make no choice, and Escape cancels" w
     app.type_text("a")
     expect saved(app) == large_rise
   })
+}
+
+// What a terminal can send for one key: each ASCII byte, two other letters, and the named keys.
+fn all_keys() -> List<Text> {
+  var keys = List.filled_by(128, byte => "{Char(u8(byte))}") + ["é", "好"]
+  for last in "ABCDEFHPQRSZ".chars {
+    keys.extend(["\x1b[{last}", "\x1bO{last}", "\x1b[1;5{last}"])
+  }
+
+  keys + List.filled_by(24, number => "\x1b[{number + 1}~")
+}
+
+test "no key with Alt opens or closes the box, or makes a choice" with scenarios {
+  set_time_limit(120s)
+  with_texts(
+    big_rise,
+    [("ann", large_rise), ("bob", large_rise.replace("loans", "visits"))],
+    () => {
+      // There's something for each of a, A, r, p, g and u to change.
+      app = start()
+      press(app, "jr", "1 rejected")
+      choices = scenarios.read_file("settled/choices.json")
+      is_in_box = each(true, false)
+      if is_in_box { press(app, "Erealy", "realy") }
+
+      app.type_text("\x1b{each(all_keys())}")
+      _ = tasks.sleep(2s)
+      expect screen(app).contains("╭ My wording") == is_in_box
+      expect screen(app).contains("1 to decide  1 rejected")
+      expect scenarios.read_file("settled/choices.json") == choices
+    },
+  )
 }
