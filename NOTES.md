@@ -18,6 +18,7 @@
 12. My own wording obeys every rule that proposals do.
 13. g never changes a choice that I've made, and never accepts a proposal that only one colleague made.
 14. One u undoes all that one g did.
+15. No key with Alt closes the box or makes a choice.
 
 ## Other rules that a user would notice
 - A file that isn't UTF-8 text, such as a .docx, is refused.
@@ -40,6 +41,7 @@
 - For g, she isn't a colleague, so a proposal that's hers and one colleague's isn't agreed.
 - What g accepts rules out its rivals, as a does. A postponed rival then shows as "ruled out", and as postponed again if the other is given up. If g rules out the selected proposal, it has settled it, so the selection moves on.
 - The box holds the report's paragraphs that the proposal reaches into, without a byte-order mark or the document's last line ending. Of a huge paragraph it holds about 8,000 bytes on each side of the proposal.
+- A key that comes within about 50 ms of Escape counts as that key with Alt, even if it's a second Escape. Alt-Backspace and Ctrl-W delete back to a space.
 - Enter and pasted line breaks are of the original's kind. If it mixes them, they're of the kind that it has more of.
 - Each place that she changed in the box, compared word by word, becomes an accepted proposal of hers against the original. There's none where she only put the original's words back. With nothing changed, keeping after e is just A, and after E it makes no choice.
 - An accepted proposal stays accepted unless she typed over it, or her change would clash with it, or the two wouldn't give just the spacing that she typed. Hers then takes in what's left of its wording. It's ruled out if it clashes with hers, and otherwise rejected. If it was her own, it's replaced.

@@ -37,7 +37,7 @@ Options is cli.Cli {
   original as "ORIGINAL", copies as "COPY", out as "-o --out FOLDER"
 }
 
-const screen_options = ui.Options { uses_mouse: false, uses_alt: false }
+const screen_options = ui.Options { uses_mouse: false }
 
 // How long the program has to finish after a signal such as SIGTERM.
 const time_to_stop = 5s

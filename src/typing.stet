@@ -36,6 +36,9 @@ fn TextBox.handle(edit self, event: tui.Event, width: Size) -> Bool {
   match event {
     :key(:enter, _) | :key(:char('j'), :ctrl) => @insert("\n")
     :key(:tab, :plain) => @insert("\t")
+    // Some terminals send Backspace as Ctrl-H.
+    :key(:backspace, :alt) | :key(:char('h'), :ctrl_alt) =>
+      return @editor.handle_event(:key(:char('w'), :ctrl))
     :key(:up, :plain) => @move_by_row(false, width)
     :key(:down, :plain) => @move_by_row(true, width)
     :paste(text) => @insert(text.replace("\r\n", "\n").replace("\r", "\n"))

@@ -20,6 +20,7 @@ pub data App {
   message: Message? = none,
   dialog: Dialog? = none,
   text_box: TextBox? = none,
+  is_canceling: Bool = false,  // Whether Escape has just been pressed in the box.
 }
 
 pub type Dialog = help | quitting
@@ -43,7 +44,7 @@ fn App.needs_saving(self) -> Bool { @saved_work != @desk.review.work() }
 pub fn show(edit app: App) -> Request? {
   ui.intercept_keys(_ => {
     app.message = none
-    false
+    ends_alt_key(edit app)
   })
 
   heading(app)
@@ -101,9 +102,18 @@ fn typing_screen(edit app: App) {
     (app.text_box, app.scroll) = (none, 0)
   }
 
-  if ui.is_pressed(:escape, help: "cancel") { app.text_box = none }
+  ui.on_event(_ => ends_alt_key(edit app))  // A key that has no name isn't intercepted.
+  if ui.is_pressed(:escape, help: "cancel") { app.is_canceling = true }
+  if app.is_canceling and ui.after("cancel", 1ms) {
+    (app.text_box, app.is_canceling) = (none, false)
+  }
+
   ui.key_help()
 }
+
+// Alt-Escape, and Alt with a key that has no name, arrive as Escape and a second event. So Escape
+// closes the box only if nothing is right behind it. Returns true if this event is.
+fn ends_alt_key(edit app: App) -> Bool { replace(edit app.is_canceling, false) }
 
 fn queue_rows(height: Size) -> Size { (height / 3).clamp(1, max_queue_rows) }
 

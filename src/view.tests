@@ -13,11 +13,13 @@ fn sample() -> App {
   ])
 }
 
-// Returns the screen after these keys are typed.
+// Returns the screen a moment after these keys are typed.
 fn frame_after(edit app: App, keys: Str, size: (Int, Int) = (80, 24)) -> tui.Frame {
   var session = ui.Session.new(size)
   _ = session.render((edit provider) => with ui.View = edit provider { _ = show(edit app) })
   session.send_keys(keys)
+  _ = session.render((edit provider) => with ui.View = edit provider { _ = show(edit app) })
+  session.advance(1ms)
   session.render((edit provider) => with ui.View = edit provider { _ = show(edit app) })
 }
 
