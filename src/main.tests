@@ -740,3 +740,66 @@ test "no key with Alt opens or closes the box, or makes a choice" with scenarios
     },
   )
 }
+
+const paragraphs = [
+  "Staff numbers fell.",
+  "Loans rose sharply in the spring.",
+  "Our new van visits nine villages weekly.",
+  "We thank the libary volunteers.",
+]
+
+fn in_order(indexes: [Size]) -> Text { indexes.map(index => paragraphs[index]).join("\n\n") + "\n" }
+
+// Presses g, and expects just this message.
+fn expect_of_g(app: HostProcess, message: Str) {
+  press(app, "g", message)
+  expect screen(app).lines().any(line => line.trim() == message)
+}
+
+test "g keeps a paragraph that two colleagues moved to different places" with scenarios {
+  text = in_order([0, 1, 2, 3])
+  ann = in_order([1, 0, 2, 3]).replace("libary", "library")
+  bob = in_order([1, 2, 0, 3]).replace("libary", "library")
+  with_texts(text, [("ann", ann), ("bob", bob)], () => {
+    app = start()
+    expect_of_g(app, "{accepted_one} Skipped 1 that moves text.")
+    expect saved(app) == text.replace("libary", "library")
+    expect screen(app).contains("3 to decide  1 accepted")
+    expect_of_g(app, "Accepted nothing. Skipped 1 that moves text.")
+    press(app, "u", "4 to decide")
+  })
+}
+
+test "g leaves both halves of an agreed move, and a takes them" with scenarios {
+  moved = in_order([1, 0, 2, 3])
+  with_texts(in_order([0, 1, 2, 3]), [("ann", moved), ("bob", moved)], () => {
+    app = start()
+    expect_of_g(app, "Accepted nothing. Skipped 2 that move text.")
+    app.type_text("aa")
+    expect saved(app) == moved
+  })
+}
+
+test "g accepts an agreed cut, unless a third colleague moved those words" with scenarios {
+  (cut, moved) = (in_order([1, 2, 3]), in_order([1, 0, 2, 3]))
+  with_texts(in_order([0, 1, 2, 3]), [("ann", cut), ("bob", cut), ("chen", moved)], () => {
+    (arguments, message, expected) = each(
+      (command, accepted_one, cut),
+      (three_copies, "Accepted nothing. Skipped 1 that moves text.", in_order([0, 1, 2, 3])),
+    )
+
+    app = start(arguments)
+    expect_of_g(app, message)
+    expect saved(app) == expected
+  })
+}
+
+test "two words aren't a move" with scenarios {
+  text = in_order([0, 1, 2, 3]).replace("Loans", "Loans last year")
+  moved = in_order([0, 1, 2, 3]).replace("spring", "spring last year")
+  with_texts(text, [("ann", moved), ("bob", moved)], () => {
+    app = start()
+    expect_of_g(app, accepted_two)
+    expect saved(app) == moved
+  })
+}
