@@ -1,6 +1,7 @@
 // The author's place in the queue, and what she can do there. It knows nothing about the screen.
 import ./agreement
 import ./grouping { Group }
+import ./moves
 import ./queue { Status }
 import ./review { Choice, Proposal, Review, Step }
 
@@ -181,6 +182,11 @@ pub fn Desk.accept_agreed(edit self) -> agreement.Agreement {
     if (old @review).choices[i] is not :undecided or @review.proposals.value[i].reviewers.size < 2 {
       @review.choices[i] == (old @review).choices[i]
     }
+  }
+
+  // Nor does it take half of a move.
+  claim every i in 0..@statuses.size {
+    if moves.is_half(old @review, i) { @review.choices[i] == (old @review).choices[i] }
   }
 
   found = agreement.find(@review)

@@ -217,6 +217,32 @@ test "so do any keys where many proposals are agreed, and those often clash" (
   expect_as_modeled(review_of(helpers.original_of(places), copies), presses, seed)
 }
 
+type WordCount = Int where 3 <= it <= 6
+type Sentences = List<WordCount> where 2 <= it.size <= 6
+
+test "wherever colleagues move sentences, accepting what's agreed loses and doubles no word" (
+  sentences: Sentences,
+  gap: helpers.Gap,
+  moved: [(u8, u8); 4],
+) {
+  texts = List.filled_by(sentences.size, i => {
+    List.filled_by(sentences[i], j => "w{i}x{j}").join(" ") + "."
+  })
+
+  copies = moved.map(((from, to)) => {
+    var order = copy texts
+    sentence = order.remove(from % texts.size)
+    order.insert(to % texts.size, sentence)
+    order.join(gap.text) + "\n"
+  })
+
+  original = texts.join(gap.text) + "\n"
+  var desk = Desk.new(review_of(original, copies))
+  _ = desk.accept_agreed()
+  expect desk.review.report().utf8_lossy().words().list().sorted()
+    == original.words().list().sorted()
+}
+
 test "closing up a dash and spelling it out are alternatives" {
   (ann, bob) = ("See pages 10–20 first.\n", "See pages 10 to 20 first.\n")
   var desk = Desk.new(review_of("See pages 10 – 20 first.\n", [ann, bob]))
