@@ -1,7 +1,7 @@
 # Notes
 
 ## Open questions about the spec
-- **What should g do when two agreed proposals clash with each other?** Say that Ann and Bob write "large", and Chen and Dalia "12%". The ticket has g accept both, which rules 2, 8 and 9 forbid. It accepts neither, however many colleagues made each, and the message adds "Colleagues are split over 2 that clash." Once I reject or postpone one, g takes the other.
+None.
 
 ## Rules that must always hold
 1. If I reject everything, my own wordings included, I get my original back, byte for byte.
@@ -19,6 +19,7 @@
 13. g never changes a choice that I've made, and never accepts a proposal that only one colleague made.
 14. One u undoes all that one g did.
 15. No key with Alt closes the box or makes a choice.
+16. g never accepts half of a move, as that's defined below.
 
 ## Other rules that a user would notice
 - A file that isn't UTF-8 text, such as a .docx, is refused.
@@ -39,6 +40,8 @@
 - Pressing a on a proposal that clashes with an accepted one is refused. It shows as "ruled out", and is open again if the other is given up.
 - Postponed proposals come back when no undecided ones are left. Undo goes back to the start of this run.
 - For g, she isn't a colleague, so a proposal that's hers and one colleague's isn't agreed.
+- A move is a cut of three or more words, and an addition of exactly those words in that order, where one colleague made both. Marks and spacing are ignored, so the cut may leave a mark, and the addition may replace one. Capitals count, and so do marks inside a word. g leaves each half whatever she chose for the other.
+- Agreed proposals that clash are counted as split, however many colleagues made each, and even if one is half of a move. Any other agreed half is counted as skipped, which the message gives last. If there are some of either, and g accepts none, the message begins "Accepted nothing."
 - What g accepts rules out its rivals, as a does. A postponed rival then shows as "ruled out", and as postponed again if the other is given up. If g rules out the selected proposal, it has settled it, so the selection moves on.
 - The box holds the report's paragraphs that the proposal reaches into, without a byte-order mark or the document's last line ending. Of a huge paragraph it holds about 8,000 bytes on each side of the proposal.
 - A key that comes within about 50 ms of Escape counts as that key with Alt, even if it's a second Escape. Alt-Backspace and Ctrl-W delete back to a space.

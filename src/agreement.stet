@@ -1,5 +1,6 @@
 // Finds the proposals that colleagues agree on, which the author can accept all at once.
 import ./blocked
+import ./moves
 import ./review { Review }
 
 // Whether two or more colleagues made it, and it shows as "to decide".
@@ -10,16 +11,18 @@ pub spec fn is_agreed(state: Review, index: Int) -> Bool {
     and not state.is_blocked(index)
 }
 
-// Whether it's agreed, and clashes with no other that is.
+// Whether it's agreed, isn't half of a move, and clashes with no other that's agreed.
 pub spec fn is_clear(state: Review, index: Int) -> Bool {
-  is_agreed(state, index) and not any other in 0..state.choices.size {
-    is_agreed(state, other) and review.clash(state.proposals.value, index, other)
-  }
+  is_agreed(state, index)
+    and not moves.is_half(state, index)
+    and not any other in 0..state.choices.size {
+      is_agreed(state, other) and review.clash(state.proposals.value, index, other)
+    }
 }
 
-// `clear` has the agreed proposals that can be accepted together. The other `split_count` clash
-// among themselves, so it's for the author to choose between them.
-pub data Agreement { clear: List<Size>, split_count: Size }
+// `clear` has the agreed proposals that can be accepted together. Another `split_count` clash
+// among themselves, so it's for the author to choose between them. The rest are halves of moves.
+pub data Agreement { clear: List<Size>, split_count: Size, moving_count: Size = 0 }
 
 pub fn find(state: Review) -> Agreement {
   claim every index in result.clear { is_clear(state, index) }
@@ -35,7 +38,8 @@ pub fn find(state: Review) -> Agreement {
   })
 
   split = clashing_among(state, agreed)
-  var clear = List<Size>()
+  is_moving = moves.halves(state)
+  var clear = List<Size>(), moving_count: Size = 0
   prove every i in 0..state.size() { agreed[i] == is_agreed(state, i) }
   for index in 0..state.size() {
     invariant every i in clear { is_clear(state, i) }
@@ -43,10 +47,11 @@ pub fn find(state: Review) -> Agreement {
       if is_clear(state, i) { clear.has(i) }
     }
 
-    if agreed[index] and not split[index] { clear.push(index) }
+    if not agreed[index] or split[index] { continue }
+    if is_moving[index] { moving_count += 1 } else { clear.push(index) }
   }
 
-  Agreement { clear, split_count: split.count(it => it) }
+  Agreement { clear, split_count: split.count(it => it), moving_count }
 }
 
 // Marks each of the picked proposals that clashes with another of them.

@@ -159,8 +159,9 @@ fn expect_as_modeled(fresh: Review, presses: [Press], seed: u64) {
       }
       :accept_agreed => {
         found = desk.accept_agreed()
-        (accepted, split) = model.accept_agreed(fresh)
+        (accepted, split, moving) = model.accept_agreed(fresh)
         expect found.clear.size == accepted and found.split_count == split
+        expect found.moving_count == moving
       }
       :undo => {
         expect desk.undo() != model.earlier.is_empty()

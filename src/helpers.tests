@@ -1,7 +1,7 @@
 // Generated documents, and slow models of the rules, for the tests of several modules.
 import ./changes { Change }
 import ./queue { EditedCopy }
-import ./review { Choice, Review }
+import ./review { Choice, Proposal, Review }
 import ./words
 
 pub fn review_of(original: Str, texts: [Text]) -> Review {
@@ -233,17 +233,34 @@ pub fn Model.decide(edit self, state: Review, index: Size, choice: Choice, is_fo
   if next != @choices { @earlier.push(replace(edit @choices, next)) }
 }
 
-// Returns how many it accepted, and how many it left because they clash with each other.
-pub fn Model.accept_agreed(edit self, state: Review) -> (Int, Int) {
+fn is_moved(state: Review, cut: Proposal, addition: Proposal) -> Bool {
+  [removed, left, replaced, added] = [cut.change, addition.change]
+      .flat_map(it => ["{state.original.value[it.start..it.end]}", it.text])
+      .map(text => plain_words(text, false).filter(word => word is not "." | ","))
+    else panic("each has two texts")
+  removed.size > 2
+    and added == removed
+    and (left + replaced).is_empty()
+    and cut.reviewers.any(name => addition.reviewers.has(name))
+}
+
+// Returns how many it accepted, how many it left because they clash with each other, and how many
+// more because they move text.
+pub fn Model.accept_agreed(edit self, state: Review) -> (Int, Int, Int) {
   agreed = List.filled_by(@choices.size, index => Size(index)).filter(index => {
     Set.of(state.proposals.value[index].reviewers).size > 1 and @label(state, index) == "to decide"
   })
 
   all_taken = Model.accepting(state, agreed)
-  taken = agreed.filter(index => all_taken.rivals(state, index).is_empty())
+  unopposed = agreed.filter(index => all_taken.rivals(state, index).is_empty())
+  all = state.proposals.value[..]
+  taken = unopposed.filter(index => {
+    not all.any(other => is_moved(state, all[index], other) or is_moved(state, other, all[index]))
+  })
+
   if not taken.is_empty() { @earlier.push(@choices) }
   for index in taken { @choices[index] = :accepted }
-  (taken.size, agreed.size - taken.size)
+  (taken.size, agreed.size - unopposed.size, unopposed.size - taken.size)
 }
 
 pub fn Model.undo(edit self) {

@@ -4,6 +4,8 @@ import unicode
 import ./review { Review }
 import ./words
 
+const min_moved_words = 3
+
 // The words that a proposal takes out and puts in, without their marks and spacing.
 data Exchange { removed: List<Text>, added: List<Text> }
 
@@ -15,9 +17,15 @@ fn exchange(state: Review, index: Size) -> Exchange {
   }
 }
 
+fn Exchange.may_be_half(self) -> Bool {
+  (@removed.size >= min_moved_words and @added.is_empty())
+    or (@added.size >= min_moved_words and @removed.is_empty())
+}
+
+fn Exchange.opposite(self) -> Exchange { Exchange { removed: @added, added: @removed } }
+
 fn bare_words(text: Str) -> List<Text> {
-  words
-    .split(text)
+  words.split(text)
     .filter(word => word.text.chars.any(it => unicode.is_letter(it) or unicode.is_digit(it)))
     .map(word => "{word.text}")
 }
@@ -38,4 +46,36 @@ pub spec fn is_half(state: Review, index: Int) -> Bool {
   0 <= index < state.choices.size and any other in 0..state.choices.size {
     is_move(state, index, other) or is_move(state, other, index)
   }
+}
+
+// Marks each proposal that's half of a move, whatever has been chosen for the other half.
+pub fn halves(state: Review) -> List<Bool> {
+  claim result.size == state.choices.size
+  claim every i in 0..result.size { result[i] == is_half(state, i) }
+
+  all = List.filled_by(state.size(), index => exchange(state, index))
+  var made = Set<(Text, Exchange)>()
+  for index, proposal in state.proposals.value {
+    invariant every (name, key) in made {
+      any i in 0..index {
+        all[i] == key and state.proposals.value[i].reviewers.has(name)
+      }
+    }
+
+    invariant every i in 0..index {
+      if all[i].may_be_half() {
+        every name in state.proposals.value[i].reviewers { made.has((name, all[i])) }
+      }
+    }
+
+    if not all[index].may_be_half() { continue }
+    for name in proposal.reviewers { made.add((name, all[index])) }
+  }
+
+  List.filled_by(state.size(), index => {
+    all[index].may_be_half()
+      and state.proposals.value[index].reviewers.any(
+        name => made.has((name, all[index].opposite()))
+      )
+  })
 }

@@ -276,14 +276,21 @@ fn accept_agreed(edit app: App) {
   selected = app.desk.selected
   found = app.desk.accept_agreed()
   if app.desk.selected != selected { app.scroll = 0 }
-  var text: Text = if found.clear.is_empty() {
-    "No agreed proposals are left to decide."
-  } else {
+  var text: Text = if not found.clear.is_empty() {
     "Accepted {found.clear.size.with_noun("proposal")} that colleagues agree on."
+  } else if found.split_count > 0 or found.moving_count > 0 {
+    "Accepted nothing."
+  } else {
+    "No agreed proposals are left to decide."
   }
 
   if found.split_count > 0 {
     text.add(" Colleagues are split over {found.split_count.with_commas()} that clash.")
+  }
+
+  if found.moving_count > 0 {
+    verb = if found.moving_count == 1 { "moves" } else { "move" }
+    text.add(" Skipped {found.moving_count.with_commas()} that {verb} text.")
   }
 
   app.message = :notice(text)

@@ -86,7 +86,7 @@ test "g says when it leaves agreed proposals that clash, until she sets one asid
 
   split = "Colleagues are split over 2 that"
   expect screen_after(edit app, "g").contains("1 proposal that colleagues agree on. {split}")
-  expect screen_after(edit app, "g").contains("No agreed proposals are left to decide. {split}")
+  expect screen_after(edit app, "g").contains("Accepted nothing. {split}")
   expect app.desk.statuses == [:accepted, :undecided, :undecided]
   expect not screen_after(edit app, "rg").contains("split")
   expect app.desk.review.report() == "The big fox."
