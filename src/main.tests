@@ -803,3 +803,21 @@ test "two words aren't a move" with scenarios {
     expect saved(app) == moved
   })
 }
+
+test "a file that she put back to what an earlier save wrote is kept as edited" with scenarios {
+  with_rise(() => {
+    name = each("final-report.txt", "note-for-bob.txt")
+    first = start()
+    press(first, "as", "Saved")
+    earlier = scenarios.read_file("settled/{name}") else panic("it was saved")
+    first.type_text("asq")
+    expect first.wait_for_exit(1s) == 0 and scenarios.read_file("settled/edited-1-{name}") is none
+
+    scenarios.write_file("settled/{name}", earlier)
+    second = start()
+    expect saved(second) == "We had a large rise in visits.\n" and note("bob").contains("I used 1.")
+    expect scenarios.read_file("settled/edited-1-{name}") == earlier
+    expect screen(second).contains("Your own edits are in")
+      and screen(second).contains("edited-1-{name}")
+  })
+}
