@@ -204,3 +204,71 @@ test "a record is damaged if a wording of hers is outside the original, or split
   out.write_record(saved)
   expect out.restore_choices(edit state) fails Problem { .. }
 }
+
+const saved_names = ["final-report.txt", "note-for-r0.txt", "note-for-r1.txt"]
+
+// She writes one of the texts that any file has had, or a new one. The power fails in a save after
+// `cut` changes to the disk.
+type Turn { writes: List<(u8, u8)>, accepts: [Bool; 2], has_both: Bool, cut: u8? }
+type Turns = List<Turn> where it.size <= 8
+
+test "whatever she writes in its files, and wherever a save stops, her edit is kept" (
+  turns: Turns,
+) {
+  io.make_folders("out")
+  var texts: List<Text> = ["Hi!", "{notes.opening("r1")}it."], as_saved = Map<Text, Text>()
+  var hers = Map<Text, Text>(), is_whole = true
+  for turn in turns {
+    for (file, text) in turn.writes {
+      name = saved_names[file % 3]
+      io.save("out/{name}", texts[text % texts.size])
+      hers[name] = text_in(name)
+    }
+
+    var state = fresh()
+    for index, accepts in turn.accepts {
+      if accepts { expect state.choose(index, :accepted) }
+    }
+
+    out = Folder.new("out", [], "report.txt", if turn.has_both { ["r0", "r1"] } else { ["r0"] })
+    new_texts = [state.report().utf8_lossy()] + out.note_texts(state)
+    for text in new_texts { texts.push_unique(text) }
+    hers.retain((name, text) => as_saved.get(name) != text)
+    due = saved_names.filter(name => {
+      text = hers.get(name) else return false
+      match new_texts.get(saved_names.find(name) else panic("it's one of them")) {
+        some(new) => text != new
+        none => text.starts_with("Dear r1,")
+      }
+    })
+
+    before = Map.of_pairs(results())
+    if turn.cut is some(cut) { Disk.power_loss_after = cut % 40 }
+    renamed: List<Text>? = out.save_results(state) catch _ { none }
+    Disk.restart(0)
+    Disk.power_loss_after = -1
+
+    set_aside =
+      results().filter(((name, _)) => name.starts_with("edited-") and not before.has(name))
+    for name in due {
+      expect set_aside.any(((new_name, text)) => new_name.ends_with(name) and text == hers[name])
+        or (renamed is none and text_in(name) == hers[name])
+    }
+
+    // Nothing else is renamed, unless the save before this one was cut short.
+    if is_whole {
+      expect set_aside.all(((new_name, _)) => due.any(it => new_name.ends_with(it)))
+    }
+
+    is_whole = renamed is not none
+    if renamed is some(names) { expect names.sorted() == set_aside.map(((name, _)) => name) }
+    for index, name in saved_names {
+      is_written = is_whole and index < new_texts.size
+      if is_written { expect text_in(name) == new_texts[index] }
+      if is_written or before.get(name) != text_in(name) {
+        as_saved[name] = text_in(name)
+        _ = hers.swap_remove(name)
+      }
+    }
+  }
+}
