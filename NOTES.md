@@ -20,6 +20,7 @@ None.
 14. One u undoes all that one g did.
 15. No key with Alt closes the box or makes a choice.
 16. g never accepts half of a move, as that's defined below.
+17. Saving never destroys an edit that I made by hand.
 
 ## Other rules that a user would notice
 - A file that isn't UTF-8 text, such as a .docx, is refused.
@@ -52,7 +53,8 @@ None.
 - Her proposals clash and are grouped as one more colleague's would be, except that two of hers clash if together they'd run words together. One that's identical to a colleague's is one proposal, with both on it. They come back whichever copies are listed, with the latest choice about each.
 - She gets no note. A suggestion that an accepted proposal of hers rules out has a heading of its own, even if another suggestion rules it out too, and doesn't count as used.
 - A note names no other colleague, and quotes none of their suggestions. It quotes her wording only if that colleague proposed the same.
-- Saving replaces the earlier report and notes, and removes the note of a colleague whose copy is no longer listed. A file that she has edited since is renamed, as in edited-1-final-report.txt, and never replaced. Every other file in the folder is left alone. So is an unlisted colleague's note, if she has rewritten its opening words.
+- Saving replaces the earlier report and notes, and removes the note of a colleague whose copy is no longer listed. A file that she has changed since it was last saved is renamed, as in edited-1-final-report.txt, whatever it now says, unless it's just what is about to be written. Every other file in the folder is left alone. So is an unlisted colleague's note, if she has rewritten its opening words.
+- A file that she may have changed is treated as changed. After a save that was cut short, that's each one that it was to change. In a folder from a version that didn't record each file by name, it can be all of them, if a choice was made or a save begun after the last complete save.
 - Quitting offers to save if the report or the notes would differ from the last save's, as when a copy has been added, changed or left out since, or if the last save failed.
 - Choices about a copy that's left out of a run are kept for when it's back. If two accepted proposals then clash, the one from the later run wins.
 - If choices that were kept before repeats clashed, or before proposals that run words together did, have two such proposals accepted, the one that's earlier in the queue stays accepted and the other is ruled out.

@@ -76,8 +76,8 @@ fn Folder.write_record(self, saved: Record) {
 pub fn Folder.restore_choices(self, edit state: Review) -> Bool {
   saved = @read_record(state)
   saved.restore(edit state)
-  is_under_way =
-    not (saved.entries.is_empty() and saved.mine.is_empty() and saved.written.is_empty())
+  was_saved = not (saved.last_saved.is_empty() and saved.written.is_empty())
+  is_under_way = was_saved or not (saved.entries.is_empty() and saved.mine.is_empty())
   saved.needs_saving
     or (is_under_way and saved.last_saved != fingerprints(state.report(), @note_texts(state)))
 }
@@ -92,6 +92,8 @@ fn Folder.report_name(self) -> Text { "final-{@title}" }
 
 pub fn Folder.report_path(self) -> Path { "{@path}/{@report_name()}" }
 
+fn note_name(reviewer: Str) -> Text { note_prefix + reviewer + note_suffix }
+
 fn Folder.note_texts(self, state: Review) -> List<Text> {
   @reviewers.map(reviewer => notes.write(state, @title, reviewer))
 }
@@ -103,8 +105,8 @@ fn fingerprints(report: [u8], note_texts: [Text]) -> List<Text> {
   all.sorted()
 }
 
-// Saves the report and the notes. A file that the author has edited since it was saved is renamed
-// and not replaced, and its new name is returned.
+// Saves the report and the notes. A file that the author may have edited since it was saved is
+// renamed, unless it's just what is to be written, and its new name is returned.
 pub fn Folder.save_results(self, state: Review) -> List<Text> {
   claim if succeeds {
     io.save never failed and any io.save(_, bytes, _) returned _ { bytes == state.report() }
@@ -112,29 +114,51 @@ pub fn Folder.save_results(self, state: Review) -> List<Text> {
 
   report = state.report()
   texts = @note_texts(state)
-  last_saved = fingerprints(report, texts)
+  note_names = @reviewers.map(reviewer => note_name(reviewer))
+  var new_files = Map.of_pairs([(@report_name(), record.fingerprint(report))])
+  for index, name in note_names { new_files[name] = record.fingerprint(texts[index]) }
+
   var saved = @read_record(state)
   saved.update(state)
-  for fingerprint in last_saved { saved.written.push_unique(fingerprint) }
-  @write_record(saved)
+  io.make_folders(@path)
+  names = new_files.keys() + @former_notes()
+
+  // If this save is cut short, either version of a file that it changes could be an edit of hers.
+  var files = copy saved.files
+  files.retain((name, it) => not names.has(name) or new_files.get(name) == it)
+  @write_record(Record { ..saved, written: [], files })
 
   // The old notes go first and the new ones come last. So wherever this is stopped, each note
   // that's there is true of the report that's there.
   var renamed = List<Text>()
-  note_names = @reviewers.map(reviewer => note_prefix + reviewer + note_suffix)
-  for name in [@report_name()] + note_names + @former_notes() {
+  for name in names {
     if not io.exists("{@path}/{name}") { continue }
-    if not saved.written.has(record.fingerprint(io.read("{@path}/{name}"))) {
+    contents = io.read("{@path}/{name}")
+    if @is_as_saved(saved, name, contents) {
+      if name != @report_name() { io.remove("{@path}/{name}") }
+    } else if new_files.get(name) != record.fingerprint(contents) {
       renamed.push(@set_aside(name))
-    } else if name != @report_name() {
-      io.remove("{@path}/{name}")
     }
   }
 
   io.save(@report_path(), report)
   for index, name in note_names { io.save("{@path}/{name}", texts[index]) }
-  @write_record(Record { ..saved, needs_saving: false, last_saved })
+  for name, fingerprint in new_files { files[name] = fingerprint }
+  last_saved = new_files.values().sorted()
+  @write_record(Record { ..saved, written: [], files, needs_saving: false, last_saved })
   renamed
+}
+
+// Returns true only if these are sure to be the contents that were last saved under this name.
+fn Folder.is_as_saved(self, saved: Record, name: Str, contents: [u8]) -> Bool {
+  fingerprint = record.fingerprint(contents)
+  if saved.written.is_empty() { return saved.files.get(name) == fingerprint }
+
+  // An older version's record tells only if all its texts are from one save. Then a text's opening
+  // words show which file it was for.
+  saved.written.has(fingerprint)
+    and saved.written.all(it => saved.last_saved.has(it))
+    and name == (notes.addressee(contents).map(it => note_name(it)) else @report_name())
 }
 
 // Returns the names of the notes to colleagues whose copies are no longer listed. Such a note opens

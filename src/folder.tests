@@ -255,6 +255,11 @@ test "whatever she writes in its files, and wherever a save stops, her edit is k
         or (renamed is none and text_in(name) == hers[name])
     }
 
+    // An edit that's just what the save writes stays where it is, as does a note that's all hers.
+    for name, text in hers {
+      if not due.has(name) { expect text_in(name) == text }
+    }
+
     // Nothing else is renamed, unless the save before this one was cut short.
     if is_whole {
       expect set_aside.all(((new_name, _)) => due.any(it => new_name.ends_with(it)))
@@ -271,4 +276,46 @@ test "whatever she writes in its files, and wherever a save stops, her edit is k
       }
     }
   }
+}
+
+// Leaves the folder as a version that kept no names did after two saves, and returns the first's
+// report.
+fn save_as_older(out: Folder, needs_saving: Bool) -> Text {
+  var state = fresh()
+  _ = out.save_results(state)
+  (report, first) = (text_in("final-report.txt"), out.read_record(state).last_saved)
+  expect state.choose(0, :accepted)
+  _ = out.save_results(state)
+  saved = out.read_record(state)
+  out.write_record(Record {
+    ..saved,
+    written: first + saved.last_saved,
+    needs_saving,
+    files: Map(),
+  })
+
+  report
+}
+
+test "after an older version's complete save, just the files that she changed are renamed" {
+  out = Folder.new("out", [], "report.txt", ["r0", "r1"])
+  earlier = save_as_older(out, needs_saving: false)
+  name = each(saved_names)
+  text = each(earlier, text_in(each(saved_names)))
+  expected: List<Text> = if text == text_in(name) { [] } else { ["edited-1-{name}"] }
+  io.save("out/{name}", text)
+
+  var state = fresh()
+  expect state.choose(1, :accepted)
+  for _ in 0..each(0..3) { out.keep_choices(state) }
+  expect out.save_results(state) == expected
+}
+
+test "if an older version's last save may have been cut short, each file that would change is kept" {
+  out = Folder.new("out", [], "report.txt", ["r0", "r1"])
+  _ = save_as_older(out, needs_saving: true)
+  var state = fresh()
+  expect state.choose(0, :accepted) and state.choose(1, :accepted)
+  expect out.save_results(state) == ["edited-1-final-report.txt", "edited-1-note-for-r1.txt"]
+  expect out.save_results(fresh()).is_empty()
 }

@@ -21,13 +21,17 @@ pub data Entry {
 // One of the author's own proposals. It's kept even while it's undecided, since no copy has it.
 pub data Typed { change: Change, choice: Choice }
 
+// `files` has the fingerprint that each report and note was last saved with, by its name, where
+// that's certain. Older versions had `written` instead, which has no names, and has the fingerprint
+// of any text that they may have left in the folder.
 pub data Record {
   original: Text,  // The fingerprint of the text that the changes apply to.
   entries: List<Entry> = [],
-  written: List<Text> = [],     // The fingerprint of each report and note that has been saved.
+  written: List<Text> = [],
   needs_saving: Bool = false,   // Whether a choice has been made since the last complete save.
   last_saved: List<Text> = [],  // The fingerprints of that save's report and notes, sorted.
   mine: List<Typed> = [],
+  files: Map<Text, Text> = Map(),
 }
 
 pub Record is Json { is_saved = true }
@@ -90,7 +94,7 @@ pub fn Record.update(edit self, state: Review) {
     }
   }
 
-  claim @original == old @original and @written == old @written and @needs_saving
+  claim @original == old @original and identical(@files, old @files) and @needs_saving
 
   var entries = List<Entry>(), current = Set<Change>()
   for index, choice in state.choices {
@@ -126,6 +130,9 @@ pub fn Record.update(edit self, state: Review) {
 
   @entries = entries + @entries.filter(entry => not current.has(entry.change))
   @mine = typed_in(state)
+
+  // A complete save left no text of an earlier one, but from here on that couldn't be told.
+  if not @needs_saving { @written = @written.filter(it => @last_saved.has(it)) }
   @needs_saving = true
 }
 
