@@ -133,6 +133,66 @@ test "undoing everything leaves every proposal undecided" (actions: List<Action>
   expect desk.count(:undecided) == 4 and desk.review == sample().review
 }
 
+type Animal = dog | cat | fox
+type Deed = write(Animal) | decide(Place, Choice) | undo
+type Deeds = List<Deed> where 1 <= it.size <= 4
+
+// One run of the program, which may list a copy that has "cat", and one that has "fox".
+type Visit { has_cat: Bool, has_fox: Bool, deeds: Deeds }
+type Visits = List<Visit> where 2 <= it.size <= 24
+
+fn next_run(saved: Record, has_cat: Bool, has_fox: Bool) -> Desk {
+  var copies: List<Text> = ["The dog ran off."]
+  if has_cat { copies.push("The cat ran.") }
+  if has_fox { copies.push("The fox ran.") }
+  var state = review_of("The dog ran.", copies)
+  json.decode_saved<Record>(json.encode(saved)).restore(edit state)
+  Desk.new(state)
+}
+
+fn Desk.accepted(self) -> List<changes.Change> {
+  @review.positions()
+    .filter_map((change, i) => if @statuses[i] is :accepted { change } else { none })
+}
+
+test "whichever copies each run lists, what she typed away is out until she undoes or accepts it" (
+  visits: Visits,
+) {
+  var saved = Record { original: "" }, gone = List<changes.Change>()
+  for visit in visits {
+    var desk = next_run(saved, visit.has_cat, visit.has_fox), earlier = List<List<changes.Change>>()
+    for deed in visit.deeds {
+      before = copy desk
+      match deed {
+        :write(animal) => {
+          found = passage.around(desk.review, 0)
+          desk.adopt(rewording.keep(desk.review, found, "The {animal.name} ran."))
+        }
+        :decide(place, choice) => {
+          desk.select(place)
+          _ = desk.decide(choice)
+        }
+        :undo => if desk.undo() { gone = earlier.pop() else panic("something was done") }
+      }
+
+      if desk.history.size > before.history.size {
+        earlier.push(gone)
+        gone.retain(it => not desk.accepted().has(it))
+        gone.extend(before.review.mine().filter(it => not desk.review.mine().has(it)))
+      }
+
+      // If she stopped here, any next run would leave out all that's gone, and have all that's
+      // hers.
+      saved.update(desk.review)
+      for (has_cat, has_fox) in [(false, false), (false, true), (true, false), (true, true)] {
+        next = next_run(saved, has_cat, has_fox).accepted()
+        expect not next.any(it => gone.has(it))
+        expect desk.review.mine().all(it => next.has(it) == desk.accepted().has(it))
+      }
+    }
+  }
+}
+
 type Key = decide(Choice) | accept | accept_instead | accept_agreed | undo | resume
 type Press { place: u8, key: Key }
 type Presses = List<Press> where it.size <= 40
