@@ -51,6 +51,7 @@ None.
 - An accepted proposal stays accepted unless she typed over it, or her change would clash with it, or the two wouldn't give just the spacing that she typed. Hers then takes in what's left of its wording. It's ruled out if it clashes with hers, and otherwise rejected. If it was her own, it's replaced.
 - Putting back what a proposal removed, right beside it, is typing over it. For a cut, that's when all of its words are back, or she added words and more than half of those or of the cut's are the same. For any other proposal, it's when she added only words that it removed. Marks alone count if they began or ended what was removed, and so does spacing where a proposal closed it up. Accepted proposals that her typing makes cancel out are given up too.
 - Her proposals clash and are grouped as one more colleague's would be, except that two of hers clash if together they'd run words together. One that's identical to a colleague's is one proposal, with both on it. They come back whichever copies are listed, with the latest choice about each.
+- Typing away a wording of hers is her latest choice about it, whichever copies are listed then or later. In a copy that has it, it's rejected, or ruled out if it clashes with a wording of hers that's accepted. If she then gives that one up, it's open again, for a or g to accept.
 - She gets no note. A suggestion that an accepted proposal of hers rules out has a heading of its own, even if another suggestion rules it out too, and doesn't count as used.
 - A note names no other colleague, and quotes none of their suggestions. It quotes her wording only if that colleague proposed the same.
 - Saving replaces the earlier report and notes, and removes the note of a colleague whose copy is no longer listed. A file that she has changed since it was last saved is renamed, as in edited-1-final-report.txt, whatever it now says, unless it's just what is about to be written. Every other file in the folder is left alone. So is an unlisted colleague's note, if she has rewritten its opening words.

@@ -1,5 +1,6 @@
 // The author's place in the queue, and what she can do there. It knows nothing about the screen.
 import ./agreement
+import ./changes { Change }
 import ./grouping { Group }
 import ./moves
 import ./queue { Status }
@@ -29,10 +30,10 @@ pub type Desk {
     if undo.back is :whole(state) { state.value.original == @review.original }
   }
 
-spec data Stage { proposals: List<Proposal>, choices: List<Choice> }
+spec data Stage { proposals: List<Proposal>, choices: List<Choice>, typed_away: List<Change> }
 
 spec fn stage_of(state: Review) -> Stage {
-  Stage { proposals: state.proposals.value, choices: state.choices }
+  Stage { proposals: state.proposals.value, choices: state.choices, typed_away: state.typed_away }
 }
 
 // What undoing again and again would bring back, with the oldest first.

@@ -1,6 +1,5 @@
 import json
 import random
-import ./changes
 import ./helpers { Model, generated, review_of, tangled_copies, tangled_original }
 import ./passage
 import ./record { Record }
@@ -90,7 +89,7 @@ test "keeping goes on from the selected proposal, wherever that is now, and is o
 }
 
 test "typing away the only proposal leaves an empty queue" {
-  mine = changes.Change { start: 0, end: 1, text: "b" }
+  mine = Change { start: 0, end: 1, text: "b" }
   var desk = Desk.new(queue.with_mine(review_of("a", []), [mine]))
   expect desk.decide(:accepted)
   desk.retype("b", "a")
@@ -150,7 +149,7 @@ fn next_run(saved: Record, has_cat: Bool, has_fox: Bool) -> Desk {
   Desk.new(state)
 }
 
-fn Desk.accepted(self) -> List<changes.Change> {
+fn Desk.accepted(self) -> List<Change> {
   @review.positions()
     .filter_map((change, i) => if @statuses[i] is :accepted { change } else { none })
 }
@@ -158,9 +157,9 @@ fn Desk.accepted(self) -> List<changes.Change> {
 test "whichever copies each run lists, what she typed away is out until she undoes or accepts it" (
   visits: Visits,
 ) {
-  var saved = Record { original: "" }, gone = List<changes.Change>()
+  var saved = Record { original: "" }, gone = List<Change>()
   for visit in visits {
-    var desk = next_run(saved, visit.has_cat, visit.has_fox), earlier = List<List<changes.Change>>()
+    var desk = next_run(saved, visit.has_cat, visit.has_fox), earlier = List<List<Change>>()
     for deed in visit.deeds {
       before = copy desk
       match deed {

@@ -32,6 +32,7 @@ pub data Record {
   last_saved: List<Text> = [],  // The fingerprints of that save's report and notes, sorted.
   mine: List<Typed> = [],
   files: Map<Text, Text> = Map(),
+  typed_away: List<Change> = [],  // These outrank `entries`, which an undo may need again.
 }
 
 pub Record is Json { is_saved = true }
@@ -76,6 +77,7 @@ spec fn Record.resumes(self, state: Review, last: Review) -> Bool {
     and review.are_distinct(last.proposals.value)
     and are_record_of(@entries, last)
     and are_typed_in(@mine, last)
+    and @typed_away == last.typed_away
 }
 
 // Whether `fresh` is what opening the same files as `last` gives, before any choice is made.
@@ -94,6 +96,7 @@ pub fn Record.update(edit self, state: Review) {
     }
   }
 
+  claim @typed_away == state.typed_away
   claim @original == old @original and identical(@files, old @files) and @needs_saving
 
   var entries = List<Entry>(), current = Set<Change>()
@@ -129,7 +132,7 @@ pub fn Record.update(edit self, state: Review) {
   }
 
   @entries = entries + @entries.filter(entry => not current.has(entry.change))
-  @mine = typed_in(state)
+  (@mine, @typed_away) = (typed_in(state), state.typed_away)
 
   // A complete save left no text of an earlier one, but from here on that couldn't be told.
   if not @needs_saving { @written = @written.filter(it => @last_saved.has(it)) }
@@ -161,11 +164,12 @@ pub fn Record.restore(self, edit state: Review) {
   }
 
   @choose_again(edit state)
+  state.note_typed_away(@typed_away)
 }
 
 // Two accepted proposals can clash if their copies were never loaded together. The later entry,
 // which is the older choice, is then refused and shows as ruled out. Her own were in the last run,
-// so they come first.
+// so they come first, and then those that she typed away.
 fn Record.choose_again(self, edit state: Review) {
   claim state.original == old state.original and state.proposals == old state.proposals
   claim every last: Review {
@@ -181,6 +185,9 @@ fn Record.choose_again(self, edit state: Review) {
     _ = state.choose(positions[typed.change], typed.choice)
   }
 
+  typed_away = Set.of(@typed_away)
+  give_up(edit state, @typed_away.filter_map(change => positions.get(change)))
+
   var unchecked = List<Unchecked>()
   for done, entry in @entries {
     invariant every last: Review {
@@ -190,7 +197,7 @@ fn Record.choose_again(self, edit state: Review) {
     }
 
     index = positions.get(entry.change) else continue
-    if state.is_mine(index) { continue }
+    if state.is_mine(index) or typed_away.has(entry.change) { continue }
     if entry.choice is :accepted and not entry.knew_joins {
       unchecked.push(Unchecked { index, knew_repeats: entry.knew_repeats })
     } else {
@@ -199,6 +206,18 @@ fn Record.choose_again(self, edit state: Review) {
   }
 
   accept_unchecked(edit state, unchecked)
+}
+
+// As when she types over a listed copy's proposal, each is rejected unless it's ruled out.
+fn give_up(edit state: Review, indexes: [Size]) {
+  claim state.original == old state.original and state.proposals == old state.proposals
+  claim if indexes.is_empty() { state.choices == old state.choices }
+
+  if indexes.is_empty() { return }
+  statuses = queue.statuses(state)
+  for index in indexes {
+    if statuses[index] is not :ruled_out { _ = state.choose(index, :rejected) }
+  }
 }
 
 // Whether `state` has the choices of `last` that these name, and no others.

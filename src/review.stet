@@ -15,11 +15,13 @@ pub data Proposal {
 pub type Choice = undecided | accepted | rejected | postponed
 
 // `choices[i]` is the choice for `proposals[i]`. The order in which they were made isn't kept, so
-// nothing can depend on it.
+// nothing can depend on it. `typed_away` has the author's former wordings that no listed copy has,
+// since one that's listed later may.
 pub type Review {
   pub readonly original: Frozen<Text>,
   pub readonly proposals: Frozen<List<Proposal>>,
   pub readonly choices: List<Choice>,
+  pub readonly typed_away: List<Change> = [],
   typed: Frozen<List<Change>>,  // It's asked for at every key, so it isn't searched for then.
   reach: Frozen<List<Size>>,    // No proposal after `reach[i]` clashes with proposal `i`.
 }
@@ -27,6 +29,7 @@ pub type Review {
   claim bounds_rivals(@reach.value, @proposals.value, @proposals.value.size)
   claim @typed.value == mine_among(@proposals.value)
   claim @choices.size == @proposals.value.size
+  claim every proposal in @proposals.value { not @typed_away.has(proposal.change) }
   claim fit_in_order(@proposals.value, @original.value.size)
   claim collisions_are_listed(@original.value.bytes, @proposals.value)
   // No two accepted proposals clash: they share at most spacing, and aren't rivals for any reason.
@@ -147,6 +150,14 @@ pub fn Review.mine(self) -> List<Change> { @typed.value }
 
 pub fn mine_among(proposals: [Proposal]) -> List<Change> {
   proposals.filter_map(proposal => if proposal.is_mine { proposal.change } else { none })
+}
+
+// Remembers those of her earlier wordings that aren't in the queue.
+pub fn Review.note_typed_away(edit self, earlier: [Change]) {
+  claim @original == old @original and @proposals == old @proposals and @choices == old @choices
+
+  positions = @positions()
+  @typed_away = earlier.filter(change => not positions.has(change))
 }
 
 // All that the author has done. With the same copies, it settles the report and the notes.

@@ -38,7 +38,11 @@ pub fn keep(opened: Review, place: Passage, typed: Str) -> Review {
   var base = copy opened
   loop {
     match attempt(opened, base, wanted) {
-      :done(state) => return state
+      :done(found) => {
+        var state = found
+        state.note_typed_away(opened.typed_away + opened.mine())
+        return state
+      }
       :in_the_way(indexes) => for index in indexes { _ = base.choose(index, :rejected) }
     }
   }
