@@ -874,3 +874,17 @@ test "undoing the typing away brings her wording back for later runs too" with s
     expect saved(start()) == large_rise and note("ann").contains("I used 1")
   })
 }
+
+test "u brings back her wording, though typing it away left nothing to settle" with scenarios {
+  with_rise(() => {
+    (only_ann, wanted) = ("report.txt ann.txt", "We had a really big rise in loans.\n")
+    visit(only_ann, "Ereally \x13")
+    scenarios.write_file("ann.txt", big_rise)
+    app = start(only_ann)
+    press(app, rise_of("big"), "Nothing to settle")
+    app.type_text("u")
+    expect saved(app) == wanted and queued(app) == ["accepted add “really” ✎ mine"]
+    app.type_text("q")
+    expect app.wait_for_exit(1s) == 0 and saved(start(only_ann)) == wanted
+  })
+}
