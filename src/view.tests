@@ -196,3 +196,34 @@ test "quitting offers to save a wording that replaced another, with the same cho
   expect screen_after(edit app, "\x1b[HEx\x13q").contains("Save before you quit?")
   expect app.desk.review.choices == before
 }
+
+table Deed       | keys: Str {
+  accept         | "a"
+  accept_instead | "A"
+  accept_agreed  | "g"
+  reject         | "r"
+  postpone       | "p"
+  down           | "j"
+  add_letter     | "Ex\x13"
+  type_original  | "E\x1b[F\x17\x17\x17A dog.\x13"
+}
+
+test "whatever keys she pressed, and whatever is left in the queue, u takes back each change" {
+  text = each("A dog.", "A cat.", "A fox.")
+  theirs = app_of("A dog.", [("ann", text), ("bob", text)]).desk.review
+  var state = queue.with_mine(theirs, [changes.Change { start: 2, end: 5, text: "fox" }])
+  expect state.choose(state.size() - 1, :accepted)
+  var app = App.new("report.txt", Desk.new(state)), earlier = List<review.Review>()
+  for _ in 0..3 {
+    before = copy app.desk.review
+    _ = screen_after(edit app, each(Deed.all).keys)
+    if app.desk.review != before { earlier.push(before) }
+  }
+
+  for before in earlier.reversed() {
+    _ = screen_after(edit app, "u")
+    expect app.desk.review == before
+  }
+
+  expect screen_after(edit app, "u").contains("There's nothing to undo.")
+}
