@@ -66,9 +66,10 @@ pub fn show(edit app: App) -> Request? {
     })
 
     choice_keys(edit app)
-    movement_keys(edit app)
   }
 
+  if ui.is_pressed(:char('u'), help: "undo") { undo(edit app) }
+  if not app.desk.is_empty() { movement_keys(edit app) }
   if ui.is_pressed(:char('g')) { accept_agreed(edit app) }
   var request: Request? = none
   if ui.is_pressed(:char('s'), help: "save") { request = :save }
@@ -254,14 +255,10 @@ fn choice_keys(edit app: App) {
   if ui.is_pressed(:char('E')) {
     app.text_box = TextBox.new(app.desk.review, app.desk.selected)
   }
+}
 
-  if ui.is_pressed(:char('u'), help: "undo") {
-    if app.desk.undo() {
-      app.scroll = 0
-    } else {
-      app.message = :problem("There's nothing to undo.")
-    }
-  }
+fn undo(edit app: App) {
+  if app.desk.undo() { app.scroll = 0 } else { app.message = :problem("There's nothing to undo.") }
 }
 
 fn decide(edit app: App, choice: Choice) {

@@ -209,6 +209,8 @@ table Deed       | keys: Str {
 }
 
 test "whatever keys she pressed, and whatever is left in the queue, u takes back each change" {
+  set_time_limit(120s)
+  size = (30, 10)  // A small screen is quicker.
   text = each("A dog.", "A cat.", "A fox.")
   theirs = app_of("A dog.", [("ann", text), ("bob", text)]).desk.review
   var state = queue.with_mine(theirs, [changes.Change { start: 2, end: 5, text: "fox" }])
@@ -216,14 +218,14 @@ test "whatever keys she pressed, and whatever is left in the queue, u takes back
   var app = App.new("report.txt", Desk.new(state)), earlier = List<review.Review>()
   for _ in 0..3 {
     before = copy app.desk.review
-    _ = screen_after(edit app, each(Deed.all).keys)
+    _ = screen_after(edit app, each(Deed.all).keys, size)
     if app.desk.review != before { earlier.push(before) }
   }
 
   for before in earlier.reversed() {
-    _ = screen_after(edit app, "u")
+    _ = screen_after(edit app, "u", size)
     expect app.desk.review == before
   }
 
-  expect screen_after(edit app, "u").contains("There's nothing to undo.")
+  expect screen_after(edit app, "u", size).contains("There's nothing to undo.")
 }
