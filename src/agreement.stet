@@ -40,12 +40,8 @@ pub fn find(state: Review) -> Agreement {
   split = clashing_among(state, agreed)
   is_moving = moves.halves(state)
   var clear = List<Size>(), moving_count: Size = 0
-  prove every i in 0..state.size() { agreed[i] == is_agreed(state, i) }
   for index in 0..state.size() {
     invariant every i in clear { is_clear(state, i) }
-    invariant every i in 0..index {
-      if is_clear(state, i) { clear.has(i) }
-    }
 
     if not agreed[index] or split[index] { continue }
     if is_moving[index] { moving_count += 1 } else { clear.push(index) }

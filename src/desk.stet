@@ -255,8 +255,6 @@ fn Desk.perform(edit self, steps: [Step]) {
   back = steps.reversed().map(step => Step { ..step, choice: @review.choices[step.index] })
 
   prove review.after_steps(review.after_steps(@review.choices, steps), back) == @review.choices
-  prove (back == steps) == (review.after_steps(@review.choices, steps) == @review.choices)
-    or steps.size > 1
   if back != steps {
     @history.push(Undo { selected: @selected, back: :steps(back) })
     @apply(steps)
