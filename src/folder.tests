@@ -319,3 +319,31 @@ test "if an older version's last save may have been cut short, each file that wo
   expect out.save_results(state) == ["edited-1-final-report.txt", "edited-1-note-for-r1.txt"]
   expect out.save_results(fresh()).is_empty()
 }
+
+test "a note that's already what a save writes is there wherever that save stops" {
+  out = Folder.new("out", [], "report.txt", ["r0"])
+  _ = out.save_results(fresh())
+  note = text_in("note-for-r0.txt")
+  Disk.power_loss_after = each(0..40)
+  _ = out.save_results(fresh()) catch _ {}
+  Disk.restart(0)
+  expect text_in("note-for-r0.txt") == note
+}
+
+test "a file that she writes again, after a save stopped with it gone, is kept" {
+  out = Folder.new("out", [], "report.txt", ["r0"])
+  _ = out.save_results(fresh())
+  name = each(saved_names[..2])
+  earlier = text_in(name)
+  io.save("out/{name}", "Polished by hand")
+  Disk.power_loss_after = each(0..40)
+  _ = out.save_results(fresh()) catch _ {}
+  Disk.restart(0)
+  Disk.power_loss_after = -1
+  if io.exists("out/{name}") { return }
+
+  io.save("out/{name}", earlier)
+  var state = fresh()
+  expect state.choose(0, :accepted)
+  expect out.save_results(state).has("edited-2-{name}") and text_in("edited-2-{name}") == earlier
+}
