@@ -125,19 +125,22 @@ pub fn Folder.save_results(self, state: Review) -> List<Text> {
 
   // If this save is cut short, either version of a file that it changes could be an edit of hers.
   var files = copy saved.files
-  files.retain((name, it) => not names.has(name) or new_files.get(name) == it)
+  files.retain(
+    (name, it) => not names.has(name) or (new_files.get(name) == it and @holds(name, it))
+  )
   @write_record(Record { ..saved, written: [], files })
 
-  // The old notes go first and the new ones come last. So wherever this is stopped, each note
-  // that's there is true of the report that's there.
+  // The notes that change go first, and the new ones come last. So wherever this is stopped, each
+  // note that's there is true of the report that's there.
   var renamed = List<Text>()
   for name in names {
     if not io.exists("{@path}/{name}") { continue }
     contents = io.read("{@path}/{name}")
-    if @is_as_saved(saved, name, contents) {
-      if name != @report_name() { io.remove("{@path}/{name}") }
-    } else if new_files.get(name) != record.fingerprint(contents) {
+    if new_files.get(name) == record.fingerprint(contents) { continue }
+    if not @is_as_saved(saved, name, contents) {
       renamed.push(@set_aside(name))
+    } else if name != @report_name() {
+      io.remove("{@path}/{name}")
     }
   }
 
@@ -147,6 +150,10 @@ pub fn Folder.save_results(self, state: Review) -> List<Text> {
   last_saved = new_files.values().sorted()
   @write_record(Record { ..saved, written: [], files, needs_saving: false, last_saved })
   renamed
+}
+
+fn Folder.holds(self, name: Str, fingerprint: Str) -> Bool {
+  io.exists("{@path}/{name}") and record.fingerprint(io.read("{@path}/{name}")) == fingerprint
 }
 
 // Returns true only if these are sure to be the contents that were last saved under this name.

@@ -217,7 +217,7 @@ test "whatever she writes in its files, and wherever a save stops, her edit is k
 ) {
   io.make_folders("out")
   var texts: List<Text> = ["Hi!", "{notes.opening("r1")}it."], as_saved = Map<Text, Text>()
-  var hers = Map<Text, Text>(), is_whole = true
+  var hers = Map<Text, Text>(), unsure = List<Text>()
   for turn in turns {
     for (file, text) in turn.writes {
       name = saved_names[file % 3]
@@ -260,16 +260,19 @@ test "whatever she writes in its files, and wherever a save stops, her edit is k
       if not due.has(name) { expect text_in(name) == text }
     }
 
-    // Nothing else is renamed, unless the save before this one was cut short.
-    if is_whole {
-      expect set_aside.all(((new_name, _)) => due.any(it => new_name.ends_with(it)))
-    }
+    // Nothing else is renamed, unless a save was cut short since a complete one wrote that file.
+    expect set_aside.all(((new_name, _)) => (due + unsure).any(it => new_name.ends_with(it)))
 
     is_whole = renamed is not none
     if renamed is some(names) { expect names.sorted() == set_aside.map(((name, _)) => name) }
     for index, name in saved_names {
       is_written = is_whole and index < new_texts.size
-      if is_written { expect text_in(name) == new_texts[index] }
+      if not is_whole { unsure.push_unique(name) }
+      if is_written {
+        expect text_in(name) == new_texts[index]
+        unsure.retain(it => it != name)
+      }
+
       if is_written or before.get(name) != text_in(name) {
         as_saved[name] = text_in(name)
         _ = hers.swap_remove(name)
