@@ -1,5 +1,7 @@
 import random
-import ./helpers { Model, Passage, review_of, review_of_passage }
+import ./generators { Passage, review_of_passage }
+import ./helpers { review_of }
+import ./models { Model }
 
 // Shows the spacing that's kept if `a` and `b` are cut, by two cuts that take the space between.
 fn kept(before: Str, after: Str) -> Text {

@@ -1,6 +1,7 @@
-import json
 import random
-import ./helpers { Model, generated, review_of, tangled_copies, tangled_original }
+import ./generators { Gap, Place, copy_of, generated, original_of }
+import ./helpers { resumed, review_of, tangled_copies, tangled_original }
+import ./models { Model }
 import ./passage
 import ./record { Record }
 import ./rewording
@@ -97,7 +98,7 @@ test "typing away the only proposal leaves an empty queue" {
 }
 
 type Action =
-  | go_to(Place)
+  | go_to(Position)
   | decide(Choice)
   | accept_instead
   | accept_agreed
@@ -105,7 +106,7 @@ type Action =
   | retype(Word, Word)
 
 type Word = teh | the | big | dog | cat | ran
-type Place = Int where -1 <= it <= 4
+type Position = Int where -1 <= it <= 4
 
 test "undoing everything leaves every proposal undecided" (actions: List<Action>) {
   var desk = sample(), saved = Record { original: "" }
@@ -122,10 +123,8 @@ test "undoing everything leaves every proposal undecided" (actions: List<Action>
     expect desk.selected < desk.review.size() and desk.statuses == queue.statuses(desk.review)
 
     // Whatever she has typed comes back in the next run.
-    var resumed = sample().review
     saved.update(desk.review)
-    json.decode_saved<Record>(json.encode(saved)).restore(edit resumed)
-    expect resumed == desk.review
+    expect resumed(saved, sample().review) == desk.review
   }
 
   while desk.undo() {}
@@ -133,7 +132,7 @@ test "undoing everything leaves every proposal undecided" (actions: List<Action>
 }
 
 type Animal = dog | cat | fox
-type Deed = write(Animal) | decide(Place, Choice) | undo
+type Deed = write(Animal) | decide(Position, Choice) | undo
 type Deeds = List<Deed> where 1 <= it.size <= 4
 
 // One run of the program, which may list a copy that has "cat", and one that has "fox".
@@ -144,9 +143,7 @@ fn next_run(saved: Record, has_cat: Bool, has_fox: Bool) -> Desk {
   var copies: List<Text> = ["The dog ran off."]
   if has_cat { copies.push("The cat ran.") }
   if has_fox { copies.push("The fox ran.") }
-  var state = review_of("The dog ran.", copies)
-  json.decode_saved<Record>(json.encode(saved)).restore(edit state)
-  Desk.new(state)
+  Desk.new(resumed(saved, review_of("The dog ran.", copies)))
 }
 
 fn Desk.accepted(self) -> List<Change> {
@@ -227,10 +224,8 @@ fn expect_as_modeled(fresh: Review, presses: [Press], seed: u64) {
         model.undo()
       }
       :resume => {
-        var reopened = copy fresh
         saved.update(desk.review)
-        json.decode_saved<Record>(json.encode(saved)).restore(edit reopened)
-        (desk, model.earlier) = (Desk.new(reopened), [])
+        (desk, model.earlier) = (Desk.new(resumed(saved, fresh)), [])
       }
     }
 
@@ -258,7 +253,7 @@ test "the report depends on the final choices, and not on A, undo or resuming" (
   expect_as_modeled(fresh, presses, seed)
 }
 
-type Places = List<helpers.Place> where it.size <= 12
+type Places = List<Place> where it.size <= 12
 
 test "any keys on any document do what the model says" (
   places: Places,
@@ -273,8 +268,8 @@ test "so do any keys where many proposals are agreed, and those often clash" (
   presses: Presses,
   seed: u64,
 ) {
-  copies = List.filled_by(5, i => helpers.copy_of(places, i % 3))
-  expect_as_modeled(review_of(helpers.original_of(places), copies), presses, seed)
+  copies = List.filled_by(5, i => copy_of(places, i % 3))
+  expect_as_modeled(review_of(original_of(places), copies), presses, seed)
 }
 
 type WordCount = Int where 3 <= it <= 6
@@ -282,7 +277,7 @@ type Sentences = List<WordCount> where 2 <= it.size <= 6
 
 test "wherever colleagues move sentences, accepting what's agreed loses and doubles no word" (
   sentences: Sentences,
-  gap: helpers.Gap,
+  gap: Gap,
   moved: [(u8, u8); 4],
 ) {
   texts = List.filled_by(sentences.size, i => {

@@ -1,10 +1,6 @@
 import random
-import ./helpers { Passage, review_of_passage }
-import ./queue { EditedCopy }
-
-fn review_of(original: Str, texts: [Str]) -> Review {
-  queue.gather(original, texts.map(text => EditedCopy { reviewer: "ann", text }))
-}
+import ./generators { Passage, review_of_passage }
+import ./helpers { review_of }
 
 fn shown(state: Review, index: Size) -> Text {
   parts = around(state, index).map(piece => match piece.role {
@@ -72,7 +68,7 @@ test "proposals that share spacing are shown as the report has them" {
     ),
   )
 
-  var state = helpers.review_of(original, copies.map(it => "{it}"))
+  var state = review_of(original, copies.map(it => "{it}"))
   expect state.choose(0, :accepted) and state.choose(1, :accepted)
   expect shown(state, 0) == first and shown(state, 1) == second
 }

@@ -1,4 +1,4 @@
-import ./helpers { Place, copy_of, original_of }
+import ./generators { Place, copy_of, original_of }
 
 // `compare.changes` passes over a wrong pair, so only this test would notice one.
 fn expect_true_pairs(original: Str, edited: Str) {

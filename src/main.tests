@@ -2,7 +2,8 @@
 import tasks
 import extra/tui
 import server/scenarios { CommandResult, HostProcess, becomes_true, run_command, start_command }
-import ./helpers { Model, review_of, tangled_copies, tangled_original }
+import ./helpers { review_of, tangled_copies, tangled_original }
+import ./models { Model }
 
 const original = "Title\r\n\r\nSo teh big dog ran."
 const command = "report.txt ann.txt bob.txt"

@@ -1,5 +1,7 @@
 import ./compare
-import ./helpers { Model, Place, copy_of, generated, review_of }
+import ./generators { Place, copy_of, generated }
+import ./helpers { review_of }
+import ./models { Model }
 
 fn sample() -> Review {
   queue.gather("Title\n\nSo teh big dog ran.\nIt was very fast.", [

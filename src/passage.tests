@@ -1,4 +1,5 @@
-import ./helpers { Place, generated, review_of }
+import ./generators { Place, generated }
+import ./helpers { review_of }
 
 // Returns the passage, with a bar at the cursor.
 fn shown(original: Str, copies: [Text], accepted: [Size], index: Size) -> Text {

@@ -2,7 +2,8 @@
 // same edit has to be found as the same change in each copy, whatever else was edited there.
 import random
 import ./compare
-import ./helpers { Place, copy_of, original_of, review_of }
+import ./generators { Place, copy_of, original_of }
+import ./helpers { review_of }
 import ./review { Review }
 
 // Returns the report with just the proposals that have both names accepted.

@@ -1,6 +1,10 @@
 import random
+import ./generators {
+  Gap, Passage, Place, copy_of, generated, original_of, paragraph_break, review_of_passage,
+}
 import ./grouping { Group, groups }
-import ./helpers { Place, copy_of, generated, review_of, should_clash }
+import ./helpers { review_of, tangled_copies, tangled_original }
+import ./models { Model, should_clash }
 
 test "identical proposals appear once, and overlapping ones together" {
   state =
@@ -299,8 +303,8 @@ test "in any order, a set of choices is refused just if it accepts two that clas
   choices: [review.Choice; 12],
   seed: u64,
 ) {
-  var state = review_of(helpers.tangled_original, helpers.tangled_copies), rng = random.new(seed)
-  model = helpers.Model { choices: copy choices[..state.size()] }
+  var state = review_of(tangled_original, tangled_copies), rng = random.new(seed)
+  model = Model { choices: copy choices[..state.size()] }
   var steps = List.filled_by(state.size(), index => review.Step { index, choice: choices[index] })
   rng.shuffle(edit steps)
   has_clash =
@@ -480,34 +484,34 @@ test "a bracket has no spacing of its own, so it clashes with the cut of the wor
 }
 
 test "cuts and additions of different sentences all go in, with one spacing between any two" (
-  passage: helpers.Passage,
+  passage: Passage,
   is_indented: Bool,
 ) {
-  var state = helpers.review_of_passage(passage, is_indented), expected = List<Text>()
+  var state = review_of_passage(passage, is_indented), expected = List<Text>()
   for index in 0..state.size() { expect state.choose(index, :accepted) }
   for index, sentence in passage {
     if sentence.cut is none { expected.push("Old{index} one{index}.") }
     if sentence.addition is not none { expected.push("New{index} two{index}.") }
   }
 
-  report = state.report().utf8_lossy().replace(helpers.paragraph_break(is_indented), "\n\n")
+  report = state.report().utf8_lossy().replace(paragraph_break(is_indented), "\n\n")
   var rest = report[..]
   for index, sentence in expected {
     (spacing, after) = rest.cut_text(sentence)
-    expect if index == 0 { spacing == "" } else { helpers.Gap.all.any(gap => gap.text == spacing) }
+    expect if index == 0 { spacing == "" } else { Gap.all.any(gap => gap.text == spacing) }
     rest = after else panic("{sentence} is lost")
   }
 
   // A last line is cut with its own line ending, which no other proposal shares.
   if passage[passage.size - 1].cut is not none and passage[passage.size - 2].gap is :line {
-    expect rest == "" or helpers.Gap.all.any(gap => gap.text == rest)
+    expect rest == "" or Gap.all.any(gap => gap.text == rest)
   } else {
     expect rest == "\n" or (expected.is_empty() and rest == "")
   }
 }
 
 test "her proposals are pooled, and clash, as one more colleague's would" (places: List<Place>) {
-  original = helpers.original_of(places)
+  original = original_of(places)
   two = review_of(original, List.filled_by(2, i => copy_of(places, i)))
   state = with_mine(two, compare.changes(original, copy_of(places, 2)))
   expect state.proposals.value == generated(places).proposals.value.map(it => Proposal {

@@ -1,4 +1,5 @@
-import ./helpers { Place, copy_of, generated, review_of }
+import ./generators { Place, copy_of, generated }
+import ./helpers { review_of }
 
 // Accepts these proposals, and retypes the passage around the first in the queue.
 fn retyped(original: Str, copies: [Text], accepted: [Size], typed: Str) -> Review {
@@ -215,11 +216,11 @@ test "whatever she types, again and again, is just what the report has" (
 }
 
 test "that holds among cuts and additions that share their spacing" (
-  sentences: helpers.Passage,
+  sentences: generators.Passage,
   is_indented: Bool,
   rounds: [(u8, Edits); 3],
 ) {
-  var state = helpers.review_of_passage(sentences, is_indented)
+  var state = generators.review_of_passage(sentences, is_indented)
   for index in 0..state.size() { expect state.choose(index, :accepted) }
   expect_kept(state, rounds)
 }
@@ -227,7 +228,7 @@ test "that holds among cuts and additions that share their spacing" (
 test "with nothing accepted, her proposals are those that a copy with her text would give" (
   places: Places,
 ) {
-  original = helpers.original_of(places)
+  original = generators.original_of(places)
   state = review_of(original, [copy_of(places, 0)])
   expect keep(state, whole_report(state), copy_of(places, 1)).mine()
     == compare.changes(original, copy_of(places, 1))

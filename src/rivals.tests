@@ -1,4 +1,5 @@
-import ./helpers { Model, review_of }
+import ./helpers { review_of }
+import ./models { Model }
 import ./review { Review }
 
 // Each # is a tag, which tells the words apart.
