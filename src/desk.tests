@@ -297,21 +297,3 @@ test "wherever colleagues move sentences, accepting what's agreed loses and doub
   expect desk.review.report().utf8_lossy().words().list().sorted()
     == original.words().list().sorted()
 }
-
-test "closing up a dash and spelling it out are alternatives" {
-  (ann, bob) = ("See pages 10–20 first.\n", "See pages 10 to 20 first.\n")
-  var desk = Desk.new(review_of("See pages 10 – 20 first.\n", [ann, bob]))
-  expect desk.review.size() == 3 and desk.group_of(0) == Group { first: 0, end: 3 }
-  expect desk.decide(:accepted) and desk.decide(:accepted) and desk.review.report() == ann
-  expect desk.statuses == [:accepted, :ruled_out, :accepted]
-  desk.select(1)
-  desk.accept_instead()
-  expect desk.statuses == [:rejected, :accepted, :rejected] and desk.review.report() == bob
-}
-
-test "closing up a dash goes with a change to the number before it" {
-  copies: List<Text> = ["See pages 10–20 first.\n", "See pages 11 – 20 first.\n"]
-  var desk = Desk.new(review_of("See pages 10 – 20 first.\n", copies))
-  for _ in 0..3 { expect desk.decide(:accepted) }
-  expect desk.review.report() == "See pages 11–20 first.\n"
-}

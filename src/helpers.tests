@@ -1,5 +1,6 @@
 // Reviews of given texts, for the tests of several modules.
 import json
+import ./grouping
 import ./queue { EditedCopy }
 import ./record { Record }
 import ./review { Review }
@@ -10,6 +11,18 @@ pub fn review_of(original: Str, texts: [Text]) -> Review {
     reviewer: "r{i}",
     text: texts[i],
   }))
+}
+
+// Returns the report that accepting two colleagues' proposals gives, or none if they're
+// alternatives. It checks that the queue shows them so, and that the order makes no difference.
+pub fn both_accepted(original: Str, ann: Str, bob: Str) -> Text? {
+  var state = review_of("{original}\n", ["{ann}\n", "{bob}\n"])
+  (first, second) = each((0, 1), (1, 0))
+  expect state.size() == 2 and state.choose(first, :accepted)
+  is_ruled_out = queue.statuses(state)[second] is :ruled_out
+  expect state.choose(second, :accepted) != is_ruled_out
+  expect grouping.groups(state).size == if is_ruled_out { 1 } else { 2 }
+  if is_ruled_out { none } else { state.report().utf8_lossy().trim_suffix("\n") }
 }
 
 // Returns what the next run makes of `fresh`, once the record has been through JSON.
