@@ -1,7 +1,7 @@
 // Accepting what colleagues agree on, with g, and leaving the text that they moved.
-import server/scenarios
+import server/scenarios { HostProcess }
 import ../main { with_texts }
-import ./driver { command, expect_of_g, note, press, queued, saved, screen, start }
+import ./driver { command, message, note, press, queued, saved, screen, start }
 
 const misspelled = "The libary had a very big rise in loans. We recieve letters daily.\n"
 const corrected = "The library had a very big rise in loans. We receive letters daily.\n"
@@ -106,6 +106,12 @@ const paragraphs = [
 
 fn in_order(indexes: [Size]) -> Text { indexes.map(index => paragraphs[index]).join("\n\n") + "\n" }
 
+// Presses g, and expects just this expected.
+fn expect_of_g(app: HostProcess, expected: Str) {
+  press(app, "g", expected)
+  expect screen(app).lines().any(line => line.trim() == expected)
+}
+
 test "g keeps a paragraph that two colleagues moved to different places" with scenarios {
   text = in_order([0, 1, 2, 3])
   ann = in_order([1, 0, 2, 3]).replace("libary", "library")
@@ -151,5 +157,28 @@ test "two words aren't a move" with scenarios {
     app = start()
     expect_of_g(app, accepted_two)
     expect saved(app) == moved
+  })
+}
+
+test "a word that begins with an underscore counts toward a move" with scenarios {
+  moved = "Loans rose sharply in the spring. _Staff_ numbers fell.\n"
+  text = "_Staff_ numbers fell. Loans rose sharply in the spring.\n"
+  with_texts(text, [("ann", moved), ("bob", moved)], () => {
+    app = start()
+    expect_of_g(app, "Accepted nothing. Skipped 2 that move text.")
+    expect queued(app).map(row => row.starts_with("to decide")) == [true, true]
+  })
+}
+
+test "g says what it accepted, then what's split, and then what it skipped" with scenarios {
+  text = "Staff numbers fell. We had a big rise in loans at the libary this spring.\n"
+  moved = "We had a large rise in loans at the library this spring. Staff numbers fell.\n"
+  huge = text.replace("big", "huge")
+  with_texts(text, [("ann", moved), ("bob", moved), ("chen", huge), ("dalia", huge)], () => {
+    app = start("{three_copies} dalia.txt")
+    press(app, "g", accepted_one)
+    expect message(app)
+      == "{accepted_one} Colleagues are split over 2 that clash. Skipped 2 that move text."
+    expect saved(app) == text.replace("libary", "library")
   })
 }

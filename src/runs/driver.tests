@@ -51,8 +51,9 @@ pub fn queued(app: HostProcess) -> List<Text> {
   })
 }
 
-// Presses g, and expects just this message.
-pub fn expect_of_g(app: HostProcess, message: Str) {
-  press(app, "g", message)
-  expect screen(app).lines().any(line => line.trim() == message)
+// Returns what's between the queue and the list of keys, on one line.
+pub fn message(app: HostProcess) -> Text {
+  lines = screen(app).lines()
+  border = lines.find_last_where(line => line.starts_with("╰")) else panic("there's no queue")
+  lines[border + 1..lines.size - 1].map(line => line.trim()).join(" ")
 }

@@ -1,4 +1,4 @@
-// Keys that mustn't close the box, or make a choice.
+// Where keys leave the selection, and those that mustn't close the box or make a choice.
 import tasks
 import server/scenarios
 import ../main { with_texts }
@@ -6,6 +6,25 @@ import ./driver { press, queued, saved, screen, start }
 import ./texts { big_rise, large_rise, rise_copies }
 
 const both_open: List<Text> = ["to decide big → large ann", "to decide loans → visits bob"]
+
+test "n passes over a postponed proposal, which comes back once the rest are decided"
+    with scenarios {
+  ann = "One the two. Three and four. Five is six.\n"
+  with_texts("One teh two. Three adn four. Five si six.\n", [("ann", ann)], () => {
+    app = start("report.txt ann.txt")
+    for (key, number) in [("p", 2), ("n", 3), ("n", 2), ("a", 3), ("a", 1)] {
+      press(app, key, "Proposal {number} of 3")
+    }
+  })
+}
+
+test "a paste with no box open makes no choice" with scenarios {
+  with_texts(big_rise, rise_copies, () => {
+    app = start()
+    app.type_text("\x1b[200~ar\x1b[201~")
+    expect queued(app) == both_open and screen(app).contains("Proposal 1 of 2")
+  })
+}
 
 test "Alt-Backspace deletes a word as Ctrl-W does, and she goes on typing" with scenarios {
   with_texts(big_rise, rise_copies, () => {

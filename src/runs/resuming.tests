@@ -4,8 +4,8 @@ import ../helpers { review_of, tangled_copies, tangled_original }
 import ../main { with_texts }
 import ../models { Model }
 import ../queue
-import ./driver { command, note, press, report, screen, start }
-import ./texts { dog_copies, dog_story }
+import ./driver { command, note, press, queued, report, saved, screen, start }
+import ./texts { big_rise, dog_copies, dog_story, large_rise, reworded, rise_copies }
 
 test "choices outlast a kill, and hold when a late copy comes in" with scenarios {
   with_texts(dog_story, dog_copies, () => {
@@ -33,6 +33,42 @@ test "she's told if her choices can't be kept, and it's tried again at the end" 
     expect app.wait_for_exit(1s) == if recovers { 0 } else { 1 }
     expect screen(app).contains("couldn't be kept") != recovers
     if recovers { press(start(), "", "1 accepted") }
+  })
+}
+
+test "Ctrl-C loses what's in the box, and not the choices before it" with scenarios {
+  with_texts(big_rise, rise_copies, () => {
+    first = start()
+    press(first, "aEreally ", "really")
+    first.type_text("\x03")
+    expect first.wait_for_exit(1s) == 130
+
+    second = start()
+    expect queued(second) == ["accepted big → large ann", "to decide loans → visits bob"]
+    expect saved(second) == large_rise
+  })
+}
+
+// The program wrote this after she typed "huge" over her "large", with ann's copy left out.
+const typed_over_choices = [
+  `{"original":"a777045008b5c0a5beb2fc32d7c746de931a462978bd1d79ef11135b68c6034c",`,
+  `"entries":[{"change":{"start":9,"end":12,"text":"large"},"choice":"accepted",`,
+  `"knew_repeats":true,"knew_joins":true}],"written":[],"needs_saving":true,"last_saved":[],`,
+  `"mine":[{"change":{"start":9,"end":12,"text":"huge"},"choice":"accepted"}],"files":{},`,
+  `"typed_away":[{"start":9,"end":12,"text":"large"}]}`,
+]
+
+test "a choices.json that has her wording, and one that she typed away, opens" with scenarios {
+  with_texts(big_rise, rise_copies, () => {
+    scenarios.write_file("settled/choices.json", typed_over_choices.join(""))
+    app = start()
+    expect queued(app)
+      == ["accepted big → huge ✎ mine", "ruled out big → large ann", "to decide loans → visits bob"]
+
+    press(app, "q", "Save before you quit?")
+    app.type_text("s")
+    expect app.wait_for_exit(1s) == 0
+    expect report() == "We had a huge rise in loans.\n" and note("ann").contains(reworded)
   })
 }
 

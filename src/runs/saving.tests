@@ -1,8 +1,8 @@
 // Saving the report and the notes, and when quitting offers to.
 import server/scenarios
 import ../main { with_texts }
-import ./driver { command, note, press, report, saved, screen, start }
-import ./texts { big_rise, dog_copies, dog_story, rise_copies }
+import ./driver { command, message, note, press, report, saved, screen, start }
+import ./texts { big_rise, dog_copies, dog_story, large_rise, rise_copies }
 
 test "s saves the report and the notes" with scenarios {
   with_texts(dog_story, dog_copies, () => {
@@ -90,6 +90,25 @@ test "a file that she put back to what an earlier save wrote is kept as edited" 
     expect scenarios.read_file("settled/edited-1-{name}") == earlier
     expect screen(second).contains("Your own edits are in")
       and screen(second).contains("edited-1-{name}")
+  })
+}
+
+test "with choices.json gone, each file that a save would change is kept as edited" with scenarios {
+  with_texts(big_rise, rise_copies, () => {
+    first = start()
+    first.type_text("asq")
+    expect first.wait_for_exit(1s) == 0
+    (to_ann, to_bob) = (note("ann"), note("bob"))
+    scenarios.remove_file("settled/choices.json")
+
+    second = start()
+    press(second, "s", "Saved")
+    expect message(second)
+      .ends_with("Your own edits are in edited-1-final-report.txt and edited-1-note-for-ann.txt.")
+    expect scenarios.read_file("settled/edited-1-final-report.txt") == large_rise
+    expect scenarios.read_file("settled/edited-1-note-for-ann.txt") == to_ann
+    expect report() == big_rise and note("bob") == to_bob
+    expect scenarios.read_file("settled/edited-1-note-for-bob.txt") is none
   })
 }
 
