@@ -4,6 +4,7 @@ import io
 import json
 import ./documents { Problem }
 import ./notes
+import ./older
 import ./record { Record }
 import ./review { Review }
 
@@ -63,7 +64,7 @@ fn Folder.read_record(self, state: Review) -> Record {
     fail Problem { message: "{name} is damaged: a wording of yours has no place in the original" }
   }
 
-  saved
+  older.upgraded(saved)
 }
 
 fn Folder.write_record(self, saved: Record) {
@@ -76,8 +77,8 @@ fn Folder.write_record(self, saved: Record) {
 pub fn Folder.restore_choices(self, edit state: Review) -> Bool {
   saved = @read_record(state)
   saved.restore(edit state)
-  was_saved = not (saved.last_saved.is_empty() and saved.written.is_empty())
-  is_under_way = was_saved or not (saved.entries.is_empty() and saved.mine.is_empty())
+  is_under_way =
+    not (saved.last_saved.is_empty() and saved.entries.is_empty() and saved.mine.is_empty())
   saved.needs_saving
     or (is_under_way and saved.last_saved != fingerprints(state.report(), @note_texts(state)))
 }
@@ -93,6 +94,9 @@ fn Folder.report_name(self) -> Text { "final-{@title}" }
 pub fn Folder.report_path(self) -> Path { "{@path}/{@report_name()}" }
 
 fn note_name(reviewer: Str) -> Text { note_prefix + reviewer + note_suffix }
+
+// Returns none if this isn't the name of a note.
+fn reviewer_of(name: Str) -> Str? { name.strip_prefix(note_prefix)?.strip_suffix(note_suffix) }
 
 fn Folder.note_texts(self, state: Review) -> List<Text> {
   @reviewers.map(reviewer => notes.write(state, @title, reviewer))
@@ -128,7 +132,7 @@ pub fn Folder.save_results(self, state: Review) -> List<Text> {
   files.retain(
     (name, it) => not names.has(name) or (new_files.get(name) == it and @holds(name, it))
   )
-  @write_record(Record { ..saved, written: [], files })
+  @write_record(Record { ..older.without_unnamed_files(saved), files })
 
   // The notes that change go first, and the new ones come last. So wherever this is stopped, each
   // note that's there is true of the report that's there.
@@ -137,7 +141,7 @@ pub fn Folder.save_results(self, state: Review) -> List<Text> {
     if not io.exists("{@path}/{name}") { continue }
     contents = io.read("{@path}/{name}")
     if new_files.get(name) == record.fingerprint(contents) { continue }
-    if not @is_as_saved(saved, name, contents) {
+    if not is_as_saved(saved, name, contents) {
       renamed.push(@set_aside(name))
     } else if name != @report_name() {
       io.remove("{@path}/{name}")
@@ -148,7 +152,13 @@ pub fn Folder.save_results(self, state: Review) -> List<Text> {
   for index, name in note_names { io.save("{@path}/{name}", texts[index]) }
   for name, fingerprint in new_files { files[name] = fingerprint }
   last_saved = new_files.values().sorted()
-  @write_record(Record { ..saved, written: [], files, needs_saving: false, last_saved })
+  @write_record(Record {
+    ..older.without_unnamed_files(saved),
+    files,
+    needs_saving: false,
+    last_saved,
+  })
+
   renamed
 }
 
@@ -157,15 +167,9 @@ fn Folder.holds(self, name: Str, fingerprint: Str) -> Bool {
 }
 
 // Returns true only if these are sure to be the contents that were last saved under this name.
-fn Folder.is_as_saved(self, saved: Record, name: Str, contents: [u8]) -> Bool {
-  fingerprint = record.fingerprint(contents)
-  if saved.written.is_empty() { return saved.files.get(name) == fingerprint }
-
-  // An older version's record tells only if all its texts are from one save. Then a text's opening
-  // words show which file it was for.
-  saved.written.has(fingerprint)
-    and saved.written.all(it => saved.last_saved.has(it))
-    and name == (notes.addressee(contents).map(it => note_name(it)) else @report_name())
+fn is_as_saved(saved: Record, name: Str, contents: [u8]) -> Bool {
+  if older.has_unnamed_files(saved) { return older.is_as_saved(saved, reviewer_of(name), contents) }
+  saved.files.get(name) == record.fingerprint(contents)
 }
 
 // Returns the names of the notes to colleagues whose copies are no longer listed. Such a note opens
@@ -173,7 +177,7 @@ fn Folder.is_as_saved(self, saved: Record, name: Str, contents: [u8]) -> Bool {
 fn Folder.former_notes(self) -> List<Text> {
   var found = List<Text>()
   for entry in io.list(@path) {
-    reviewer = entry.name.strip_prefix(note_prefix)?.strip_suffix(note_suffix) else continue
+    reviewer = reviewer_of(entry.name) else continue
     if entry.stat.kind is not :file or @reviewers.has(reviewer) { continue }
     if io.read("{@path}/{entry.name}").starts_with(notes.opening(reviewer)) {
       found.push(entry.name)

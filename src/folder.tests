@@ -6,11 +6,11 @@ import ./queue
 
 with Fs, Disk, FileInfo, FileControl = FakeDisk.new()
 
-fn fresh() -> Review {
+pub fn fresh() -> Review {
   review_of("So teh dog ran.", ["So the dog ran.", "So the dog ran off."])
 }
 
-fn text_in(name: Str) -> Text {
+pub fn text_in(name: Str) -> Text {
   io.read_text("out/{name}") catch io.Error { reason: :missing, .. } { "" }
 }
 
@@ -116,28 +116,6 @@ test "whichever copies each run lists, it offers to save if that would change an
   }
 }
 
-test "a save by an older version isn't taken to be up to date, and its choices are kept" {
-  out = Folder.new("out", [], "report.txt", ["r0", "r1"])
-  original = "We do not not agree."
-  io.make_folders("out")
-
-  // Both cuts could be accepted then, and the record didn't say what the last save held.
-  io.save(
-    "out/choices.json",
-    [
-      `{"original":"`,
-      "{record.fingerprint(original)}",
-      `","entries":[`,
-      `{"change":{"start":3,"end":9,"text":"did"},"choice":"accepted","knew_repeats":true},`,
-      `{"change":{"start":9,"end":13,"text":""},"choice":"accepted","knew_repeats":true}],`,
-      `"written":["00"],"needs_saving":false}`,
-    ].join(""),
-  )
-
-  var state = review_of(original, ["We do not agree.", "We did not agree."])
-  expect out.restore_choices(edit state) and state.report() == "We did not agree."
-}
-
 test "a copy that she kept of a note outlasts the next save" {
   out = Folder.new("out", [], "report.txt", ["r0", "r1"])
   var state = fresh()
@@ -205,7 +183,7 @@ test "a record is damaged if a wording of hers is outside the original, or split
   expect out.restore_choices(edit state) fails Problem { .. }
 }
 
-const saved_names = ["final-report.txt", "note-for-r0.txt", "note-for-r1.txt"]
+pub const saved_names = ["final-report.txt", "note-for-r0.txt", "note-for-r1.txt"]
 
 // She writes one of the texts that any file has had, or a new one. The power fails in a save after
 // `cut` changes to the disk.
@@ -279,48 +257,6 @@ test "whatever she writes in its files, and wherever a save stops, her edit is k
       }
     }
   }
-}
-
-// Leaves the folder as a version that kept no names did after two saves, and returns the first's
-// report.
-fn save_as_older(out: Folder, needs_saving: Bool) -> Text {
-  var state = fresh()
-  _ = out.save_results(state)
-  (report, first) = (text_in("final-report.txt"), out.read_record(state).last_saved)
-  expect state.choose(0, :accepted)
-  _ = out.save_results(state)
-  saved = out.read_record(state)
-  out.write_record(Record {
-    ..saved,
-    written: first + saved.last_saved,
-    needs_saving,
-    files: Map(),
-  })
-
-  report
-}
-
-test "after an older version's complete save, just the files that she changed are renamed" {
-  out = Folder.new("out", [], "report.txt", ["r0", "r1"])
-  earlier = save_as_older(out, needs_saving: false)
-  name = each(saved_names)
-  text = each(earlier, text_in(each(saved_names)))
-  expected: List<Text> = if text == text_in(name) { [] } else { ["edited-1-{name}"] }
-  io.save("out/{name}", text)
-
-  var state = fresh()
-  expect state.choose(1, :accepted)
-  for _ in 0..each(0..3) { out.keep_choices(state) }
-  expect out.save_results(state) == expected
-}
-
-test "if an older version's last save may have been cut short, each file that would change is kept" {
-  out = Folder.new("out", [], "report.txt", ["r0", "r1"])
-  _ = save_as_older(out, needs_saving: true)
-  var state = fresh()
-  expect state.choose(0, :accepted) and state.choose(1, :accepted)
-  expect out.save_results(state) == ["edited-1-final-report.txt", "edited-1-note-for-r1.txt"]
-  expect out.save_results(fresh()).is_empty()
 }
 
 test "a note that's already what a save writes is there wherever that save stops" {

@@ -59,17 +59,11 @@ fn outcomes(state: Review, reviewer: Text) -> List<Outcome?> {
   })
 }
 
-const greeting = "Dear "
-const thanks = ",\n\nThank you for reading "
+pub const greeting = "Dear "
+pub const thanks = ",\n\nThank you for reading "
 
 // How every note to this reviewer begins.
 pub fn opening(reviewer: Str) -> Text { greeting + reviewer + thanks }
-
-// Returns none if the text doesn't begin as a note does.
-pub fn addressee(text: [u8]) -> Str? {
-  (name, some(_)) = (try text.strip_prefix(greeting)).cut_bytes(thanks) else return none
-  name.utf8()
-}
 
 pub fn write(state: Review, title: Str, reviewer: Text) -> Text {
   told = outcomes(state, reviewer)

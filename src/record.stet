@@ -1,20 +1,20 @@
 // The choices as they're kept between runs. Each is filed under its change and not its place in the
 // queue, so it still holds after another copy has come in.
+//
+// The calls of older.stet here and in folder.stet matter only if an older version wrote the record.
 import codec
 import json { Json }
 import sha256
 import ./changes { Change }
+import ./older
 import ./queue
-import ./repeats
 import ./review { Choice, Proposal, Review }
-import ./words
 
-// `knew_repeats` is false if the choice was kept by a version in which only overlaps clashed, and
-// `knew_joins` if by one that let two proposals run words together.
+// The choice about a colleague's proposal.
 pub data Entry {
   change: Change,
   choice: Choice,
-  knew_repeats: Bool = false,
+  knew_repeats: Bool = false,  // These two are only for older.stet.
   knew_joins: Bool = false,
 }
 
@@ -22,12 +22,11 @@ pub data Entry {
 pub data Typed { change: Change, choice: Choice }
 
 // `files` has the fingerprint that each report and note was last saved with, by its name, where
-// that's certain. Older versions had `written` instead, which has no names, and has the fingerprint
-// of any text that they may have left in the folder.
+// that's certain.
 pub data Record {
   original: Text,  // The fingerprint of the text that the changes apply to.
   entries: List<Entry> = [],
-  written: List<Text> = [],
+  written: List<Text> = [],     // This is only for older.stet.
   needs_saving: Bool = false,   // Whether a choice has been made since the last complete save.
   last_saved: List<Text> = [],  // The fingerprints of that save's report and notes, sorted.
   mine: List<Typed> = [],
@@ -47,7 +46,9 @@ spec fn are_record_of(entries: [Entry], state: Review) -> Bool {
     if not is_only_mine(state.proposals.value[i]) {
       (state.choices[i] is :undecided or any entry in entries { entry.change == change })
         and every entry in entries {
-          if entry.change == change { entry.choice == state.choices[i] and entry.knew_joins }
+          if entry.change == change {
+            entry.choice == state.choices[i] and older.is_from_today(entry)
+          }
         }
     }
   }
@@ -114,7 +115,7 @@ pub fn Record.update(edit self, state: Review) {
     }
 
     invariant every entry in entries {
-      entry.knew_joins and any i in 0..index {
+      older.is_from_today(entry) and any i in 0..index {
         entry.change == state.proposals.value[i].change and entry.choice == state.choices[i]
       }
     }
@@ -122,20 +123,12 @@ pub fn Record.update(edit self, state: Review) {
     if is_only_mine(state.proposals.value[index]) { continue }
     current.add(state.change(index))
     if choice is not :undecided {
-      entries.push(Entry {
-        change: state.change(index),
-        choice,
-        knew_repeats: true,
-        knew_joins: true,
-      })
+      entries.push(older.as_of_today(Entry { change: state.change(index), choice }))
     }
   }
 
   @entries = entries + @entries.filter(entry => not current.has(entry.change))
   (@mine, @typed_away) = (typed_in(state), state.typed_away)
-
-  // A complete save left no text of an earlier one, but from here on that couldn't be told.
-  if not @needs_saving { @written = @written.filter(it => @last_saved.has(it)) }
   @needs_saving = true
 }
 
@@ -188,7 +181,7 @@ fn Record.choose_again(self, edit state: Review) {
   typed_away = Set.of(@typed_away)
   give_up(edit state, @typed_away.filter_map(change => positions.get(change)))
 
-  var unchecked = List<Unchecked>()
+  var unchecked = List<(Size, Entry)>()
   for done, entry in @entries {
     invariant every last: Review {
       if @resumes(old state, last) {
@@ -198,14 +191,14 @@ fn Record.choose_again(self, edit state: Review) {
 
     index = positions.get(entry.change) else continue
     if state.is_mine(index) or typed_away.has(entry.change) { continue }
-    if entry.choice is :accepted and not entry.knew_joins {
-      unchecked.push(Unchecked { index, knew_repeats: entry.knew_repeats })
+    if older.is_unchecked(entry) {
+      unchecked.push((index, entry))
     } else {
       _ = state.choose(index, entry.choice)
     }
   }
 
-  accept_unchecked(edit state, unchecked)
+  older.accept_unchecked(edit state, unchecked)
 }
 
 // As when she types over a listed copy's proposal, each is rejected unless it's ruled out.
@@ -232,36 +225,6 @@ spec fn is_restored_by(mine: [Typed], entries: [Entry], state: Review, last: Rev
 
     state.choices[i] == if is_named { last.choices[i] } else { :undecided }
   }
-}
-
-// A proposal that was accepted in a version that knew fewer kinds of clash.
-data Unchecked { index: Size, knew_repeats: Bool }
-
-// They're given newest first. Of two that clash, the newer wins if its version knew of that kind of
-// clash, and otherwise the one that's earlier in the queue.
-fn accept_unchecked(edit state: Review, all: [Unchecked]) {
-  claim state.original == old state.original and state.proposals == old state.proposals
-  claim if all.is_empty() { state.choices == old state.choices }
-
-  if all.is_empty() { return }
-  statuses = queue.statuses(state)
-  old_words = words.split(state.original.value)
-  var kept = List<Unchecked>()
-  for older in all {
-    is_outranked = kept.any(newer => outranks(state, old_words, newer, older.index))
-    if not is_outranked and statuses[older.index] is not :ruled_out { kept.push(older) }
-  }
-
-  for index in kept.map(it => it.index).sorted() { _ = state.choose(index, :accepted) }
-}
-
-fn outranks(state: Review, old_words: [words.Word], newer: Unchecked, older: Size) -> Bool {
-  proved require repeats.are_ascending(old_words)
-
-  if not state.are_rivals(newer.index, older) { return false }
-  first = state.change(min(newer.index, older))
-  second = state.change(max(newer.index, older))
-  first.overlaps(second) or (newer.knew_repeats and repeats.is_repeat(old_words, first, second))
 }
 
 // Whatever the record held before, keeping the choices and opening the same files again gives the

@@ -1,4 +1,4 @@
-import ./helpers { resumed, review_of }
+import ./helpers { resumed }
 import ./queue { EditedCopy }
 
 const ann = "the big cat ran"
@@ -28,63 +28,6 @@ test "choices outlast a run without their copy, and the newer of two rivals wins
 
   expect next_run(saved, [ann]).report() == ann
   expect next_run(saved, [ann, bob]).report() == "the big fox ran off"
-}
-
-// Proposal 1 repeats 0, and 2 and 3 both repeat 1 and overlap each other.
-fn repeating() -> Review {
-  review_of("We saw libary.", [
-    "We saw the libary.",
-    "We saw the library.",
-    "We saw libary library.",
-    "We saw libary library too.",
-  ])
-}
-
-// Proposal 1 would run words together with 0, and with 2.
-fn joining() -> Review { review_of("10 – 20", ["10–20", "10 to 20"]) }
-
-// The versions of the program, by the last kind of clash that each knew of.
-table Version | knew_repeats: Bool | knew_joins: Bool {
-  overlaps    | false              | false
-  repeats     | true               | false
-  joins       | true               | true
-}
-
-// Returns the proposals that stay accepted, if that version kept these as accepted, newest first.
-fn still_accepted(fresh: Review, indexes: [Size], version: Version) -> List<Size> {
-  entries = indexes.map(i => Entry {
-    change: fresh.change(i),
-    choice: :accepted,
-    knew_repeats: version.knew_repeats,
-    knew_joins: version.knew_joins,
-  })
-
-  state = resumed(Record { original: "", entries }, fresh)
-  List.filled_by(state.size(), i => Size(i)).filter(i => state.choices[i] is :accepted)
-}
-
-test still_accepted {
-  repeating(), [0, 1], :overlaps       => [0]
-  repeating(), [1, 0], :overlaps       => [0]
-  repeating(), [2, 1, 0], :overlaps    => [0, 2]
-  repeating(), [3, 2, 1, 0], :overlaps => [0, 3]
-  repeating(), [0, 1], :repeats        => [0]
-  repeating(), [1, 0], :repeats        => [1]
-  joining(), [0, 1, 2], :repeats       => [0, 2]
-  joining(), [1, 0, 2], :repeats       => [0, 2]
-  joining(), [2, 1], :repeats          => [1]
-  joining(), [1, 0, 2], :joins         => [1]
-  joining(), [2, 1], :joins            => [2]
-}
-
-test "a choice that's made today outranks an old one that it repeats" {
-  var state = repeating(), reopened = repeating()
-  var saved = Record { original: "" }
-  expect state.choose(1, :accepted)
-  saved.update(state)
-  saved.entries.push(Entry { change: state.change(0), choice: :accepted })
-  saved.restore(edit reopened)
-  expect reopened.choices == state.choices
 }
 
 const wolf = Change { start: 8, end: 11, text: "wolf" }
