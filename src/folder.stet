@@ -5,7 +5,7 @@ import json
 import ./documents { Problem }
 import ./notes
 import ./older
-import ./record { Record }
+import ./record { Fingerprints, Record }
 import ./review { Review }
 
 // `title` is the original's file name.
@@ -77,10 +77,8 @@ fn Folder.write_record(self, saved: Record) {
 pub fn Folder.restore_choices(self, edit state: Review) -> Bool {
   saved = @read_record(state)
   saved.restore(edit state)
-  is_under_way =
-    not (saved.last_saved.is_empty() and saved.entries.is_empty() and saved.mine.is_empty())
   saved.needs_saving
-    or (is_under_way and saved.last_saved != fingerprints(state.report(), @note_texts(state)))
+    or (saved.is_under_way() and not saved.was_last_saved_as(@results(state).fingerprints))
 }
 
 pub fn Folder.keep_choices(self, state: Review) {
@@ -102,11 +100,20 @@ fn Folder.note_texts(self, state: Review) -> List<Text> {
   @reviewers.map(reviewer => notes.write(state, @title, reviewer))
 }
 
-// They're sorted, so that the order of the copies doesn't matter.
-fn fingerprints(report: [u8], note_texts: [Text]) -> List<Text> {
-  var all = note_texts.map(text => record.fingerprint(text))
-  all.push(record.fingerprint(report))
-  all.sorted()
+// What a save writes. `note_texts` are in the order of the reviewers. `fingerprints` has each
+// file's by its name, with the report's first.
+data Results { report: List<u8>, note_texts: List<Text>, fingerprints: Fingerprints }
+
+fn Folder.results(self, state: Review) -> Results {
+  claim result.report == state.report()
+
+  (report, note_texts) = (state.report(), @note_texts(state))
+  var fingerprints = Map.of_pairs([(@report_name(), record.fingerprint(report))])
+  for index, reviewer in @reviewers {
+    fingerprints[note_name(reviewer)] = record.fingerprint(note_texts[index])
+  }
+
+  Results { report, note_texts, fingerprints }
 }
 
 // Saves the report and the notes. A file that the author may have edited since it was saved is
@@ -116,48 +123,49 @@ pub fn Folder.save_results(self, state: Review) -> List<Text> {
     io.save never failed and any io.save(_, bytes, _) returned _ { bytes == state.report() }
   }
 
-  report = state.report()
-  texts = @note_texts(state)
-  note_names = @reviewers.map(reviewer => note_name(reviewer))
-  var new_files = Map.of_pairs([(@report_name(), record.fingerprint(report))])
-  for index, name in note_names { new_files[name] = record.fingerprint(texts[index]) }
-
+  results = @results(state)
   var saved = @read_record(state)
   saved.update(state)
   io.make_folders(@path)
-  names = new_files.keys() + @former_notes()
 
-  // If this save is cut short, either version of a file that it changes could be an edit of hers.
-  var files = copy saved.files
-  files.retain(
-    (name, it) => not names.has(name) or (new_files.get(name) == it and @holds(name, it))
-  )
-  @write_record(Record { ..older.without_unnamed_files(saved), files })
+  // The record is written before any file changes, and again once they all have.
+  names = results.fingerprints.keys() + @former_notes()
+  during = saved.during_save(names.filter(name => @may_change(name, saved, results)))
+  @write_record(during)
 
   // The notes that change go first, and the new ones come last. So wherever this is stopped, each
   // note that's there is true of the report that's there.
+  renamed = @clear_away(names, saved, results)
+  io.save(@report_path(), results.report)
+  for index, reviewer in @reviewers {
+    io.save("{@path}/{note_name(reviewer)}", results.note_texts[index])
+  }
+
+  @write_record(during.after_save(results.fingerprints))
+  renamed
+}
+
+// Returns false only if the record, the disk and the results all agree on what this file has.
+fn Folder.may_change(self, name: Str, saved: Record, results: Results) -> Bool {
+  recorded = saved.files.get(name) else return true
+  results.fingerprints.get(name) != recorded or not @holds(name, recorded)
+}
+
+// Makes way for the results. Of these files, it renames each that she may have edited, and removes
+// the other notes that are out of date. An unedited report is left to be replaced. Returns the new
+// names.
+fn Folder.clear_away(self, names: [Text], saved: Record, results: Results) -> List<Text> {
   var renamed = List<Text>()
   for name in names {
     if not io.exists("{@path}/{name}") { continue }
     contents = io.read("{@path}/{name}")
-    if new_files.get(name) == record.fingerprint(contents) { continue }
+    if results.fingerprints.get(name) == record.fingerprint(contents) { continue }
     if not is_as_saved(saved, name, contents) {
       renamed.push(@set_aside(name))
     } else if name != @report_name() {
       io.remove("{@path}/{name}")
     }
   }
-
-  io.save(@report_path(), report)
-  for index, name in note_names { io.save("{@path}/{name}", texts[index]) }
-  for name, fingerprint in new_files { files[name] = fingerprint }
-  last_saved = new_files.values().sorted()
-  @write_record(Record {
-    ..older.without_unnamed_files(saved),
-    files,
-    needs_saving: false,
-    last_saved,
-  })
 
   renamed
 }

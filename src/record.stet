@@ -36,7 +36,37 @@ pub data Record {
 
 pub Record is Json { is_saved = true }
 
+// The fingerprint of each of a save's files, by its name.
+pub type Fingerprints = Map<Text, Text>
+
 pub fn fingerprint(bytes: [u8]) -> Text { codec.hex(sha256.sha256(bytes)) }
+
+// Returns whether she has made a choice, typed a wording or saved.
+pub fn Record.is_under_way(self) -> Bool {
+  not (@last_saved.is_empty() and @entries.is_empty() and @mine.is_empty())
+}
+
+pub fn Record.was_last_saved_as(self, files: Fingerprints) -> Bool {
+  @last_saved == without_names(files)
+}
+
+// They're sorted, so that the order of the copies doesn't matter.
+fn without_names(files: Fingerprints) -> List<Text> { files.values().sorted() }
+
+// Returns the record to keep while a save changes these files. If that's cut short, either version
+// of one could be an edit of hers, so it vouches for neither.
+pub fn Record.during_save(self, changing: [Text]) -> Record {
+  var during = older.without_unnamed_files(self)
+  during.files.retain((name, _) => not changing.has(name))
+  during
+}
+
+// Returns the record to keep once a save has written all of these files.
+pub fn Record.after_save(take self, files: Fingerprints) -> Record {
+  for name, it in files { @files[name] = it }
+  (@needs_saving, @last_saved) = (false, without_names(files))
+  self
+}
 
 // Whether the entries say just what the review's choices are, as far as its colleagues' proposals
 // go.
