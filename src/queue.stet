@@ -128,6 +128,19 @@ pub fn statuses(state: Review) -> List<Status> {
   List.filled_by(state.size(), index => status(state.choices[index], is_blocked[index]))
 }
 
+// Gives up proposals that the author has typed over. Each is rejected, unless it's ruled out
+// anyway.
+pub fn give_up(edit state: Review, indexes: [Size]) {
+  claim state.original == old state.original and state.proposals == old state.proposals
+  claim if indexes.is_empty() { state.choices == old state.choices }
+
+  if indexes.is_empty() { return }
+  shown = statuses(state)
+  for index in indexes {
+    if shown[index] is not :ruled_out { _ = state.choose(index, :rejected) }
+  }
+}
+
 // What each status tells the author. `Review.choose` refuses to accept just those that are blocked.
 pub spec fn is_true_of(shown: Status, state: Review, index: Int) -> Bool {
   if not 0 <= index < state.choices.size { return false }

@@ -209,7 +209,7 @@ fn Record.choose_again(self, edit state: Review) {
   }
 
   typed_away = Set.of(@typed_away)
-  give_up(edit state, @typed_away.filter_map(change => positions.get(change)))
+  queue.give_up(edit state, @typed_away.filter_map(change => positions.get(change)))
 
   var unchecked = List<(Size, Entry)>()
   for done, entry in @entries {
@@ -229,18 +229,6 @@ fn Record.choose_again(self, edit state: Review) {
   }
 
   older.accept_unchecked(edit state, unchecked)
-}
-
-// As when she types over a listed copy's proposal, each is rejected unless it's ruled out.
-fn give_up(edit state: Review, indexes: [Size]) {
-  claim state.original == old state.original and state.proposals == old state.proposals
-  claim if indexes.is_empty() { state.choices == old state.choices }
-
-  if indexes.is_empty() { return }
-  statuses = queue.statuses(state)
-  for index in indexes {
-    if statuses[index] is not :ruled_out { _ = state.choose(index, :rejected) }
-  }
 }
 
 // Whether `state` has the choices of `last` that these name, and no others.

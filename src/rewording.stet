@@ -16,8 +16,17 @@ import ./words { shared_lead, shared_trail, spacing }
 // The whole report, in which she typed from `start` up to `end`.
 type Wanted { text: Text, start: Size, end: Size }
 
-// `in_the_way` has the accepted proposals to give up.
-type Attempt = done(Review) | in_the_way(List<Size>)
+// The search for a review that has the wanted report. `opened` is the review that the box was
+// opened from, and never changes. `given_up` has those of its accepted proposals that were in the
+// way.
+type Search { opened: read Review, wanted: Wanted, given_up: Set<Size> = Set() }
+
+// How a round of the search ends. `in_the_way` has more of `opened`'s proposals to give up.
+type Outcome = done(Review) | in_the_way(List<Size>)
+
+// A review that may be the result. `indexes[i]` is where it has `opened`'s proposal `i`, which is
+// none for a wording that she typed away and no copy has.
+type Trial { review: Review, indexes: List<Size?> }
 
 // Returns a review whose report has `typed` in place of the passage. `opened` is the one that the
 // passage is from.
@@ -35,24 +44,25 @@ pub fn keep(opened: Review, place: Passage, typed: Str) -> Review {
     end: place.start + typed.size,
   }
 
-  var base = copy opened
+  var search = Search { opened, wanted }
   loop {
-    match attempt(opened, base, wanted) {
+    match search.run_round() {
       :done(found) => {
-        var state = found
-        state.note_typed_away(opened.typed_away + opened.mine())
-        return state
+        var kept = found
+        kept.note_typed_away(opened.typed_away + opened.mine())
+        return kept
       }
-      :in_the_way(indexes) => for index in indexes { _ = base.choose(index, :rejected) }
+      :in_the_way(indexes) => search.given_up.extend(indexes)
     }
   }
 }
 
-// `base` is `opened` with the proposals that were given up rejected.
-fn attempt(opened: Review, base: Review, wanted: Wanted) -> Attempt {
-  original = base.original.value[..]
-  laid = Layout.new(base)
-  edits = differences(laid, wanted)
+// Compares the wanted report with what's still accepted, and tries the differences as her
+// proposals.
+fn Search.run_round(self) -> Outcome {
+  original = @opened.original.value[..]
+  laid = @layout_of_the_rest()
+  edits = differences(laid, @wanted)
   typed_over = laid.placed.filter(it => edits.any(change => is_typed_over(laid.text, it, change)))
   if not typed_over.is_empty() { return :in_the_way(typed_over.map(it => it.index)) }
   undone = edits.filter_map(change => restoring.put_back(original, laid, change))
@@ -64,9 +74,16 @@ fn attempt(opened: Review, base: Review, wanted: Wanted) -> Attempt {
   her_copy = changes.apply(original.bytes, traced).into_text() else panic("they're whole words")
   as_copy =
     compare.exactly(original, her_copy, laid.placed.map(it => (it.change.start, it.change.end)))
-  first = accepting(opened, base, as_copy, wanted.text)
+  first = @try_as_hers(as_copy)
   if first is :done(_) or as_copy == traced { return first }
-  accepting(opened, base, traced, wanted.text)
+  @try_as_hers(traced)
+}
+
+// Lays out the report as it is without the proposals that were given up.
+fn Search.layout_of_the_rest(self) -> Layout {
+  var rest = copy @opened
+  for index in @given_up { _ = rest.choose(index, :rejected) }
+  Layout.new(rest)
 }
 
 // Returns the changes that turn this report into the wanted one. What's outside the passage is
@@ -136,69 +153,104 @@ fn traced_back(original: Str, laid: Layout, edits: [Change]) -> List<Change> {
   found
 }
 
-// Tries these as new proposals of hers, beside those that `base` still accepts.
-fn accepting(opened: Review, base: Review, new: [Change], wanted: Str) -> Attempt {
-  claim if result is :done(state) {
-    state.original.value == base.original.value and state.report() == wanted.bytes
+// Tries these as new proposals of hers, beside the accepted ones that haven't been given up.
+fn Search.try_as_hers(self, new: [Change]) -> Outcome {
+  claim if result is :done(found) {
+    found.original.value == @opened.original.value and found.report() == @wanted.text.bytes
   }
 
-  var mine = copy new
-  for index, choice in base.choices {
-    if base.is_mine(index) and choice == opened.choices[index] { mine.push(base.change(index)) }
-  }
+  var trial = @start_trial(new)
+  clashing = @carry_choices_over(edit trial)
+  if not clashing.is_empty() { return :in_the_way(clashing) }
+  queue.give_up(edit trial.review, @left_out_of(trial))
+  @check_report(trial)
+}
 
-  var state = queue.with_mine(base, mine)
+// Makes a new queue in which just these changes are accepted, as hers. Any two that clash become
+// one.
+fn Search.start_trial(self, new: [Change]) -> Trial {
+  claim result.review.original == @opened.original
+
+  var state = queue.with_mine(@opened, new + @her_remaining_wordings())
   positions = state.positions()
   for done, change in new {
     if not state.choose(positions[change], :accepted) {
-      return accepting(opened, base, fused(base.original.value, new, done), wanted)
+      return @start_trial(fused(@opened.original.value, new, done))
     }
   }
 
-  var kept = Map<Size, Size>(), given_up = List<Size>(), clashing = List<Size>()
-  for index, choice in base.choices {
-    position = positions.get(base.change(index)) else continue
-    if choice is :accepted { kept[position] = index }
-    if state.choices[position] is :accepted { continue }
-    if choice != opened.choices[index] {
-      given_up.push(position)
-    } else if not state.choose(position, choice) {
-      clashing.push(index)
-    }
-  }
-
-  if not clashing.is_empty() { return :in_the_way(clashing) }
-  statuses = queue.statuses(state)
-  for position in given_up {
-    if statuses[position] is not :ruled_out { _ = state.choose(position, :rejected) }
-  }
-
-  judged(opened, state, kept, wanted)
+  Trial { review: state, indexes: @opened.proposals.value.map(it => positions.get(it.change)) }
 }
 
-// `kept` has the proposals that are still accepted, with the index in `opened` of each in `state`.
-fn judged(opened: Review, state: Review, kept: Map<Size, Size>, wanted: Str) -> Attempt {
-  claim if result is :done(found) { found == state and state.report() == wanted.bytes }
+fn Search.her_remaining_wordings(self) -> List<Change> {
+  var found = List<Change>()
+  for index, proposal in @opened.proposals.value {
+    if proposal.is_mine and not @given_up.has(index) { found.push(proposal.change) }
+  }
+
+  found
+}
+
+// Makes her choices again in the trial, apart from those that were given up. Returns the accepted
+// proposals that now clash.
+fn Search.carry_choices_over(self, edit trial: Trial) -> List<Size> {
+  claim trial.review.original == old trial.review.original
+
+  var clashing = List<Size>()
+  for index, choice in @opened.choices {
+    position = trial.indexes[index] else continue
+    if trial.review.choices[position] is :accepted or @given_up.has(index) { continue }
+    if not trial.review.choose(position, choice) { clashing.push(index) }
+  }
+
+  clashing
+}
+
+// Returns where the trial has the proposals that were given up, unless she typed the same again.
+fn Search.left_out_of(self, trial: Trial) -> List<Size> {
+  @given_up
+    .filter_map(index => trial.indexes[index])
+    .filter(position => trial.review.choices[position] is not :accepted)
+}
+
+// Takes the trial if it gives the wanted report, and her typing has made no proposals cancel out.
+fn Search.check_report(self, trial: Trial) -> Outcome {
+  claim if result is :done(found) {
+    found == trial.review and found.report() == @wanted.text.bytes
+  }
 
   // Beside a cut that shares its spacing, the report can have another spacing than she typed.
-  laid = Layout.new(state)
-  if laid.text != wanted {
-    at = shared_lead(laid.text.bytes, wanted.bytes)
-    others = laid.placed.filter(it => kept.has(it.index))
+  laid = Layout.new(trial.review)
+  carried = @still_accepted_in(trial)
+  if laid.text != @wanted.text {
+    at = shared_lead(laid.text.bytes, @wanted.text.bytes)
+    others = laid.placed.filter(it => carried.has(it.index))
     nearest = others.min_by(it => max(it.start - at, at - it.end))
       else panic("her changes alone give her text")
-    return :in_the_way([kept[nearest.index]])
+    return :in_the_way([carried[nearest.index]])
   }
 
   // Proposals that she has made to cancel out are as good as put back.
-  original = state.original.value[..]
-  were_idle = restoring.idle_runs(original, Layout.new(opened))
+  original = @opened.original.value[..]
+  were_idle = restoring.idle_runs(original, Layout.new(@opened))
   undone = restoring.idle_runs(original, laid).flat_map(run => {
-    earlier = run.filter_map(index => kept.get(index))
+    earlier = run.filter_map(index => carried.get(index))
     if earlier.size == run.size and were_idle.has(earlier) { [] } else { earlier }
   })
 
-  if undone.is_empty() { :done(state) } else { :in_the_way(undone) }
+  if undone.is_empty() { :done(trial.review) } else { :in_the_way(undone) }
+}
+
+// Returns the index in `opened` of each accepted proposal that hasn't been given up, by its index
+// in the trial.
+fn Search.still_accepted_in(self, trial: Trial) -> Map<Size, Size> {
+  var found = Map<Size, Size>()
+  for index, choice in @opened.choices {
+    if choice is not :accepted or @given_up.has(index) { continue }
+    if trial.indexes[index] is some(position) { found[position] = index }
+  }
+
+  found
 }
 
 // Makes one change of the one at `index` and the one before it.
