@@ -3,7 +3,7 @@
 // A cut whose spacing is shared takes only its words, and so leaves a seam, where the spacing from
 // before them meets the spacing from after. Just one of those is kept.
 import ./changes { Change, applied, are_apart }
-import ./compare { byte_order_mark }
+import ./plain_text { byte_order_mark }
 import ./words { spacing }
 
 // What's made of the change at `index`. Its text is at the position `at` in the draft.

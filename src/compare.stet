@@ -1,9 +1,8 @@
 // Turns one edited copy into changes to the original.
 import ./changes { Change, applied, are_apart }
 import ./hunks
+import ./plain_text { byte_order_mark }
 import ./words { spacing }
-
-pub const byte_order_mark = "\u{feff}"
 
 // Returns the changes that turn the original into the copy.
 pub fn changes(original: Str, edited_copy: Str) -> List<Change> {

@@ -1,6 +1,7 @@
 // Shows a proposal inside its paragraph, as that reads with the other choices made so far.
 import unicode
 import ./assembly { Assembly, assemble }
+import ./plain_text { max_context_bytes, paragraph_end, paragraph_start }
 import ./review { Review }
 import ./wording
 import ./words { spacing }
@@ -9,10 +10,6 @@ import ./words { spacing }
 pub type Role = plain | adopted | removed | added
 
 pub data Piece { role: Role, text: Text }
-
-// A text with no blank lines is all one paragraph. Showing only this much of it on each side of a
-// change, which is several screens, keeps the keys quick.
-pub const max_context_bytes = 8000
 
 pub fn around(state: Review, index: Size) -> List<Piece> {
   original = state.original.value[..]
@@ -101,28 +98,6 @@ fn difference(made: Assembly, index: Size, without: [u8]) -> (Size, Size) {
   }
 
   (head, tail)
-}
-
-// Returns the position after the last blank line, or 0.
-pub fn paragraph_start(text: Str) -> Size {
-  var end = text.find_last('\n') else return 0
-  while text[..end].find_last('\n') is some(previous) {
-    if text[previous..end].is_blank() { return end + 1 }
-    end = previous
-  }
-
-  0
-}
-
-// Returns the position of the line ending before the first blank line, or the text's size.
-pub fn paragraph_end(text: Str) -> Size {
-  var start = text.find('\n') else return text.size
-  while text[start + 1..].find('\n') is some(size) {
-    if text[start + 1..start + 1 + size].is_blank() { return text[..start].trim_suffix("\r").size }
-    start += size + 1
-  }
-
-  text.size
 }
 
 // Shows the original from `start` up to `end`, as `made` has it. That begins at `offset`.

@@ -1,6 +1,6 @@
 // Writes the note that tells one colleague what became of each of their suggestions.
 import ./changes { Change }
-import ./compare { byte_order_mark }
+import ./plain_text { byte_order_mark }
 import ./queue { Status }
 import ./review { Review }
 import ./wording

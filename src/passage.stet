@@ -1,7 +1,6 @@
 // Finds the part of the report that the author can retype.
-import ./compare { byte_order_mark }
-import ./excerpt { max_context_bytes }
 import ./layout { Layout }
+import ./plain_text { byte_order_mark, max_context_bytes, paragraph_end, paragraph_start }
 import ./review { Review }
 import ./words
 
@@ -17,7 +16,7 @@ pub fn around(state: Review, index: Size) -> Passage {
   (from, to) = laid.range_of(state.change(index))
   before = report[..from].last_bytes(max_context_bytes)
   after = report[to..].first_bytes(max_context_bytes)
-  var lead = before[excerpt.paragraph_start(before)..], rest = after[..excerpt.paragraph_end(after)]
+  var lead = before[paragraph_start(before)..], rest = after[..paragraph_end(after)]
 
   // The outermost word of a shortened paragraph may not be whole, so it's left out.
   is_lead_cut = lead.size == before.size and before.size < from

@@ -3,6 +3,7 @@
 import ./changes { Change }
 import ./layout { Layout, Placed }
 import ./pairing
+import ./plain_text
 import ./words { Word, spacing }
 
 // Returns the proposal of which this change to the report puts back the most, if it does any.
@@ -60,7 +61,7 @@ pub fn idle_runs(original: Str, laid: Layout) -> List<List<Size>> {
     // The spacing on both sides is compared too, since a cut may have left its own to another.
     start = before[..first.change.start].trim_end_chars(spacing).size
     new_start = after[..first.start].trim_end_chars(spacing).size
-    same = words.shared_lead(before[start..], after[new_start..])
+    same = plain_text.shared_lead(before[start..], after[new_start..])
     for count, last in laid.placed[at..] {
       size = before.skip(last.change.end, spacing) - start
       if size > same { break }

@@ -8,10 +8,11 @@ import ./changes { Change }
 import ./compare
 import ./layout { Layout, Placed }
 import ./passage { Passage }
+import ./plain_text { shared_lead, shared_trail }
 import ./queue
 import ./restoring
 import ./review { Review }
-import ./words { shared_lead, shared_trail, spacing }
+import ./words { spacing }
 
 // The whole report, in which she typed from `start` up to `end`.
 type Wanted { text: Text, start: Size, end: Size }

@@ -100,16 +100,3 @@ fn joins(before: Char, mark: Char, after: Char) -> Bool {
     else => false
   }
 }
-
-// These return how many bytes the two begin with, or end with, alike.
-pub fn shared_lead(a: [u8], b: [u8]) -> Size {
-  var size: Size = 0
-  while size < min(a.size, b.size) and a[size] == b[size] { size += 1 }
-  size
-}
-
-pub fn shared_trail(a: [u8], b: [u8]) -> Size {
-  var size: Size = 0
-  while size < min(a.size, b.size) and a[a.size - 1 - size] == b[b.size - 1 - size] { size += 1 }
-  size
-}
