@@ -1,5 +1,5 @@
 import random
-import ./generators { Passage, review_of_passage }
+import ./generators { Sentences, review_of_sentences }
 import ./helpers { review_of }
 import ./models { Model }
 
@@ -55,11 +55,11 @@ test "a spacing that two cuts take still parts the additions at its two ends" {
 }
 
 test "any of a passage's cuts and additions give the report that the model says" (
-  passage: Passage,
+  sentences: Sentences,
   is_indented: Bool,
   seed: u64,
 ) {
-  var state = review_of_passage(passage, is_indented), rng = random.new(seed)
+  var state = review_of_sentences(sentences, is_indented), rng = random.new(seed)
   for index in 0..state.size() {
     if rng.below(4) > 0 { expect state.choose(index, :accepted) }
   }

@@ -79,7 +79,7 @@ fn trimmed(start: Size, before: Str, after: Str) -> Change {
   // Where one space could count at either end, deleted words take the one before them. That way
   // the deletion of a sentence's last word doesn't overlap that of the word before it.
   is_end_first = after.is_blank() and not after.has('\n')
-  var lead = shared_lead(before, after), trail = shared_trail(before, after)
+  var lead = equal_leading_spacing(before, after), trail = equal_trailing_spacing(before, after)
   if lead + trail > min(before.size, after.size) {
     if is_end_first { lead = 0 } else { trail = 0 }
   }
@@ -91,12 +91,13 @@ fn trimmed(start: Size, before: Str, after: Str) -> Change {
   }
 }
 
-fn shared_lead(a: Str, b: Str) -> Size {
+// These return the size of the spacing at that end, or 0 unless all of it is the same in both.
+fn equal_leading_spacing(a: Str, b: Str) -> Size {
   lead = a[..a.skip(0, spacing)]
   if lead == b[..b.skip(0, spacing)] { lead.size } else { 0 }
 }
 
-fn shared_trail(a: Str, b: Str) -> Size {
+fn equal_trailing_spacing(a: Str, b: Str) -> Size {
   trail = a[a.trim_end().size..]
   if trail == b[b.trim_end().size..] { trail.size } else { 0 }
 }

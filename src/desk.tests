@@ -273,10 +273,10 @@ test "so do any keys where many proposals are agreed, and those often clash" (
 }
 
 type WordCount = Int where 3 <= it <= 6
-type Sentences = List<WordCount> where 2 <= it.size <= 6
+type WordCounts = List<WordCount> where 2 <= it.size <= 6
 
 test "wherever colleagues move sentences, accepting what's agreed loses and doubles no word" (
-  sentences: Sentences,
+  sentences: WordCounts,
   gap: Gap,
   moved: [(u8, u8); 4],
 ) {

@@ -1,5 +1,5 @@
 import random
-import ./generators { Passage, review_of_passage }
+import ./generators { Sentences, review_of_sentences }
 import ./helpers { review_of }
 
 fn shown(state: Review, index: Size) -> Text {
@@ -83,11 +83,11 @@ fn reading(pieces: [Piece], left_out: Role) -> Text {
 fn on_one_line(text: Str) -> Text { text.replace("\n", " ") }
 
 test "the paragraph reads as the report would, with the proposal and without it" (
-  passage: Passage,
+  sentences: Sentences,
   is_indented: Bool,
   seed: u64,
 ) {
-  var state = review_of_passage(passage, is_indented), rng = random.new(seed)
+  var state = review_of_sentences(sentences, is_indented), rng = random.new(seed)
   for index in 0..state.size() {
     if rng.below(4) > 0 { expect state.choose(index, :accepted) }
   }

@@ -34,7 +34,7 @@ pub fn generated(places: [Place]) -> Review {
   review_of(original_of(places), List.filled_by(3, i => copy_of(places, i)))
 }
 
-// A generated passage is a list of sentences, each with the spacing after it. A colleague may cut
+// Another kind is a list of sentences, each with the spacing after it. A colleague may cut
 // one, with the spacing on either side, and another may add a sentence at either end of its
 // spacing.
 pub table Gap | text: Str {
@@ -46,16 +46,16 @@ pub table Gap | text: Str {
 
 pub type End = front | back
 pub data Sentence { gap: Gap, cut: End?, addition: (End, Gap)? }
-pub type Passage = List<Sentence> where 2 <= it.size <= 6
+pub type Sentences = List<Sentence> where 2 <= it.size <= 6
 
 // Each edit is made by a colleague of its own.
-pub fn review_of_passage(passage: Passage, is_indented: Bool) -> Review {
+pub fn review_of_sentences(sentences: Sentences, is_indented: Bool) -> Review {
   var parts = List<Text>(), copies = List<Text>()
-  for index, sentence in passage { parts.extend(["Old{index} one{index}.", sentence.gap.text]) }
+  for index, sentence in sentences { parts.extend(["Old{index} one{index}.", sentence.gap.text]) }
   parts[parts.size - 1] = "\n"
-  for index, sentence in passage {
+  for index, sentence in sentences {
     at = 2 * index
-    is_last = index == passage.size - 1
+    is_last = index == sentences.size - 1
     if sentence.cut is some(side) {
       start = if is_last or (side is :front and index > 0) { at - 1 } else { at }
       copies.push(parts[..start].join("") + parts[start + 2..].join(""))

@@ -12,8 +12,8 @@ data Exchange { removed: List<Text>, added: List<Text> }
 fn exchange(state: Review, index: Size) -> Exchange {
   change = state.change(index)
   Exchange {
-    removed: bare_words(state.original.value[change.start..change.end]),
-    added: bare_words(change.text),
+    removed: words_with_letter_or_digit(state.original.value[change.start..change.end]),
+    added: words_with_letter_or_digit(change.text),
   }
 }
 
@@ -24,7 +24,8 @@ fn Exchange.may_be_half(self) -> Bool {
 
 fn Exchange.opposite(self) -> Exchange { Exchange { removed: @added, added: @removed } }
 
-fn bare_words(text: Str) -> List<Text> {
+// A word such as "_Staff_" is among them, though putting_back.stet takes it for a mark.
+fn words_with_letter_or_digit(text: Str) -> List<Text> {
   words.split(text)
     .filter(word => word.text.chars.any(it => unicode.is_letter(it) or unicode.is_digit(it)))
     .map(word => "{word.text}")

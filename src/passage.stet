@@ -19,13 +19,13 @@ pub fn around(state: Review, index: Size) -> Passage {
   var lead = before[paragraph_start(before)..], rest = after[..paragraph_end(after)]
 
   // The outermost word of a shortened paragraph may not be whole, so it's left out.
-  is_lead_cut = lead.size == before.size and before.size < from
-  is_rest_cut = rest.size == after.size and to + after.size < report.size
-  if is_lead_cut {
+  is_lead_shortened = lead.size == before.size and before.size < from
+  is_rest_shortened = rest.size == after.size and to + after.size < report.size
+  if is_lead_shortened {
     lead = lead[(words.split(lead).get(1)?.start else lead.size)..]
   }
 
-  if is_rest_cut {
+  if is_rest_shortened {
     rest = rest[..(words.split(rest).reversed().get(1)?.end() else 0)]
   }
 
@@ -41,6 +41,6 @@ pub fn around(state: Review, index: Size) -> Passage {
     start,
     text,
     cursor: min(lead.size, text.size),
-    is_shortened: is_lead_cut or is_rest_cut,
+    is_shortened: is_lead_shortened or is_rest_shortened,
   }
 }

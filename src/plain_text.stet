@@ -29,13 +29,13 @@ pub fn paragraph_end(text: Str) -> Size {
 }
 
 // These return how many bytes the two begin with, or end with, alike.
-pub fn shared_lead(a: [u8], b: [u8]) -> Size {
+pub fn equal_leading_bytes(a: [u8], b: [u8]) -> Size {
   var size: Size = 0
   while size < min(a.size, b.size) and a[size] == b[size] { size += 1 }
   size
 }
 
-pub fn shared_trail(a: [u8], b: [u8]) -> Size {
+pub fn equal_trailing_bytes(a: [u8], b: [u8]) -> Size {
   var size: Size = 0
   while size < min(a.size, b.size) and a[a.size - 1 - size] == b[b.size - 1 - size] { size += 1 }
   size

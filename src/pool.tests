@@ -66,14 +66,14 @@ test "an edit that two colleagues make is one proposal with both names, whatever
   expect shared_report(state) == text_of(spots, [:both])
 }
 
-type Passage = List<Place> where it.size <= 10
+type Places = List<Place> where it.size <= 10
 
 // The passages are made of a few words, so each edit has many diffs that are as short. The two
 // colleagues agree on the middle one, and an unchanged paragraph lies on each side of it.
 test "a passage that two colleagues edit alike has both names throughout, whatever else they edit" (
-  first: Passage,
-  middle: Passage,
-  last: Passage,
+  first: Places,
+  middle: Places,
+  last: Places,
 ) {
   above = "\n\n" + List.filled_by(60, i => "above{i}").join(" ") + "\n\n"
   below = "\n\n" + List.filled_by(60, i => "below{i}").join(" ") + "\n\n"

@@ -160,7 +160,9 @@ pub fn Review.note_typed_away(edit self, earlier: [Change]) {
   @typed_away = earlier.filter(change => not positions.has(change))
 }
 
-// All that the author has done. With the same copies, it settles the report and the notes.
+// Her choices and her own proposals. With the same copies, they settle the report and the notes.
+// `typed_away` is left out, since it affects neither, and within a run it changes only when `mine`
+// does.
 pub data Work { choices: List<Choice>, mine: Frozen<List<Change>> }
 
 pub fn Review.work(self) -> Work { Work { choices: @choices, mine: @typed } }

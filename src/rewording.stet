@@ -8,9 +8,9 @@ import ./changes { Change }
 import ./compare
 import ./layout { Layout, Placed }
 import ./passage { Passage }
-import ./plain_text { shared_lead, shared_trail }
+import ./plain_text { equal_leading_bytes, equal_trailing_bytes }
 import ./queue
-import ./restoring
+import ./putting_back
 import ./review { Review }
 import ./words { spacing }
 
@@ -66,7 +66,7 @@ fn Search.run_round(self) -> Outcome {
   edits = differences(laid, @wanted)
   typed_over = laid.placed.filter(it => edits.any(change => is_typed_over(laid.text, it, change)))
   if not typed_over.is_empty() { return :in_the_way(typed_over.map(it => it.index)) }
-  undone = edits.filter_map(change => restoring.put_back(original, laid, change))
+  undone = edits.filter_map(change => putting_back.put_back(original, laid, change))
   if not undone.is_empty() { return :in_the_way(undone) }
 
   // A colleague's copy has none of the accepted changes, and beside those it can compare
@@ -91,9 +91,9 @@ fn Search.layout_of_the_rest(self) -> Layout {
 // compared only as far as the two differ there.
 fn differences(laid: Layout, wanted: Wanted) -> List<Change> {
   (before, after) = (laid.text.bytes, wanted.text.bytes)
-  var head = shared_lead(before, after[..wanted.start])
+  var head = equal_leading_bytes(before, after[..wanted.start])
   while head > 0 and not spacing.has(after[head - 1]) { head -= 1 }
-  var tail = shared_trail(before[head..], after[wanted.end..])
+  var tail = equal_trailing_bytes(before[head..], after[wanted.end..])
   while tail > 0 and not spacing.has(after[after.size - tail]) { tail -= 1 }
   intact = laid.placed.filter_map(it => {
     (start, end) = words_within(before, it.start, it.end)
@@ -118,7 +118,7 @@ fn words_within(text: [u8], start: Size, end: Size) -> (Size, Size) {
 // Cutting the word beside a wording isn't typing over it, though the cut may take its spacing.
 fn is_typed_over(report: Str, accepted: Placed, change: Change) -> Bool {
   if not reaches_into(change, accepted) { return false }
-  if not is_cut(report, change) { return true }
+  if not only_removes_words(report, change) { return true }
   (start, end) = words_within(report.bytes, change.start, change.end)
   (own_start, own_end) = words_within(report.bytes, accepted.start, accepted.end)
   start < own_end and own_start < end
@@ -128,7 +128,8 @@ fn reaches_into(change: Change, accepted: Placed) -> Bool {
   change.start < accepted.end and accepted.start < change.end
 }
 
-fn is_cut(report: Str, change: Change) -> Bool {
+// Unlike a cut, it may take the spacing on both sides of them, or on neither.
+fn only_removes_words(report: Str, change: Change) -> Bool {
   change.text.is_empty() and not report[change.start..change.end].is_blank()
 }
 
@@ -224,7 +225,7 @@ fn Search.check_report(self, trial: Trial) -> Outcome {
   laid = Layout.new(trial.review)
   carried = @still_accepted_in(trial)
   if laid.text != @wanted.text {
-    at = shared_lead(laid.text.bytes, @wanted.text.bytes)
+    at = equal_leading_bytes(laid.text.bytes, @wanted.text.bytes)
     others = laid.placed.filter(it => carried.has(it.index))
     nearest = others.min_by(it => max(it.start - at, at - it.end))
       else panic("her changes alone give her text")
@@ -233,8 +234,8 @@ fn Search.check_report(self, trial: Trial) -> Outcome {
 
   // Proposals that she has made to cancel out are as good as put back.
   original = @opened.original.value[..]
-  were_idle = restoring.idle_runs(original, Layout.new(@opened))
-  undone = restoring.idle_runs(original, laid).flat_map(run => {
+  were_idle = putting_back.idle_runs(original, Layout.new(@opened))
+  undone = putting_back.idle_runs(original, laid).flat_map(run => {
     earlier = run.filter_map(index => carried.get(index))
     if earlier.size == run.size and were_idle.has(earlier) { [] } else { earlier }
   })

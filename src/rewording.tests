@@ -1,4 +1,4 @@
-import ./generators { Place, copy_of, generated }
+import ./generators { Place, Sentences, copy_of, generated, original_of, review_of_sentences }
 import ./helpers { review_of }
 
 // Accepts these proposals, and retypes the passage around the first in the queue.
@@ -172,7 +172,7 @@ fn theirs(state: Review) -> List<(Change, List<Text>)> {
   state.proposals.value.filter(it => it.reviewers.size > 0).map(it => (it.change, it.reviewers))
 }
 
-// Keeps each round's edits in turn, and holds the result to the ticket's rules.
+// Keeps each round's edits in turn, and holds the result to NOTES.md's rules.
 fn expect_kept(take state: Review, rounds: [(u8, Edits)]) {
   for (place, edits) in rounds {
     if state.size() == 0 { return }
@@ -216,11 +216,11 @@ test "whatever she types, again and again, is just what the report has" (
 }
 
 test "that holds among cuts and additions that share their spacing" (
-  sentences: generators.Passage,
+  sentences: Sentences,
   is_indented: Bool,
   rounds: [(u8, Edits); 3],
 ) {
-  var state = generators.review_of_passage(sentences, is_indented)
+  var state = review_of_sentences(sentences, is_indented)
   for index in 0..state.size() { expect state.choose(index, :accepted) }
   expect_kept(state, rounds)
 }
@@ -228,7 +228,7 @@ test "that holds among cuts and additions that share their spacing" (
 test "with nothing accepted, her proposals are those that a copy with her text would give" (
   places: Places,
 ) {
-  original = generators.original_of(places)
+  original = original_of(places)
   state = review_of(original, [copy_of(places, 0)])
   expect keep(state, whole_report(state), copy_of(places, 1)).mine()
     == compare.changes(original, copy_of(places, 1))
@@ -244,7 +244,7 @@ test "typing the original again gives up what was accepted, and leaves nothing o
   expect kept.mine().is_empty()
 
   // Two that already canceled each other out are left as they were.
-  were_idle = restoring.idle_runs(state.original.value, Layout.new(state)).flat_map(run => run)
+  were_idle = putting_back.idle_runs(state.original.value, Layout.new(state)).flat_map(run => run)
   for index, choice in kept.choices { expect choice is not :accepted or were_idle.has(index) }
 }
 

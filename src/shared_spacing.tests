@@ -1,6 +1,6 @@
 // Which overlapping proposals can both be accepted, since they share only spacing. assembly.tests
 // has more on which spacing is kept.
-import ./generators { Gap, Passage, paragraph_break, review_of_passage }
+import ./generators { Gap, Sentences, paragraph_break, review_of_sentences }
 import ./grouping { Group, groups }
 import ./helpers { both_accepted, review_of }
 
@@ -95,12 +95,12 @@ test "a bracket has no spacing of its own, so it clashes with the cut of the wor
 }
 
 test "cuts and additions of different sentences all go in, with one spacing between any two" (
-  passage: Passage,
+  sentences: Sentences,
   is_indented: Bool,
 ) {
-  var state = review_of_passage(passage, is_indented), expected = List<Text>()
+  var state = review_of_sentences(sentences, is_indented), expected = List<Text>()
   for index in 0..state.size() { expect state.choose(index, :accepted) }
-  for index, sentence in passage {
+  for index, sentence in sentences {
     if sentence.cut is none { expected.push("Old{index} one{index}.") }
     if sentence.addition is not none { expected.push("New{index} two{index}.") }
   }
@@ -114,7 +114,7 @@ test "cuts and additions of different sentences all go in, with one spacing betw
   }
 
   // A last line is cut with its own line ending, which no other proposal shares.
-  if passage[passage.size - 1].cut is not none and passage[passage.size - 2].gap is :line {
+  if sentences[sentences.size - 1].cut is not none and sentences[sentences.size - 2].gap is :line {
     expect rest == "" or Gap.all.any(gap => gap.text == rest)
   } else {
     expect rest == "\n" or (expected.is_empty() and rest == "")

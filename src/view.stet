@@ -210,15 +210,15 @@ fn paragraph_runs(pieces: [excerpt.Piece]) -> List<Run> {
 }
 
 fn paragraph(edit scroll: Int, lines: [List<Run>], height: Size) {
-  is_cut = lines.size > height and height > 1
-  page = if is_cut { height - 1 } else { height }
+  overflows = lines.size > height and height > 1
+  page = if overflows { height - 1 } else { height }
   last_top = max(lines.size - page, 0)
   change_line = lines.find_where(line => line.any(run => run.style.color is not :usual)) else 0
   home = (change_line - page / 3).clamp(0, last_top)
   top = (home + scroll).clamp(0, last_top)
   ui.canvas((edit frame) => {
     for row, line in lines[top..].first_items(page) { frame.put_row(0, row, line) }
-    if is_cut {
+    if overflows {
       frame.put(0, page, "PgUp: {top} above · PgDn: {last_top - top} below", muted)
     }
   })

@@ -8,7 +8,7 @@ pub fn Word.end(self) -> Size { @start + @text.size }
 
 pub fn Word.is_paragraph_break(self) -> Bool { @text.ends_with("\n") }
 
-// A paragraph break counts as a mark.
+// It goes by the first character, so "_Staff_" counts as a mark. So does a paragraph break.
 pub fn Word.is_mark(self) -> Bool {
   char = first_char(@text)
   not unicode.is_letter(char) and not unicode.is_digit(char)

@@ -32,8 +32,9 @@ fn count_put_back(original: Str, report: Str, accepted: Placed, change: Change) 
   }
 
   typed = change.text.trim()
-  replaced = without_marks(report[change.start..change.end])
-  (old_words, new_words) = (without_marks(removed), without_marks(typed))
+  replaced = words_led_by_letter_or_digit(report[change.start..change.end])
+  (old_words, new_words) =
+    (words_led_by_letter_or_digit(removed), words_led_by_letter_or_digit(typed))
   if old_words.is_empty() or new_words.is_empty() {
     is_end = removed.trim().starts_with(typed) or removed.trim().ends_with(typed)
     return if change.is_insertion() and is_end { words.split(typed).size } else { 0 }
@@ -50,7 +51,10 @@ fn count_put_back(original: Str, report: Str, accepted: Placed, change: Change) 
   if is_back { shared } else { 0 }
 }
 
-fn without_marks(text: Str) -> List<Word> { words.split(text).filter(word => not word.is_mark()) }
+// A word such as "_Staff_" isn't among them, though it counts toward a move in moves.stet.
+fn words_led_by_letter_or_digit(text: Str) -> List<Word> {
+  words.split(text).filter(word => not word.is_mark())
+}
 
 // Returns each run of accepted proposals that together change nothing. Where words repeat, what
 // she puts back can be found some way from where it was cut.
@@ -61,7 +65,7 @@ pub fn idle_runs(original: Str, laid: Layout) -> List<List<Size>> {
     // The spacing on both sides is compared too, since a cut may have left its own to another.
     start = before[..first.change.start].trim_end_chars(spacing).size
     new_start = after[..first.start].trim_end_chars(spacing).size
-    same = plain_text.shared_lead(before[start..], after[new_start..])
+    same = plain_text.equal_leading_bytes(before[start..], after[new_start..])
     for count, last in laid.placed[at..] {
       size = before.skip(last.change.end, spacing) - start
       if size > same { break }
