@@ -2,6 +2,7 @@
 import extra/term_ui as ui
 import extra/tui { Run, Style }
 import ./desk { Desk }
+import ./escape { EscapeKey }
 import ./excerpt
 import ./queue
 import ./review { Choice, Work }
@@ -20,7 +21,7 @@ pub data App {
   message: Message? = none,
   dialog: Dialog? = none,
   text_box: TextBox? = none,
-  is_canceling: Bool = false,  // Whether Escape has just been pressed in the box.
+  escape: EscapeKey = EscapeKey.new(),
 }
 
 pub type Dialog = help | quitting
@@ -40,11 +41,13 @@ pub fn App.new(title: Str, take desk: Desk, needs_saving: Bool = false) -> App {
 
 fn App.needs_saving(self) -> Bool { @saved_work != @desk.review.work() }
 
-// This runs again after every key, so it changes the state only inside a handler.
+// This runs again after every key, so it changes the state only inside a handler. The bottom line
+// lists the keys in the order that they're asked about here.
 pub fn show(edit app: App) -> Request? {
+  // This comes first, so that it sees even the keys that the box intercepts.
   ui.intercept_keys(_ => {
     app.message = none
-    ends_alt_key(edit app)
+    false
   })
 
   heading(app)
@@ -53,23 +56,7 @@ pub fn show(edit app: App) -> Request? {
     return none
   }
 
-  if app.desk.is_empty() {
-    ui.panel(
-      "Nothing to settle",
-      height: :fill,
-      () => ui.text("No copy differs from the original."),
-    )
-  } else {
-    ui.with_size((_, height) => {
-      proposal_panel(edit app)
-      queue_panel(app.desk, queue_rows(height))
-    })
-
-    choice_keys(edit app)
-  }
-
-  if ui.is_pressed(:char('u'), help: "undo") { undo(edit app) }
-  if not app.desk.is_empty() { movement_keys(edit app) }
+  if app.desk.is_empty() { empty_screen(edit app) } else { queue_screen(edit app) }
   if ui.is_pressed(:char('g')) { accept_agreed(edit app) }
   var request: Request? = none
   if ui.is_pressed(:char('s'), help: "save") { request = :save }
@@ -78,7 +65,6 @@ pub fn show(edit app: App) -> Request? {
   }
 
   if ui.is_pressed(:char('?'), help: "help") { app.dialog = :help }
-  message_line(app)
   ui.key_help()
   match app.dialog {
     some(:help) => help_dialog(edit app)
@@ -89,32 +75,43 @@ pub fn show(edit app: App) -> Request? {
   request
 }
 
+fn queue_screen(edit app: App) {
+  ui.with_size((_, height) => {
+    proposal_panel(edit app)
+    queue_panel(app.desk, queue_rows(height))
+  })
+
+  choice_keys(edit app)
+  undo_key(edit app)
+  movement_keys(edit app)
+  message_line(app.message, "{hint(app.desk)} e or E types your own wording.")
+}
+
+fn empty_screen(edit app: App) {
+  ui.panel("Nothing to settle", height: :fill, () => ui.text("No copy differs from the original."))
+  undo_key(edit app)  // She may have typed away the only proposal.
+  message_line(app.message, hint(app.desk))
+}
+
 // While the box is open, letters are only text.
 fn typing_screen(edit app: App) {
   edit text_box = app.text_box else return
+  is_kept = ui.is_pressed(:char('s'), mods: :ctrl, help: "keep")
+  is_canceled = app.escape.listen(help: "cancel")  // This has to come before the box is shown.
   ui.with_size((_, height) => {
     text_box.show()
     queue_panel(app.desk, queue_rows(height))
   })
 
   ui.label("Arrows, Home, End, Backspace and Delete edit. Enter breaks the line.", style: muted)
-  if ui.is_pressed(:char('s'), mods: :ctrl, help: "keep") {
-    app.desk.adopt(text_box.kept())
-    (app.text_box, app.scroll) = (none, 0)
-  }
-
-  ui.on_event(_ => ends_alt_key(edit app))  // A key that has no name isn't intercepted.
-  if ui.is_pressed(:escape, help: "cancel") { app.is_canceling = true }
-  if app.is_canceling and ui.after("cancel", 1ms) {
-    (app.text_box, app.is_canceling) = (none, false)
-  }
-
   ui.key_help()
-}
+  if is_kept {
+    app.desk.adopt(text_box.kept())
+    app.scroll = 0
+  }
 
-// Alt-Escape, and Alt with a key that has no name, arrive as Escape and a second event. So Escape
-// closes the box only if nothing is right behind it. Returns true if this event is.
-fn ends_alt_key(edit app: App) -> Bool { replace(edit app.is_canceling, false) }
+  if is_kept or is_canceled { app.text_box = none }
+}
 
 fn queue_rows(height: Size) -> Size { (height / 3).clamp(1, max_queue_rows) }
 
@@ -257,7 +254,8 @@ fn choice_keys(edit app: App) {
   }
 }
 
-fn undo(edit app: App) {
+fn undo_key(edit app: App) {
+  if not ui.is_pressed(:char('u'), help: "undo") { return }
   if app.desk.undo() { app.scroll = 0 } else { app.message = :problem("There's nothing to undo.") }
 }
 
@@ -303,16 +301,13 @@ fn movement_keys(edit app: App) {
   if app.desk.selected != selected { app.scroll = 0 }
 }
 
-fn message_line(app: App) {
-  match app.message {
+fn message_line(message: Message?, otherwise: Str) {
+  match message {
     some(:notice(text)) => ui.text(text, style: Style { color: :green })
     some(:problem(text)) => ui.text(text, style: Style { color: :red, bold: true })
-    none =>
-      ui.label(hint(app.desk) + if app.desk.is_empty() { "" } else { typing_hint }, style: muted)
+    none => ui.label(otherwise, style: muted)
   }
 }
-
-const typing_hint = " e or E types your own wording."
 
 fn hint(desk: Desk) -> Str {
   if desk.open_count() == 0 { return "Everything is settled. Press s to save." }

@@ -19,7 +19,7 @@ fn frame_after(edit app: App, keys: Str, size: (Int, Int) = (80, 24)) -> tui.Fra
   _ = session.render((edit provider) => with ui.View = edit provider { _ = show(edit app) })
   session.send_keys(keys)
   _ = session.render((edit provider) => with ui.View = edit provider { _ = show(edit app) })
-  session.advance(1ms)
+  session.advance(escape.wait_for_second_event)
   session.render((edit provider) => with ui.View = edit provider { _ = show(edit app) })
 }
 
@@ -57,6 +57,18 @@ test "copies with no edits leave nothing to settle" {
   var app = app_of("Hi", [("ann", "Hi")])
   expect screen_after(edit app, "arpAunjk").contains("No copy differs")
   expect screen_after(edit app, "g").contains("No agreed proposals are left to decide.")
+}
+
+fn listed_keys(edit app: App, keys: Str) -> Text {
+  screen_after(edit app, keys).lines()[23].words().list().join(" ")
+}
+
+test "the bottom line lists the keys that work, in a fixed order" {
+  var app = sample(), unedited = app_of("Hi", [("ann", "Hi")])
+  expect listed_keys(edit unedited, "") == "u undo s save q quit ? help"
+  expect listed_keys(edit app, "")
+    == "a accept r reject p postpone e edit u undo n next s save q quit ? help"
+  expect listed_keys(edit app, "e") == "ctrl+s keep escape cancel"
 }
 
 test "a long paragraph opens at the change, and pages to either end" {
