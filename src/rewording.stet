@@ -9,8 +9,8 @@ import ./compare
 import ./layout { Layout, Placed }
 import ./passage { Passage }
 import ./plain_text { equal_leading_bytes, equal_trailing_bytes }
-import ./queue
 import ./putting_back
+import ./queue
 import ./review { Review }
 import ./words { spacing }
 
@@ -23,7 +23,7 @@ type Wanted { text: Text, start: Size, end: Size }
 type Search { opened: read Review, wanted: Wanted, given_up: Set<Size> = Set() }
 
 // How a round of the search ends. `in_the_way` has more of `opened`'s proposals to give up.
-type Outcome = done(Review) | in_the_way(List<Size>)
+type RoundEnd = done(Review) | in_the_way(List<Size>)
 
 // A review that may be the result. `indexes[i]` is where it has `opened`'s proposal `i`, which is
 // none for a wording that she typed away and no copy has.
@@ -60,7 +60,7 @@ pub fn keep(opened: Review, place: Passage, typed: Str) -> Review {
 
 // Compares the wanted report with what's still accepted, and tries the differences as her
 // proposals.
-fn Search.run_round(self) -> Outcome {
+fn Search.run_round(self) -> RoundEnd {
   original = @opened.original.value[..]
   laid = @layout_of_the_rest()
   edits = differences(laid, @wanted)
@@ -156,7 +156,7 @@ fn traced_back(original: Str, laid: Layout, edits: [Change]) -> List<Change> {
 }
 
 // Tries these as new proposals of hers, beside the accepted ones that haven't been given up.
-fn Search.try_as_hers(self, new: [Change]) -> Outcome {
+fn Search.try_as_hers(self, new: [Change]) -> RoundEnd {
   claim if result is :done(found) {
     found.original.value == @opened.original.value and found.report() == @wanted.text.bytes
   }
@@ -216,7 +216,7 @@ fn Search.left_out_of(self, trial: Trial) -> List<Size> {
 }
 
 // Takes the trial if it gives the wanted report, and her typing has made no proposals cancel out.
-fn Search.check_report(self, trial: Trial) -> Outcome {
+fn Search.check_report(self, trial: Trial) -> RoundEnd {
   claim if result is :done(found) {
     found == trial.review and found.report() == @wanted.text.bytes
   }
